@@ -1,0 +1,61 @@
+// A hall as Wren finds it. One whose pupils can't be weighed down can't be made.
+import ./arms { own_weight }
+import ./body { Body }
+import ./pieces { Piece, Pupil, Thing }
+import ./room { Area, Room }
+
+pub data Stranded { pupil: Pupil, body: Body }
+pub data Stored { thing: Thing, body: Body }
+pub data Desk { key owner: Pupil, area: Area }
+
+pub data TooHeavy { pupil: Pupil }
+
+pub type Hall {
+  pub readonly room: Room,
+  pub readonly start: Body,
+  pub readonly pupils: List<Stranded>,
+  pub readonly things: List<Stored>,
+  pub readonly desks: List<Desk>,
+}
+  // Each hall contains a load that can bring down any of its pupils, and so its heaviest.
+  claim every stranded in @pupils { has_load_for(stranded.pupil, @things) }
+
+// The pupil takes one of her three holds, so a load is one thing, or two different ones.
+spec fn has_load_for(pupil: Pupil, things: [Stored]) -> Bool {
+  any first in 0..things.size {
+    any second in 0..things.size {
+      extra = if second == first { 0 } else { things[second].thing.weight }
+      own_weight + pupil.weight + things[first].thing.weight + extra > 0
+    }
+  }
+}
+
+pub fn Hall.new(
+  take room: Room,
+  start: Body,
+  take pupils: List<Stranded>,
+  take things: List<Stored>,
+  take desks: List<Desk>,
+) -> Hall {
+  claim succeeds == every stranded in pupils { has_load_for(stranded.pupil, things) }
+
+  for stranded in pupils {
+    if not can_weigh_down(stranded.pupil, things) { fail TooHeavy { pupil: stranded.pupil } }
+  }
+
+  Hall { room, start, pupils, things, desks }
+}
+
+fn can_weigh_down(pupil: Pupil, things: [Stored]) -> Bool {
+  claim result == has_load_for(pupil, things)
+
+  for i, first in things {
+    pull = own_weight + pupil.weight + first.thing.weight
+    if pull > 0 { return true }
+    for j, second in things {
+      if j != i and pull + second.thing.weight > 0 { return true }
+    }
+  }
+
+  false
+}
