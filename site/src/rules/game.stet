@@ -1,0 +1,186 @@
+// One attempt at one hall: what Wren can do, and when a pupil counts as rescued.
+import ./arms { Arms }
+import ./body { Body }
+import ./hall { Hall }
+import ./loose { Loose }
+import ./pieces { Piece, Pupil }
+
+// A fall with a pull of 1 or 2 stays under this by itself, and one with 3 has to be braked.
+pub const gentle_speed = 250
+const swapping_ticks = 25
+const dizzy_ticks = 120
+
+pub type GentleSpeed = Int where 0 < it <= gentle_speed
+
+// `passengers` came down in her arms, and haven't left them since.
+pub data Landing { speed: GentleSpeed, passengers: List<Piece> }
+pub data Rescue { key pupil: Pupil, landing_speed: GentleSpeed }
+
+pub table Heading | sign: Int {
+  left            | -1
+  still           | 0
+  right           | 1
+}
+
+pub type Event =
+  | flipped
+  | took(Piece)
+  | let_go(Piece)
+  | hands_full
+  | nothing_in_reach
+  | landed(speed: Int)
+  | bumped(speed: Int)
+  | seated(Pupil)
+
+pub type Game {
+  pub readonly hall: Hall,
+  pub readonly wren: Body,
+  pub readonly arms: Arms = Arms(),
+  pub readonly loose: List<Loose>,
+  pub readonly landing: Landing? = none,
+  pub readonly register: List<Rescue> = [],
+  pub readonly bumps: Int = 0,
+  pub readonly ticks: Int = 0,
+}
+  // A landing only counts while she stays on the floor that she landed on.
+  claim @landing is none or @wren.footing == :floor
+
+pub fn Game.new(take hall: Hall) -> Game {
+  claim result.register.is_empty() and result.landing is none
+
+  pupils = hall.pupils.map(it => Loose { piece: :pupil(it.pupil), body: it.body })
+  things = hall.things.map(it => Loose { piece: :thing(it.thing), body: it.body })
+  Game { wren: hall.start, loose: pupils + things, hall }
+}
+
+pub fn Game.is_won(self) -> Bool { @register.size == @hall.pupils.size }
+
+pub fn Game.has_rescued(self, pupil: Pupil) -> Bool {
+  @register.any(rescue => rescue.pupil == pupil)
+}
+
+pub fn Game.has_landed(self, piece: Piece) -> Bool {
+  @landing is some(landing) and landing.passengers.has(piece)
+}
+
+// The position in `loose` of what she'd take.
+pub fn Game.in_reach(self) -> Int? { loose.nearest_in_reach(@loose, @wren) }
+
+pub fn Game.flip(edit self) -> Event {
+  claim identical(self, Game { ..old self, arms: @arms })
+
+  @arms.flip()
+  :flipped
+}
+
+pub fn Game.grab(edit self) -> Event {
+  claim @register == old @register and @landing == old @landing
+
+  index = @in_reach() else return :nothing_in_reach
+  if @arms.is_full() { return :hands_full }
+  piece = @loose.remove(index).piece
+  @arms.add(piece)
+  :took(piece)
+}
+
+pub fn Game.let_go(edit self, slot: Int) -> Event {
+  require 0 <= slot < @arms.held.size
+  claim @register == old @register and @landing?.speed == old @landing?.speed
+  claim every piece: Piece {
+    if @has_landed(piece) { (old self).has_landed(piece) }
+  }
+
+  dropped = @arms.remove(slot)
+  if edit @landing is some(landing) { landing.passengers.retain(other => other != dropped) }
+  @loose.push(Loose { piece: dropped, body: @wren, ticks_out_of_reach: swapping_ticks })
+  :let_go(dropped)
+}
+
+pub fn Game.tick(edit self, heading: Heading) -> List<Event> {
+  // Nobody is struck off the register.
+  claim every rescue in old @register { @register.has(rescue) }
+
+  // Whoever joins it has landed in her arms, either before this tick or in it, at the speed that's
+  // written down.
+  claim every rescue in @register {
+    (old @register).has(rescue) or comes_down(old self, :pupil(rescue.pupil), rescue.landing_speed)
+  }
+
+  claim @register == old @register or @wren.footing == :floor
+
+  // A landing is never made up, and it never gains a passenger afterward.
+  claim if @landing is some(landing) {
+    every piece in landing.passengers { comes_down(old self, piece, landing.speed) }
+  }
+
+  // What moves her is the sum of what she holds.
+  claim if @wren.footing == :air { @wren.y == old @wren.y + old @wren.next_fall(@arms.pull) }
+
+  var events = List<Event>()
+  @ticks += 1
+  if @move_wren(heading) is some(impact) { events.push(@touch_down(impact)) }
+  if @seat_pupil() is some(pupil) { events.push(:seated(pupil)) }
+  loose.drift(edit @loose, @hall.room)
+  events
+}
+
+// Whether the piece has landed at this speed, or will have if the next tick ends on a floor.
+spec fn comes_down(game: Game, piece: Piece, speed: Int) -> Bool {
+  if game.landing is some(landing) {
+    return landing.speed == speed and landing.passengers.has(piece)
+  }
+
+  game.wren.footing != :floor
+    and game.arms.held.has(piece)
+    and speed == game.wren.next_fall(game.arms.pull)
+}
+
+// If she has just come down on a floor, this returns how fast.
+fn Game.move_wren(edit self, heading: Heading) -> Int? {
+  was_standing = @wren.footing == :floor
+  speed = @wren.next_fall(@arms.pull)
+  @wren.advance(@hall.room, @arms.pull, heading.sign * body.running_speed)
+  if @wren.footing != :floor { @landing = none }
+  if @wren.footing == :floor and not was_standing { speed } else { none }
+}
+
+fn Game.touch_down(edit self, impact: Int) -> Event {
+  proved require @wren.footing == :floor
+
+  if GentleSpeed.of(impact) is some(speed) {
+    @landing = Landing { speed, passengers: @arms.held }
+  } else if @arms.has_pupil() {
+    @bumps += 1
+    @shake_pupils_loose()
+    return :bumped(impact)
+  }
+
+  :landed(impact)
+}
+
+fn Game.shake_pupils_loose(edit self) {
+  claim not @arms.has_pupil()
+
+  while @arms.held.find_where(piece => piece.is_pupil()) is some(slot) {
+    // Each one bounces off in a different direction.
+    bouncing = Body { ..@wren, speed_x: (slot - 1) * body.running_speed, speed_y: -gentle_speed }
+    @loose.push(Loose {
+      piece: @arms.remove(slot),
+      body: bouncing,
+      ticks_out_of_reach: dizzy_ticks,
+      is_dizzy: true,
+    })
+  }
+}
+
+// Sets down a pupil who has landed gently, if she's standing at their own desk.
+fn Game.seat_pupil(edit self) -> Pupil? {
+  landing_speed = try @landing?.speed
+  desk = try @hall.desks.first_where(
+    it => it.area.overlaps(@wren.area()) and @has_landed(:pupil(it.owner))
+  )
+  seated = @arms.remove(try @arms.held.find(:pupil(desk.owner)))
+  if edit @landing is some(landing) { landing.passengers.retain(other => other != seated) }
+  @register.push(Rescue { pupil: desk.owner, landing_speed })
+  desk.owner
+}

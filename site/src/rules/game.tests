@@ -1,0 +1,143 @@
+import ./plan { read_hall }
+
+// Whatever is named in `overhead` is right above Wren, and the desks are off to her right.
+fn game_under(overhead: Str) -> Game {
+  Game(read_hall("""
+    ############
+    #{overhead.pad_end(10)}#
+    #..........#
+    #..........#
+    #..........#
+    #..........#
+    #..........#
+    #@.1..a..d.#
+    ############
+    """))
+}
+
+fn Game.run(edit self, heading: Heading, ticks: Int) -> List<Event> {
+  var events = List<Event>()
+  for _ in 0..ticks { events.append(@tick(heading)) }
+  events
+}
+
+// Leaves her on the ceiling, with her own weight pointing down again.
+fn Game.fetch_from_overhead(edit self) {
+  _ = @flip()
+  _ = @run(:still, 90)
+  _ = @grab()
+  _ = @flip()
+}
+
+test "a pupil who lands gently is rescued at their desk, and not before" {
+  var game = game_under("A")
+  game.fetch_from_overhead()
+  expect game.run(:still, 200) == [:landed(200)] and game.register.is_empty()
+  expect game.run(:right, 90) == [:seated(:ada)]
+  expect game.register == [Rescue { pupil: :ada, landing_speed: 200 }]
+  expect game.is_won() and game.arms.pull == 4
+}
+
+test "a hard landing shakes the pupil loose, and they can't be snatched back" {
+  var game = game_under("D")
+  game.fetch_from_overhead()
+  var events = List<Event>()
+  while events.is_empty() { events = game.tick(:still) }
+  expect events == [:bumped(300)] and game.bumps == 1
+  expect game.grab() == :nothing_in_reach
+  expect game.run(:right, 300).is_empty() and game.register.is_empty()
+  expect game.loose.last()?.body.footing == :ceiling
+}
+
+test "a flip just above the floor brakes a fall that would be too fast" {
+  var game = game_under("D")
+  game.fetch_from_overhead()
+  _ = game.run(:still, 60)
+  _ = game.flip()
+  _ = game.run(:still, 8)
+  _ = game.flip()
+  _ = game.run(:still, 60)
+  expect game.run(:right, 120) == [:seated(:dev)] and game.bumps == 0
+}
+
+test "a pupil is carried past a desk that isn't theirs" {
+  var game = game_under("DA")
+  game.fetch_from_overhead()
+  expect game.grab() == :took(:pupil(:ada))
+  _ = game.run(:still, 250)
+  expect game.run(:right, 60) == [:seated(:ada)]
+  expect game.run(:right, 60) == [:seated(:dev)]
+}
+
+test "a pupil who's taken while she stands on the floor still has to land" {
+  var game = Game(read_hall("""
+    #######
+    #A....#
+    #.....#
+    #@.a.1#
+    #######
+    """))
+  expect game.grab() == :took(:pupil(:ada))
+  expect game.run(:right, 20).is_empty()
+  _ = game.flip()
+  _ = game.run(:still, 5)
+  _ = game.flip()
+  expect game.run(:still, 90) is [:landed(_), :seated(:ada)]
+}
+
+test "a gentle landing on a shelf doesn't excuse a hard one below it" {
+  var game = Game(read_hall("""
+    ######
+    #D...#
+    #....#
+    #@...#
+    ##...#
+    #....#
+    #....#
+    #....#
+    #1..d#
+    ######
+    """))
+  game.fetch_from_overhead()
+  expect game.run(:still, 60) is [:landed(_)] and game.has_landed(:pupil(:dev))
+  expect game.run(:right, 200) == [:bumped(300)] and game.register.is_empty()
+}
+
+test "2.5 is gentle, and anything more isn't" {
+  var game = game_under("D")
+  game.arms.add(:pupil(:dev))
+  expect game.touch_down(250) == :landed(250)
+  expect game.touch_down(251) == :bumped(251)
+}
+
+test "she can't hold a fourth piece" {
+  var game = game_under("A!%*")
+  _ = game.flip()
+  _ = game.run(:still, 90)
+  for _ in 0..3 {
+    expect game.grab() is :took(_)
+    _ = game.run(:right, 10)
+  }
+
+  expect game.grab() == :hands_full and game.arms.pull == -4 - 2 - 1 - 2
+}
+
+type Input = flip | grab | let_go(u8) | run(Heading, u8)
+
+test "however she plays, nothing is lost or doubled" (inputs: List<Input>) {
+  var game = game_under("AD!")
+  for input in inputs {
+    match input {
+      :flip => _ = game.flip()
+      :grab => _ = game.grab()
+      :let_go(slot) => if not game.arms.held.is_empty() {
+        _ = game.let_go(slot % game.arms.held.size)
+      }
+      :run(heading, ticks) => _ = game.run(heading, ticks % 80)
+    }
+
+    seated = game.register.map(rescue => Piece.pupil(rescue.pupil))
+    everything = game.loose.map(it => it.piece) + game.arms.held + seated
+    expect everything.map(piece => piece.label()).sorted() == ["Ada", "Dev", "apple", "balloon"]
+  }
+}

@@ -1,0 +1,58 @@
+// The pupils and things that nobody is holding, each of which follows its own weight.
+import ./body { Body }
+import ./pieces { Piece }
+import ./room { Room }
+
+const reach = 1300
+const elbow_room = 2500
+const shuffling_speed = 60
+
+// A piece that has just left her arms can't be taken for `ticks_out_of_reach`. That lets her swap
+// it for its neighbor, which would otherwise never be the nearer one.
+pub data Loose { piece: Piece, body: Body, ticks_out_of_reach: Int = 0, is_dizzy: Bool = false }
+
+pub fn drift(edit all: List<Loose>, room: Room) {
+  for index in 0..all.size {
+    run = shuffle(all, index)
+    edit one = all[index]
+    one.body.advance(room, one.piece.weight(), run)
+    one.ticks_out_of_reach = max(0, one.ticks_out_of_reach - 1)
+    if one.ticks_out_of_reach == 0 { one.is_dizzy = false }
+  }
+}
+
+// Pieces that come to rest in a heap edge apart, so that each can be seen and picked out.
+fn shuffle(all: [Loose], index: Int) -> Int {
+  here = all[index].body
+  if here.footing == :air { return 0 }
+  var run = 0
+  for other_index, other in all {
+    if other_index == index or other.body.y != here.y { continue }
+    if (other.body.x - here.x).abs() >= elbow_room { continue }
+    run += if (other.body.x, other_index) < (here.x, index) {
+      shuffling_speed
+    } else {
+      -shuffling_speed
+    }
+  }
+
+  run
+}
+
+// The position of the nearest piece that someone could take from there.
+pub fn nearest_in_reach(all: [Loose], from: Body) -> Int? {
+  var nearest: Int? = none, least = Int.max_value()
+  for index, one in all {
+    if one.ticks_out_of_reach > 0 or not from.area().grown(reach).overlaps(one.body.area()) {
+      continue
+    }
+
+    distance = (one.body.x - from.x).abs() + (one.body.y - from.y).abs()
+    if distance < least {
+      nearest = index
+      least = distance
+    }
+  }
+
+  nearest
+}
