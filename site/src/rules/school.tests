@@ -1,0 +1,30 @@
+import ./body { ticks_a_second }
+import ./game { Game }
+import ./pieces { Pupil }
+
+fn played_through(lesson: Lesson) -> Game {
+  var played = Game(lesson.hall()), steps = lesson.route()
+  while not played.is_won() and played.ticks < lesson.bell_seconds * ticks_a_second {
+    _ = route.follow(edit steps, edit played)
+  }
+
+  played
+}
+
+test "each hall can be finished before the bell, without a bump" {
+  played = played_through(Lesson.all[each(0..9)])
+  expect played.is_won() and played.bumps == 0
+}
+
+test "every pupil of the class is stranded in just one hall" {
+  expect Lesson.all.flat_map(lesson => lesson.hall().pupils.map(it => it.pupil)) == Pupil.all
+}
+
+test "nobody and nothing starts inside a wall" {
+  for lesson in Lesson.all {
+    start = Game(lesson.hall())
+    for placed in start.loose.map(it => it.body) + [start.wren] {
+      expect not start.hall.room.walls.any(wall => wall.overlaps(placed.area()))
+    }
+  }
+}
