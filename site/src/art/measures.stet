@@ -1,0 +1,27 @@
+// The picture's units, and how a weight is written.
+import ../rules/body { Body }
+import ../rules/room
+
+pub const tile = 40
+pub const width = 24 * tile
+pub const height = 14 * tile
+
+pub fn pixels(distance: Int) -> F64 { F64(distance * tile) / F64(room.tile) }
+
+pub fn middle_x(placed: Body) -> F64 { pixels(placed.x + body.width / 2) }
+
+pub fn middle_y(placed: Body) -> F64 { pixels(placed.y + body.height / 2) }
+
+// Everything that moves is drawn around the origin, and this transform puts it in its place.
+pub fn placement(placed: Body) -> Text {
+  "translate({middle_x(placed).to_fixed(1)} {middle_y(placed).to_fixed(1)})"
+}
+
+pub fn signed(weight: Int) -> Text {
+  if weight > 0 { "+{weight}" } else if weight < 0 { "−{-weight}" } else { "0" }
+}
+
+// The class that colors a weight.
+pub fn direction(weight: Int) -> Literal {
+  if weight > 0 { "down" } else if weight < 0 { "up" } else { "level" }
+}

@@ -1,0 +1,50 @@
+/* The frame of the page. */
+
+body {
+  background: radial-gradient(ellipse at top, #33284f, var(--night) 70%) fixed var(--night);
+}
+
+.school {
+  /* The stage is as wide as it can be while the slate still fits under it. */
+  --stage-width: max(36rem, (100dvh - 15.5rem) * 24 / 14);
+  display: grid;
+  grid-template-columns: minmax(0, var(--stage-width)) 16.5rem;
+  justify-content: center;
+  align-content: start;
+  gap: 0.6rem 1rem;
+  min-height: 100dvh;
+  padding: 0.6rem 1rem;
+  color: var(--paper);
+  outline: none;
+}
+
+.school > header {
+  grid-column: 1 / -1;
+  display: flex;
+  flex-wrap: wrap;
+  align-items: center;
+  justify-content: space-between;
+  gap: 0.4rem 1rem;
+}
+
+h1 {
+  margin: 0;
+  font: italic 700 1.8rem/1.2 var(--font-heading);
+  color: var(--gold);
+}
+
+main {
+  display: grid;
+  grid-template-columns: minmax(0, 1fr);
+  align-content: start;
+  gap: 0.5rem;
+}
+
+.stage {
+  position: relative;
+  overflow: clip;
+  border-radius: 14px;
+  box-shadow: 0 0 0 2px #5b4c78, 0 12px 32px #0007;
+  outline: none;
+  user-select: none;
+}
