@@ -1,13 +1,31 @@
 // Down from the Ceiling, a game about adding up weights while falling in both directions.
 import ./art/scene { Scene }
-import ./rules/game { Game }
-import ./rules/school { Lesson }
+import ./controls { perform }
+import ./session
 
 view Page() {
-  <div class="school dark">
+  <div
+    id="school"
+    class="school dark"
+    tabindex="-1"
+    autofocus
+    on.keydown={controls.key_down(event)}
+    on.keyup={controls.key_up(event)}
+  >
     <header><h1>"Down from the Ceiling"</h1></header>
     <main>
-      <div class="stage"><Scene lesson={:form_room} played={Game(Lesson.form_room.hall())}/></div>
+      <Stage/>
     </main>
+  </div>
+}
+
+view Stage() {
+  <div class="stage">
+    <Scene lesson={session.lesson} played={session.played}/>
+    if session.phase == :paused {
+      <div class="banner">
+        "Paused" <button class="primary small" on.click={perform(:toggle_pause)}>"Carry on"</button>
+      </div>
+    }
   </div>
 }

@@ -1,4 +1,5 @@
-import test_tabs { css, open_tab }
+import test_tabs { css, open_tab, wait }
+import ./playing { flip_for, position, run, take_ada }
 
 with test_tabs
 
@@ -8,4 +9,66 @@ test "the first hall shows everyone where the plan has them, with their weights"
   expect tab.texts(css(".desk")) == ["Ada", "Bo", "Cleo"]
   expect tab.attribute(css("[data-piece=Ada]"), "transform") == "translate(260.0 72.0)"
   expect tab.attribute(css(".player"), "transform") == "translate(140.0 488.0)"
+}
+
+test "she runs at 240 a second while a key is held, and stops at a wall" {
+  tab = open_tab("/")
+  run(tab, each("right", "d"), 1s)
+  expect 370.0 < position(tab).0 < 385.0
+  run(tab, "left", 3s)
+  expect position(tab) == (54.0, 488.0)
+}
+
+test "a flip takes her to the ceiling, and another in midair brings her back" {
+  tab = open_tab("/")
+  flip_for(tab, 2s)
+  expect position(tab) == (140.0, 72.0) and tab.texts(css(".pull")) == ["−4"]
+  flip_for(tab, 500ms)
+  expect 100.0 < position(tab).1 < 400.0
+  flip_for(tab, 2s)
+  expect position(tab) == (140.0, 72.0)
+}
+
+test "holding Space flips her once, and Up never flips her down" {
+  tab = open_tab("/")
+  tab.key_down("space")
+  tab.key_repeat("space")
+  tab.key_up("space")
+  expect tab.texts(css(".pull")) == ["−4"]
+  tab.press("up")
+  expect tab.texts(css(".pull")) == ["−4"]
+  tab.press("down")
+  expect tab.texts(css(".pull")) == ["+4"]
+}
+
+test "she takes what's in reach, and letting go of nothing does nothing" {
+  tab = open_tab("/")
+  for key in ["e", "q", "3"] { tab.press(key) }
+  expect tab.texts(css(".pull")) == ["+4"]
+  take_ada(tab)
+  expect tab.texts(css(".pull")) == ["−6"] and tab.texts(css(".desk.wanted")) == ["Ada"]
+  tab.press("q")
+  expect tab.texts(css(".pull")) == ["−4"] and tab.count(css(".desk.wanted")) == 0
+}
+
+test "a pause stops her in midair, and forgets the keys that were held" {
+  tab = open_tab("/")
+  flip_for(tab, 500ms)
+  tab.key_down("right")
+  tab.press("p")
+  before = position(tab)
+  wait(5s)
+  expect position(tab) == before
+  tab.click("Carry on")
+  wait(2s)
+  expect position(tab) == (140.0, 72.0)
+}
+
+test "starting again puts everyone back" {
+  tab = open_tab("/")
+  take_ada(tab)
+  tab.press("r")
+  expect tab.count(css(".adrift")) == 3
+  tab.press("shift+r")
+  expect position(tab) == (140.0, 488.0) and tab.count(css(".adrift")) == 4
 }

@@ -1,9 +1,5 @@
 /* The frame of the page. */
 
-body {
-  background: radial-gradient(ellipse at top, #33284f, var(--night) 70%) fixed var(--night);
-}
-
 .school {
   /* The stage is as wide as it can be while the slate still fits under it. */
   --stage-width: max(36rem, (100dvh - 15.5rem) * 24 / 14);
@@ -14,6 +10,7 @@ body {
   gap: 0.6rem 1rem;
   min-height: 100dvh;
   padding: 0.6rem 1rem;
+  background: radial-gradient(ellipse at top, #33284f, var(--night) 70%);
   color: var(--paper);
   outline: none;
 }
@@ -47,4 +44,19 @@ main {
   box-shadow: 0 0 0 2px #5b4c78, 0 12px 32px #0007;
   outline: none;
   user-select: none;
+}
+
+.banner {
+  position: absolute;
+  top: 0;
+  left: 50%;
+  translate: -50%;
+  display: flex;
+  align-items: center;
+  gap: 0.8rem;
+  padding: 0.25rem 0.4rem 0.3rem 1rem;
+  border-radius: 0 0 12px 12px;
+  background: var(--night);
+  font-weight: 700;
+  white-space: nowrap;
 }

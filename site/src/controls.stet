@@ -1,0 +1,73 @@
+// What the keys and buttons do.
+import widgets/shortcuts { Command }
+import ./rules/game { Heading }
+import ./rules/school { Lesson }
+import ./session
+
+pub type Action =
+  | flip
+  | pull_up
+  | pull_down
+  | grab
+  | let_go_of_last
+  | let_go(slot: Int)
+  | toggle_pause
+  | restart
+  | enter(Lesson)
+
+pub const commands: List<Command<Action>> = [
+  Command { id: :flip, label: "Flip your own weight", keys: "space" },
+  Command { id: :pull_up, label: "Point it up", keys: "up" },
+  Command { id: :pull_down, label: "Point it down", keys: "down" },
+  Command { id: :grab, label: "Take hold", keys: "e" },
+  Command { id: :let_go_of_last, label: "Let go of the latest", keys: "q" },
+  Command { id: :let_go(0), label: "Let go of the first", keys: "1" },
+  Command { id: :let_go(1), label: "Let go of the second", keys: "2" },
+  Command { id: :let_go(2), label: "Let go of the third", keys: "3" },
+  Command { id: :toggle_pause, label: "Pause", keys: "p" },
+  // R by itself is too near E.
+  Command { id: :restart, label: "Start the hall again", keys: "shift+r" },
+]
+
+table heading_of(key: Str) -> Heading {
+  "arrowleft" or "a"  => :left
+  "arrowright" or "d" => :right
+  else                => :still
+}
+
+var listener = shortcuts.Listener()
+
+pub fn key_down(event: KeyEvent) {
+  // Space still presses a button that someone has tabbed to.
+  if event.key == " " and not event.target_is_self { return }
+
+  key = event.key.lower_ascii()
+  if heading_of(key) != :still and not (event.ctrl or event.alt or event.meta) {
+    event.prevent_default()
+    session.start_running(key, heading_of(key))
+    return_focus()
+  } else if @listener.press(event, commands) is some(chosen) and not event.repeat {
+    perform(chosen)
+  }
+}
+
+pub fn key_up(event: KeyEvent) { session.stop_running(event.key.lower_ascii()) }
+
+pub fn perform(chosen: Action) {
+  match chosen {
+    :flip => session.flip()
+    :pull_up => if session.played.arms.own > 0 { session.flip() }
+    :pull_down => if session.played.arms.own < 0 { session.flip() }
+    :grab => session.grab()
+    :let_go_of_last => session.let_go(session.played.arms.held.size - 1)
+    :let_go(slot) => session.let_go(slot)
+    :toggle_pause => if session.phase == :paused { session.resume() } else { session.pause() }
+    :restart => session.enter(session.lesson)
+    :enter(lesson) => session.enter(lesson)
+  }
+
+  return_focus()
+}
+
+// If a button kept the focus, the next Space would press it again, and wouldn't flip her.
+pub fn return_focus() { Window.focus("school") }

@@ -1,0 +1,30 @@
+// Steps that the page's tests share.
+import test_tabs { BrowserTab, css, wait }
+
+pub fn run(tab: BrowserTab, key: Str, time: Duration) {
+  tab.key_down(key)
+  wait(time)
+  tab.key_up(key)
+  wait(300ms)
+}
+
+pub fn flip_for(tab: BrowserTab, time: Duration) {
+  tab.press("space")
+  wait(time)
+}
+
+// Where Wren's middle is drawn.
+pub fn position(tab: BrowserTab) -> (F64, F64) {
+  transform = tab.attribute(css(".player"), "transform") else panic("she has no place")
+  numbers = transform["translate(".size..transform.size - 1].split(' ')
+    .list()
+    .filter_map(it => it.to_float())
+  (numbers[0], numbers[1])
+}
+
+// From the start of the form room, this leaves her on the ceiling, holding Ada.
+pub fn take_ada(tab: BrowserTab) {
+  run(tab, "right", 500ms)
+  flip_for(tab, 2s)
+  tab.press("e")
+}

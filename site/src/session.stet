@@ -1,0 +1,91 @@
+// The game that's on the screen, and the clock that drives it.
+import ./rules/body { ticks_a_second }
+import ./rules/game { Event, Game, Heading }
+import ./rules/school { Lesson }
+
+const tick_ms = 1000.0 / F64(ticks_a_second)
+const longest_frame_ms = 100.0
+
+pub type Phase = ready | playing | paused | won
+
+pub var lesson = Lesson.form_room
+pub var played = Game(@lesson.hall())
+pub var phase = Phase.ready
+
+// Each key or button that's being held, and the way that it runs. The latest one wins.
+var steering = Map<Text, Heading>()
+
+pub fn enter(chosen: Lesson) {
+  @lesson = chosen
+  @played = Game(chosen.hall())
+  @phase = :ready
+  @steering = Map()
+}
+
+pub fn pause() {
+  if @phase == :playing { @phase = :paused }
+  @steering = Map()
+}
+
+pub fn resume() {
+  if @phase == :paused { @phase = :playing }
+}
+
+// Any move starts the clock. This returns false if the player can't move just now.
+fn begin_move() -> Bool {
+  if @phase == :won { return false }
+  @phase = :playing
+  true
+}
+
+pub fn start_running(control: Str, heading: Heading) {
+  if begin_move() { @steering[control] = heading }
+}
+
+pub fn stop_running(control: Str) { @steering.retain((held, _) => held != control) }
+
+pub fn flip() {
+  if begin_move() { notice(@played.flip()) }
+}
+
+pub fn grab() {
+  if begin_move() { notice(@played.grab()) }
+}
+
+pub fn let_go(slot: Int) {
+  if 0 <= slot < @played.arms.held.size and begin_move() { notice(@played.let_go(slot)) }
+}
+
+fn notice(event: Event) {
+  if event is :seated(_) and @played.is_won() { @phase = :won }
+}
+
+fn tick() {
+  for event in @played.tick(@steering.values().last() else :still) { notice(event) }
+}
+
+task keep_time {
+  run while @phase == :playing
+
+  // Starting half a tick in credit keeps a 60 Hz screen's jitter from skipping and doubling ticks.
+  var owed_ms = tick_ms / 2.0
+  var last_frame = await Window.next_frame()
+  loop {
+    now = await Window.next_frame()
+    owed_ms += min(now - last_frame, longest_frame_ms)
+    last_frame = now
+    while owed_ms >= tick_ms and @phase == :playing {
+      owed_ms -= tick_ms
+      tick()
+    }
+  }
+}
+
+// A key that's let go in another window is never reported, and nobody should fall while you're
+// away.
+task pause_when_left {
+  loop {
+    await Window.wait_for(["blur"])
+    pause()
+  }
+}
