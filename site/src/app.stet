@@ -1,6 +1,8 @@
 // Down from the Ceiling, a game about adding up weights while falling in both directions.
 import ./art/scene { Scene }
+import ./coach
 import ./controls { perform }
+import ./panels/slate { Slate }
 import ./session
 
 view Page() {
@@ -15,6 +17,8 @@ view Page() {
     <header><h1>"Down from the Ceiling"</h1></header>
     <main>
       <Stage/>
+      <p class="coach" role="status">{session.remark else coach.advice(session.played)}</p>
+      <Slate arms={session.played.arms} speed={session.played.wren.speed_y}/>
     </main>
   </div>
 }

@@ -1,4 +1,5 @@
 // The game that's on the screen, and the clock that drives it.
+import ./coach
 import ./rules/body { ticks_a_second }
 import ./rules/game { Event, Game, Heading }
 import ./rules/school { Lesson }
@@ -11,6 +12,7 @@ pub type Phase = ready | playing | paused | won
 pub var lesson = Lesson.form_room
 pub var played = Game(@lesson.hall())
 pub var phase = Phase.ready
+pub var remark: Text? = none
 
 // Each key or button that's being held, and the way that it runs. The latest one wins.
 var steering = Map<Text, Heading>()
@@ -19,6 +21,7 @@ pub fn enter(chosen: Lesson) {
   @lesson = chosen
   @played = Game(chosen.hall())
   @phase = :ready
+  @remark = none
   @steering = Map()
 }
 
@@ -56,7 +59,17 @@ pub fn let_go(slot: Int) {
   if 0 <= slot < @played.arms.held.size and begin_move() { notice(@played.let_go(slot)) }
 }
 
+action say_briefly(words: Text) {
+  restart if running
+
+  @remark = words
+  await sleep(3s)
+  @remark = none
+}
+
 fn notice(event: Event) {
+  if event is :took(_) { @remark = none }
+  if coach.remark(event) is some(words) { say_briefly(words) }
   if event is :seated(_) and @played.is_won() { @phase = :won }
 }
 

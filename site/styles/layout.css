@@ -60,3 +60,12 @@ main {
   font-weight: 700;
   white-space: nowrap;
 }
+
+.coach {
+  display: grid;
+  place-items: center;
+  min-height: 1.5rem;
+  margin: 0;
+  font: italic 1.15rem/1.2 var(--font-heading);
+  text-align: center;
+}

@@ -1,7 +1,8 @@
 // The parts of a hall that the rules know about: its walls, gates, breezes and desks.
 import ../rules/hall { Desk }
 import ../rules/room { Area, Gate, Latch }
-import ./measures { direction, pixels, signed }
+import ../wording { signed }
+import ./measures { direction, pixels }
 import ./people { Classmate }
 
 fn outline(area: Area) -> Text {

@@ -1,4 +1,4 @@
-// The picture's units, and how a weight is written.
+// The picture's units.
 import ../rules/body { Body }
 import ../rules/room
 
@@ -15,10 +15,6 @@ pub fn middle_y(placed: Body) -> F64 { pixels(placed.y + body.height / 2) }
 // Everything that moves is drawn around the origin, and this transform puts it in its place.
 pub fn placement(placed: Body) -> Text {
   "translate({middle_x(placed).to_fixed(1)} {middle_y(placed).to_fixed(1)})"
-}
-
-pub fn signed(weight: Int) -> Text {
-  if weight > 0 { "+{weight}" } else if weight < 0 { "−{-weight}" } else { "0" }
 }
 
 // The class that colors a weight.

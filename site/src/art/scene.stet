@@ -4,8 +4,9 @@ import ../rules/loose { Loose }
 import ../rules/pieces { Piece }
 import ../rules/room { Gate }
 import ../rules/school { Lesson }
+import ../wording { signed }
 import ./building { Breeze, Gateway, SchoolDesk, Walls }
-import ./measures { direction, placement, signed }
+import ./measures { direction, placement }
 import ./people { Classmate, Mood, Wren }
 import ./things { Object }
 

@@ -1,0 +1,65 @@
+// The line of advice under the stage.
+import ./rules/arms { most_held, own_weight }
+import ./rules/game { Event, Game, gentle_speed }
+import ./rules/body { speed_per_pull }
+import ./rules/pieces { Piece }
+import ./wording { signed }
+
+// What to say about something that has just happened, if it needs any words.
+pub fn remark(event: Event) -> Text? {
+  match event {
+    :bumped(speed) => "Bump! You landed at {wording.speed(speed)}, and gentle is {wording.speed(gentle_speed)} or less."
+    :seated(pupil) => "{pupil.label} is marked present."
+    :hands_full => "You can only hold {most_held} at once. Let go of something first."
+    :nothing_in_reach => "There's nothing within reach."
+    else => none
+  }
+}
+
+pub fn advice(played: Game) -> Text {
+  pupils = played.arms.held.filter(piece => piece.is_pupil())
+  if pupils.first_where(piece => played.has_landed(piece)) is some(landed) {
+    return "That was gentle. Now take {landed.label()} to their desk."
+  }
+
+  if played.in_reach() is some(index) and not played.arms.is_full() {
+    near = played.loose[index].piece
+    name = if near.is_pupil() { near.label() } else { "the {near.label()}" }
+    return "Take {name}, and your pull will be {signed(played.arms.pull + near.weight())}."
+  }
+
+  if pupils.first() is some(pupil) { coming_down(played, pupil) } else { going_up(played) }
+}
+
+fn load(played: Game) -> Int { played.arms.pull - played.arms.own }
+
+fn going_up(played: Game) -> Text {
+  if load(played) >= own_weight {
+    return "That's too heavy to lift without something that pulls up."
+  }
+
+  if played.arms.own > 0 {
+    "Flip, and you'll fall up toward your classmates."
+  } else {
+    "Run along the ceiling to a classmate."
+  }
+}
+
+fn coming_down(played: Game, pupil: Piece) -> Text {
+  strongest = load(played) + own_weight
+  if strongest < 0 {
+    return "To bring {pupil.label()} down, you'll need another {signed(1 - strongest)}."
+  }
+
+  if played.wren.footing == :floor {
+    return "{pupil.label()} still needs a gentle landing. Leave the floor, and come down again."
+  }
+
+  if played.arms.own < 0 { return "Flip, and your pull will be {signed(strongest)}." }
+  if strongest == 0 {
+    return "Weightless! You can drift sideways, but you'll need more weight to sink."
+  }
+
+  if strongest * speed_per_pull <= gentle_speed { return "Just right. Float down to the floor." }
+  "A long fall at {signed(strongest)} lands too hard. Get lighter, or flip for a moment to brake."
+}

@@ -1,0 +1,66 @@
+// The slate under the stage, which does Wren's sum and shows how fast she's falling.
+import ../art/measures { direction }
+import ../art/people { Wren }
+import ../art/scene { Figure }
+import ../controls { perform }
+import ../rules/arms { Arms, most_held }
+import ../rules/game { gentle_speed }
+import ../wording { signed }
+
+const fastest_shown = 800
+
+pub view Slate(arms: Arms, speed: Int) {
+  <section class="slate" aria-label="Wren's pull">
+    <Term
+      label="Wren"
+      weight={arms.own}
+      aria-label="Flip Wren, {signed(arms.own)}"
+      on.click={perform(:flip)}
+    >
+      <g class="wren inked" class.flipped={arms.own < 0}><Wren/></g>
+    </Term>
+    for slot in 0..most_held {
+      if arms.held.get(slot) is some(piece) {
+        <Term
+          label={piece.label()}
+          weight={piece.weight()}
+          shortcut={slot + 1}
+          aria-label="Let go of {piece.label()}, {signed(piece.weight())}"
+          on.click={perform(:let_go(slot))}
+        >
+          <Figure piece={piece} mood={:happy}/>
+        </Term>
+      } else {
+        <div class="free">"free"</div>
+      }
+    }
+    <div class="total {direction(arms.pull)}">
+      <small>"pull"</small><b>"= {signed(arms.pull)}"</b>
+    </div>
+    <Speedometer speed={speed}/>
+  </section>
+}
+
+view Term(label: Str, weight: Int, shortcut: Int? = none, children: view(), ...button) {
+  <button class="term plain {direction(weight)}" ...>
+    <svg viewBox="-26 -37 52 74" aria-hidden="true">children()</svg>
+    <span><small>{label}</small><b>{signed(weight)}</b></span>
+    if shortcut is some(number) { <kbd>{number}</kbd> }
+  </button>
+}
+
+view Speedometer(speed: Int) {
+  live motion = if speed > 0 { "falling" } else if speed < 0 { "rising" } else { "still" }
+
+  <div class="speedometer" class.fast={speed > gentle_speed}>
+    <p>"{@motion} " <b>{wording.speed(speed)}</b></p>
+    <div class="track" style.background-size="{percent(gentle_speed)}% 100%">
+      <div class="needle" style.left="{percent(speed)}%"></div>
+    </div>
+    <small>"gentle up to {wording.speed(gentle_speed)}"</small>
+  </div>
+}
+
+fn percent(speed: Int) -> F64 {
+  F64(speed.clamp(0, fastest_shown) * 100) / F64(fastest_shown)
+}

@@ -1,0 +1,35 @@
+import test_tabs { css, open_tab, role, wait }
+import ../playing { flip_for, take_ada }
+
+with test_tabs
+
+test "the slate shows each weight and their sum" {
+  tab = open_tab("/")
+  expect tab.texts(css(".term span, .total")) == ["Wren +4", "pull = +4"]
+  take_ada(tab)
+  expect tab.texts(css(".term span, .total")) == ["Wren −4", "Ada −2", "pull = −6"]
+  tab.click("Flip Wren, −4")
+  expect tab.texts(css(".term span, .total")) == ["Wren +4", "Ada −2", "pull = +2"]
+  tab.click("Let go of Ada, −2")
+  expect tab.texts(css(".term span, .total")) == ["Wren +4", "pull = +4"]
+}
+
+test "the speedometer follows her fall" {
+  tab = open_tab("/")
+  take_ada(tab)
+  expect tab.texts(css(".speedometer p")) == ["still 0.0"]
+  flip_for(tab, 1500ms)
+  expect tab.texts(css(".speedometer:not(.fast) p")) == ["falling 2.0"]
+  expect tab.attribute(css(".needle"), "style")?.contains("25%") == true
+  tab.press("1")
+  wait(400ms)
+  expect tab.count(css(".speedometer.fast")) == 1
+}
+
+test "a remark gives way to advice again" {
+  tab = open_tab("/")
+  tab.press("e")
+  expect tab.texts(css(".coach")) == ["There's nothing within reach."]
+  wait(4s)
+  expect tab.texts(css(".coach")) == ["Flip, and you'll fall up toward your classmates."]
+}
