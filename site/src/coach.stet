@@ -17,6 +17,10 @@ pub fn remark(event: Event) -> Text? {
 }
 
 pub fn advice(played: Game) -> Text {
+  if played.is_won() {
+    return "Everyone here is down. Choose another hall from the register."
+  }
+
   pupils = played.arms.held.filter(piece => piece.is_pupil())
   if pupils.first_where(piece => played.has_landed(piece)) is some(landed) {
     return "That was gentle. Now take {landed.label()} to their desk."

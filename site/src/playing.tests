@@ -28,3 +28,23 @@ pub fn take_ada(tab: BrowserTab) {
   flip_for(tab, 2s)
   tab.press("e")
 }
+
+pub fn rescue_ada(tab: BrowserTab) {
+  take_ada(tab)
+  flip_for(tab, 4s)
+  run(tab, "right", 350ms)
+}
+
+pub fn finish_form_room(tab: BrowserTab) {
+  rescue_ada(tab)
+  run(tab, "right", 1s)
+  flip_for(tab, 2s)
+  tab.press("e")
+  flip_for(tab, 6s)
+  run(tab, "left", 350ms)
+  run(tab, "right", 1500ms)
+  flip_for(tab, 2s)
+  tab.press("e")
+  flip_for(tab, 3s)
+  run(tab, "left", 800ms)
+}

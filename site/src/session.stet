@@ -1,7 +1,10 @@
 // The game that's on the screen, and the clock that drives it.
+import storage
 import ./coach
 import ./rules/body { ticks_a_second }
 import ./rules/game { Event, Game, Heading }
+import ./rules/pieces { Pupil }
+import ./rules/report { Mark, Report }
 import ./rules/school { Lesson }
 
 const tick_ms = 1000.0 / F64(ticks_a_second)
@@ -9,10 +12,29 @@ const longest_frame_ms = 100.0
 
 pub type Phase = ready | playing | paused | won
 
-pub var lesson = Lesson.form_room
+live saved = storage.slot("report", Report {})
+pub live report = @saved.value
+
+pub var lesson: Lesson = @report.first_unfinished() else :form_room
 pub var played = Game(@lesson.hall())
 pub var phase = Phase.ready
 pub var remark: Text? = none
+pub var shows_result = false
+
+pub live mark = Mark { lesson: @lesson, ticks: @played.ticks, bumps: @played.bumps }
+live rescued = @played.register.map(rescue => rescue.pupil)
+pub live present = Lesson.all.flat_map(other => present_in(other))
+
+// The pupils of the hall that's being played count only once this attempt has rescued them.
+fn present_in(other: Lesson) -> List<Pupil> {
+  if other == @lesson {
+    @rescued
+  } else if @report.mark_for(other) is none {
+    []
+  } else {
+    other.pupils()
+  }
+}
 
 // Each key or button that's being held, and the way that it runs. The latest one wins.
 var steering = Map<Text, Heading>()
@@ -21,6 +43,8 @@ pub fn enter(chosen: Lesson) {
   @lesson = chosen
   @played = Game(chosen.hall())
   @phase = :ready
+  celebrate.stop()
+  @shows_result = false
   @remark = none
   @steering = Map()
 }
@@ -70,8 +94,21 @@ action say_briefly(words: Text) {
 fn notice(event: Event) {
   if event is :took(_) { @remark = none }
   if coach.remark(event) is some(words) { say_briefly(words) }
-  if event is :seated(_) and @played.is_won() { @phase = :won }
+  if event is :seated(_) and @played.is_won() { celebrate() }
 }
+
+// The card waits a moment, so that the last pupil is seen to sit down.
+action celebrate() {
+  restart if running
+
+  @phase = :won
+  earned = @mark
+  @saved.change(it => it.add(earned))
+  await sleep(1s)
+  @shows_result = true
+}
+
+pub fn close_result() { @shows_result = false }
 
 fn tick() {
   for event in @played.tick(@steering.values().last() else :still) { notice(event) }

@@ -69,3 +69,20 @@ main {
   font: italic 1.15rem/1.2 var(--font-heading);
   text-align: center;
 }
+
+/* This lies over the row of stone under the floor, which is one of the hall's 14 rows. */
+.caption {
+  position: absolute;
+  inset: auto 4% 0;
+  display: flex;
+  align-items: center;
+  gap: 1.2rem;
+  height: calc(100% / 14);
+  font-size: 0.9rem;
+  font-variant-numeric: tabular-nums;
+  white-space: nowrap;
+}
+
+.caption h2 { flex: 1; margin: 0; font: 700 1.2em var(--font-heading); letter-spacing: 0.02em }
+.caption p { display: flex; align-items: center; gap: 0.35rem; margin: 0 }
+.caption .late { color: #ff9a90 }

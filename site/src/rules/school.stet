@@ -1,6 +1,8 @@
 // The school's timetable, which has a lesson in each hall.
+import json { Json }
 import ./hall { Hall }
 import ./halls
+import ./pieces { Pupil }
 import ./route { Step, read_route }
 
 // Finishing within `bell_seconds` earns a star.
@@ -15,6 +17,8 @@ pub table Lesson | title: Str        | bell_seconds: Int {
   laboratory     | "The Laboratory"  | 50
   observatory    | "The Observatory" | 110
 }
+
+pub Lesson is Json
 
 pub fn Lesson.number(self) -> Int { Int(self) + 1 }
 
@@ -33,6 +37,8 @@ pub fn Lesson.hall(self) -> Hall {
     :observatory => halls.observatory
   }
 }
+
+pub fn Lesson.pupils(self) -> List<Pupil> { @hall().pupils.map(stranded => stranded.pupil) }
 
 pub fn Lesson.route(self) -> List<Step> { routes[Int(self)] }
 

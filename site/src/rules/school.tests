@@ -17,7 +17,7 @@ test "each hall can be finished before the bell, without a bump" {
 }
 
 test "every pupil of the class is stranded in just one hall" {
-  expect Lesson.all.flat_map(lesson => lesson.hall().pupils.map(it => it.pupil)) == Pupil.all
+  expect Lesson.all.flat_map(lesson => lesson.pupils()) == Pupil.all
 }
 
 test "nobody and nothing starts inside a wall" {

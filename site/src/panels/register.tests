@@ -1,0 +1,86 @@
+import json
+import test_tabs { css, open_blank_tab, open_tab, role, wait }
+import ../playing { finish_form_room, flip_for, rescue_ada, run }
+import ../rules/report { Mark }
+
+with test_tabs
+
+test "a pupil is ticked off when they're set down at their desk" {
+  tab = open_tab("/")
+  expect tab.texts(css(".attendance")) == ["0 of 26 present"]
+  rescue_ada(tab)
+  expect tab.texts(css(".attendance, .name.present")) == ["1 of 26 present", "Ada"]
+  expect tab.texts(css(".desk.taken")) == ["Ada"]
+}
+
+test "a hard landing right at the desk is a bump, and not a rescue" {
+  tab = open_tab("/")
+  tab.click(css(".entry-music_room"))
+  run(tab, "right", 350ms)
+  flip_for(tab, 2s)
+  tab.press("e")
+  flip_for(tab, 900ms)
+  run(tab, "right", 500ms)
+  wait(1s)
+  expect tab.texts(css(".coach")) == ["Bump! You landed at 3.0, and gentle is 2.5 or less."]
+  expect tab.texts(css(".bumps, .attendance")) == ["1 bump", "0 of 26 present"]
+}
+
+test "a finished hall earns its stars, and they're still there after a reload" {
+  tab = open_tab("/")
+  finish_form_room(tab)
+  wait(2s)
+  expect tab.texts(css("dialog li")) == [
+    "★ Everyone is at their desk",
+    "★ Not a single bump",
+    "★ Done in 0:24, with the bell at 0:45",
+  ]
+  tab.click("Next: The Music Room")
+  tab.press("space")
+  expect tab.texts(css(".pull")) == ["−4"]
+  tab.reload()
+  expect tab.texts(css(".caption h2")) == ["2. The Music Room"]
+  expect tab.texts(css(".name.present")) == ["Ada", "Bo", "Cleo"]
+  expect tab.name_of(css(".entry-form_room .stars")) == "3 stars"
+}
+
+test "the clock waits for the first move, and missing the bell costs a star" {
+  tab = open_tab("/")
+  wait(1m)
+  expect tab.texts(role(:timer)) == ["0:00 / 0:45"]
+  tab.press("e")
+  wait(30s)
+  finish_form_room(tab)
+  wait(2s)
+  expect tab.texts(css("dialog li:not(.earned)")) == ["☆ Done in 0:54, with the bell at 0:45"]
+  tab.click("Play this hall again")
+  expect tab.texts(css(".attendance")) == ["0 of 26 present"]
+  expect tab.name_of(css(".entry-form_room .stars")) == "2 stars"
+}
+
+test "leaving just after the last rescue keeps the stars, and shows no card in the next hall" {
+  tab = open_tab("/")
+  finish_form_room(tab)
+  tab.click(css(".entry-library"))
+  wait(2s)
+  expect tab.count(css("dialog")) == 0 and tab.texts(css(".attendance")) == ["3 of 26 present"]
+}
+
+test "a report that can't be read starts the school afresh" {
+  tab = open_blank_tab()
+  tab.store(:local, "report", "the cat ate it")
+  tab.visit("/")
+  expect tab.texts(css(".caption h2, .attendance")) == ["1. The Form Room", "0 of 26 present"]
+}
+
+test "finishing the last unfinished hall brings the whole class down" {
+  marks = Lesson.all[1..].map(lesson => Mark { lesson, ticks: 60, bumps: 1 })
+  tab = open_blank_tab()
+  tab.store(:local, "report", json.encode(Report { marks }))
+  tab.visit("/")
+  finish_form_room(tab)
+  wait(2s)
+  expect tab.is_visible("The whole class is down!") and tab.count(css(".photograph svg")) == 26
+  tab.click("Class dismissed")
+  expect tab.texts(css(".attendance")) == ["26 of 26 present"]
+}
