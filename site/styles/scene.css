@@ -4,8 +4,26 @@
   display: block;
   width: 100%;
   height: auto;
-  background: #f3dfb4;
+  background: var(--wall);
 }
+
+.hall-form_room { --wall: #f3dfb4; --panel: #d9b380 }
+.hall-music_room { --wall: #f2d2cc; --panel: #d3a09b }
+.hall-library { --wall: #d3dfbd; --panel: #a9b98e }
+.hall-cloister { --wall: #b4d3e2; --panel: #94b3c4 }
+.hall-gymnasium { --wall: #f5e6a8; --panel: #a5c7b4 }
+.hall-kitchen { --wall: #f5d5b0; --panel: #d6a582 }
+.hall-belfry { --wall: #d9cde8; --panel: #b1a1c9 }
+.hall-laboratory { --wall: #c3e5da; --panel: #92c2b5 }
+.hall-observatory { --wall: #9097cc; --panel: #7a7fb5; --sky: #1d2060 }
+
+.paneling { fill: var(--panel) }
+.sky { fill: var(--sky, #6cbcf0) }
+.cog { animation: tumble 60s linear infinite }
+
+.blackboard rect { fill: #3d6158; stroke: #b8844f; stroke-width: 6 }
+.scene .blackboard text { fill: #f4f7ee; font: italic 19px var(--font-heading) }
+.scene .blackboard .heading { fill: #ffe39a; font-size: 23px; font-weight: 700 }
 
 .scene text {
   text-anchor: middle;

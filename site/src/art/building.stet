@@ -78,7 +78,7 @@ pub view SchoolDesk(desk: Desk, is_taken: Bool, is_wanted: Bool) {
     class="desk"
     class.wanted={is_wanted}
     class.taken={is_taken}
-    transform="translate({pixels(desk.area.left) + 20.0} {pixels(desk.area.bottom)})"
+    transform="translate({pixels(desk.area.left + desk.area.right) / 2.0} {pixels(desk.area.bottom)})"
   >
     <g class="inked">
       <rect x="-14" y="-50" width="28" height="22" rx="6" fill="#8a5633"/>

@@ -22,14 +22,23 @@ const jumpers: List<Literal> = [
   "#3f7fc4", "#3d9970", "#8b62c4", "#d9822b", "#d4608f", "#2b9aa8", "#7a9a3a",
 ]
 
-// The lists' sizes share no factor, so no two pupils look alike.
+table hairdo_of(pupil: Pupil) -> Hairdo {
+  :ada or :effie or :nia or :zelda           => :bunches
+  :bo or :finn or :magnus or :wilf           => :tuft
+  :cleo or :jun or :quinn or :vera or :xia   => :bob
+  :imani or :kofi or :otto or :sami          => :curls
+  :greta or :lola or :priya or :rosa or :uma => :long
+  else                                       => :parted
+}
+
+// Five complexions and seven jumpers make 35 pairs, so no two pupils look alike.
 fn look_of(pupil: Pupil) -> Look {
   number = Int(pupil)
   Look {
     skin: skins[number % skins.size],
     hair: hairs[number % hairs.size],
     jumper: jumpers[number % jumpers.size],
-    hairdo: Hairdo.all[number % Hairdo.all.size],
+    hairdo: hairdo_of(pupil),
   }
 }
 

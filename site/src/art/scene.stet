@@ -5,6 +5,7 @@ import ../rules/pieces { Piece }
 import ../rules/room { Gate }
 import ../rules/school { Lesson }
 import ../wording { signed }
+import ./backdrop { Backdrop, chalked_in }
 import ./building { Breeze, Gateway, SchoolDesk, Walls }
 import ./measures { direction, placement }
 import ./people { Classmate, Mood, Wren }
@@ -21,7 +22,7 @@ pub view Scene(lesson: Lesson, played: Game) {
     class="scene hall-{lesson.name}"
     viewBox="0 0 {measures.width} {measures.height}"
     role="img"
-    aria-label={lesson.title}
+    aria-label="{lesson.title}. The blackboard says: {chalked_in(lesson)}"
   >
     <Building lesson={lesson}/>
     for i, gate in played.hall.room.gates key i {
@@ -43,6 +44,7 @@ pub view Scene(lesson: Lesson, played: Game) {
 view Building(lesson: Lesson) {
   live room = lesson.hall().room
 
+  <Backdrop lesson={lesson}/>
   for i, area in @room.breezes key i { <Breeze area={area}/> }
   <Walls walls={@room.walls}/>
 }

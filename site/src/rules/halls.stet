@@ -144,7 +144,7 @@ pub const laboratory = read_hall(
     #.....#.....#.....#....#
     #.....#.....:.....#....#
     #.....#.....:.....#....#
-    #@.4.1#.5.2.:..6..#.t.u#
+    #@.4.1#.5.2.:..6..#ttuu#
     ########################
     """,
   latches: [('|', :window(-5)), (':', :window(1)), ('/', :window(-3))],
