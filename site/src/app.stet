@@ -1,8 +1,11 @@
 // Down from the Ceiling, a game about adding up weights while falling in both directions.
 import icons { Icon }
+import ./art/measures
 import ./art/scene { Scene }
 import ./coach
 import ./controls { perform }
+import ./panels/help { Help }
+import ./panels/pad { Pad }
 import ./panels/register { Register }
 import ./panels/result { ResultCard }
 import ./panels/slate { Slate }
@@ -19,11 +22,12 @@ view Page() {
     on.keydown={controls.key_down(event)}
     on.keyup={controls.key_up(event)}
   >
-    <header><h1>"Down from the Ceiling"</h1></header>
+    <header><h1>"Down from the Ceiling"</h1><Toolbar/></header>
     <main>
       <Stage/>
       <p class="coach" role="status">{session.remark else coach.advice(session.played)}</p>
       <Slate arms={session.played.arms} speed={session.played.wren.speed_y}/>
+      <Pad can_take={session.played.in_reach() is not none and not session.played.arms.is_full()}/>
     </main>
     <Register current={session.lesson} present={session.present} report={session.report}/>
     if session.shows_result {
@@ -37,9 +41,39 @@ view Page() {
   </div>
 }
 
+view Toolbar() {
+  var shows_help = false
+
+  fn open_help() {
+    session.pause()
+
+    @shows_help = true
+  }
+
+  fn close_help() {
+    @shows_help = false
+    controls.return_focus()
+  }
+
+  <div class="toolbar">
+    <button class="ghost" on.click={perform(:restart)}>
+      <Icon name={icons.rotate_ccw}/>"Start again"
+    </button>
+    <button class="ghost" on.click={open_help()}><Icon name={icons.book_open}/>"Help"</button>
+  </div>
+  if @shows_help { <Help on.close={close_help()}/> }
+}
+
 view Stage() {
+  live across = measures.middle_x(session.played.wren) / F64(measures.width)
+
   <div class="stage">
-    <Scene lesson={session.lesson} played={session.played}/>
+    <div
+      class="camera"
+      style.translate="clamp(var(--pan-limit), var(--pan-start) - {@across * 100.0}%, 0%)"
+    >
+      <Scene lesson={session.lesson} played={session.played}/>
+    </div>
     <div class="caption">
       <h2>"{session.lesson.number()}. {session.lesson.title}"</h2>
       <p class="bumps">{session.mark.bumps.with_noun("bump", "bumps")}</p>

@@ -86,3 +86,37 @@ main {
 .caption h2 { flex: 1; margin: 0; font: 700 1.2em var(--font-heading); letter-spacing: 0.02em }
 .caption p { display: flex; align-items: center; gap: 0.35rem; margin: 0 }
 .caption .late { color: #ff9a90 }
+
+.toolbar { display: flex; flex-wrap: wrap; justify-content: center }
+.toolbar button { color: var(--paper) }
+
+.camera { --pan-start: 0%; --pan-limit: 0% }
+
+.help { width: min(48rem, 100vw - 2rem); max-width: none; background: var(--paper); color: var(--ink) }
+.help h2 { font-size: 1.6rem; font-style: italic; outline: none }
+.help ul { display: grid; align-content: start; gap: 0.7rem; margin: 0; padding-left: 1.1rem; font-size: 0.95rem }
+
+/* The register goes under the game. */
+@media (max-width: 58rem) {
+  .school { grid-template-columns: minmax(0, var(--stage-width)) }
+}
+
+/* A phone shows five eighths of the hall's width, and pans to follow Wren. */
+@media (max-width: 40rem) and (orientation: portrait) {
+  .school { padding: 0.5rem }
+  .school > header { justify-content: center; gap: 0 }
+  h1 { font-size: 1.5rem }
+  .toolbar button { padding-inline: 0.5rem; font-size: 0.85rem }
+  .camera { --pan-start: 31.25%; --pan-limit: -37.5%; width: 160% }
+  .caption { gap: 0.7rem; font-size: 0.72rem }
+  .coach { min-height: 2.4rem; font-size: 1rem }
+}
+
+/* On a phone that's on its side, the hall fills the screen and the buttons lie under it. */
+@media (max-height: 30rem) and (orientation: landscape) {
+  .school { grid-template-columns: minmax(0, 1fr) }
+  .school > header { order: 1 }
+  .stage { order: -2; justify-self: center; width: min(100%, 72dvh * 24 / 14) }
+  .pad { order: -1 }
+  .caption { font-size: 0.7rem }
+}

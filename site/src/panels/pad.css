@@ -1,0 +1,15 @@
+.pad {
+  display: flex;
+  justify-content: center;
+  gap: 0.4rem;
+  touch-action: none;
+  user-select: none;
+}
+
+button { min-width: 3.4rem }
+.inviting { box-shadow: 0 0 0 2px var(--gold), 0 0 14px var(--gold) }
+
+@media (max-width: 40rem), (pointer: coarse) {
+  button { flex: 1; min-width: 0; height: min(4.5rem, 14dvh); padding: 0; font-size: 1rem }
+  .keys { display: none }
+}

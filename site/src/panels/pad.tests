@@ -1,0 +1,61 @@
+import test_tabs { BrowserTab, css, open_blank_tab, open_tab, wait }
+import ../playing { flip_for, position, run }
+
+with test_tabs
+
+fn open_phone() -> BrowserTab {
+  tab = open_blank_tab()
+  tab.add_touch_screen()
+  tab.resize(390, 800)
+  tab.visit("/")
+  tab
+}
+
+test "one finger runs while another flips, and an interrupted touch stops her" {
+  tab = open_phone()
+  tab.finger_down("Run right", 20.0, 20.0)
+  tab.finger_down("Flip", 20.0, 20.0, finger: 2)
+  wait(1s)
+  tab.cancel_touch()
+  wait(2s)
+  (x, y) = position(tab)
+  expect 370.0 < x < 385.0 and y == 72.0
+}
+
+test "a tap flips her once" {
+  tab = open_phone()
+  tab.tap("Flip")
+  expect tab.texts(css(".pull")) == ["−4"]
+}
+
+test "a phone fits the page, and keeps Wren in view" {
+  tab = open_phone()
+  run(tab, "right", 4s)
+  expect 300.0 < tab.bounding_box(css(".player .wren")).x < 370.0
+  expect not tab.overflows_horizontally(css("html"))
+}
+
+test "Space flips her after any button has been clicked" {
+  tab = open_tab("/")
+  tab.click(each("Take", "Run left", "Start again"))
+  tab.press("space")
+  expect tab.texts(css(".pull")) == ["−4"]
+}
+
+test "Space presses a button that has been tabbed to" {
+  tab = open_tab("/")
+  tab.press_in(css(".entry-library"), "space")
+  expect tab.texts(css(".pull, .caption h2")) == ["+4", "3. The Library"]
+}
+
+test "the help stops the game, and the keys work again afterward" {
+  tab = open_tab("/")
+  flip_for(tab, 500ms)
+  tab.click("Help")
+  before = position(tab)
+  wait(3s)
+  tab.click("Got it")
+  expect position(tab) == before
+  flip_for(tab, 3s)
+  expect position(tab) == (140.0, 488.0)
+}
