@@ -25,9 +25,9 @@ view Page() {
     <header><h1>"Down from the Ceiling"</h1><Toolbar/></header>
     <main>
       <Stage/>
-      <p class="coach" role="status">{session.remark else coach.advice(session.played)}</p>
-      <Slate arms={session.played.arms} speed={session.played.wren.speed_y}/>
-      <Pad can_take={session.played.in_reach() is not none and not session.played.arms.is_full()}/>
+      <p class="coach" role="status">{session.remark else coach.advice(session.shown)}</p>
+      <Slate arms={session.shown.arms} speed={session.shown.wren.speed_y}/>
+      <Pad can_take={session.shown.in_reach() is not none and not session.shown.arms.is_full()}/>
     </main>
     <Register current={session.lesson} present={session.present} report={session.report}/>
     if session.shows_result {
@@ -59,20 +59,23 @@ view Toolbar() {
     <button class="ghost" on.click={perform(:restart)}>
       <Icon name={icons.rotate_ccw}/>"Start again"
     </button>
+    <button class="ghost" disabled={session.is_watching} on.click={perform(:toggle_watching)}>
+      <Icon name={icons.eye}/>"Show me"
+    </button>
     <button class="ghost" on.click={open_help()}><Icon name={icons.book_open}/>"Help"</button>
   </div>
   if @shows_help { <Help on.close={close_help()}/> }
 }
 
 view Stage() {
-  live across = measures.middle_x(session.played.wren) / F64(measures.width)
+  live across = measures.middle_x(session.shown.wren) / F64(measures.width)
 
   <div class="stage">
     <div
       class="camera"
       style.translate="clamp(var(--pan-limit), var(--pan-start) - {@across * 100.0}%, 0%)"
     >
-      <Scene lesson={session.lesson} played={session.played}/>
+      <Scene lesson={session.lesson} played={session.shown}/>
     </div>
     <div class="caption">
       <h2>"{session.lesson.number()}. {session.lesson.title}"</h2>
@@ -82,7 +85,12 @@ view Stage() {
         "{clock(session.mark.ticks)} / {clock(session.lesson.bell_seconds * ticks_a_second)}"
       </p>
     </div>
-    if session.phase == :paused {
+    if session.is_watching {
+      <div class="banner">
+        "Here's one way"
+        <button class="primary small" on.click={perform(:toggle_watching)}>"My turn"</button>
+      </div>
+    } else if session.phase == :paused {
       <div class="banner">
         "Paused" <button class="primary small" on.click={perform(:toggle_pause)}>"Carry on"</button>
       </div>

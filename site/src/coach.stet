@@ -17,9 +17,7 @@ pub fn remark(event: Event) -> Text? {
 }
 
 pub fn advice(played: Game) -> Text {
-  if played.is_won() {
-    return "Everyone here is down. Choose another hall from the register."
-  }
+  if played.is_won() { return "Everyone in this hall is back at their desk." }
 
   pupils = played.arms.held.filter(piece => piece.is_pupil())
   if pupils.first_where(piece => played.has_landed(piece)) is some(landed) {

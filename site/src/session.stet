@@ -5,12 +5,16 @@ import ./rules/body { ticks_a_second }
 import ./rules/game { Event, Game, Heading }
 import ./rules/pieces { Pupil }
 import ./rules/report { Mark, Report }
+import ./rules/route { Step }
 import ./rules/school { Lesson }
 
 const tick_ms = 1000.0 / F64(ticks_a_second)
 const longest_frame_ms = 100.0
 
 pub type Phase = ready | playing | paused | won
+
+// A demonstration has a game of its own, so it neither spoils the player's nor earns anything.
+pub type Demonstration { played: Game, steps: List<Step> }
 
 live saved = storage.slot("report", Report {})
 pub live report = @saved.value
@@ -20,8 +24,11 @@ pub var played = Game(@lesson.hall())
 pub var phase = Phase.ready
 pub var remark: Text? = none
 pub var shows_result = false
+var demonstration: Demonstration? = none
 
-pub live mark = Mark { lesson: @lesson, ticks: @played.ticks, bumps: @played.bumps }
+pub live is_watching = @demonstration is not none
+pub live shown: Game = @demonstration?.played else @played
+pub live mark = Mark { lesson: @lesson, ticks: @shown.ticks, bumps: @shown.bumps }
 live rescued = @played.register.map(rescue => rescue.pupil)
 pub live present = Lesson.all.flat_map(other => present_in(other))
 
@@ -45,6 +52,7 @@ pub fn enter(chosen: Lesson) {
   @phase = :ready
   celebrate.stop()
   @shows_result = false
+  @demonstration = none
   @remark = none
   @steering = Map()
 }
@@ -55,12 +63,12 @@ pub fn pause() {
 }
 
 pub fn resume() {
-  if @phase == :paused { @phase = :playing }
+  if @phase == :paused and not @is_watching { @phase = :playing }
 }
 
 // Any move starts the clock. This returns false if the player can't move just now.
 fn begin_move() -> Bool {
-  if @phase == :won { return false }
+  if @phase == :won or @is_watching { return false }
   @phase = :playing
   true
 }
@@ -94,7 +102,6 @@ action say_briefly(words: Text) {
 fn notice(event: Event) {
   if event is :took(_) { @remark = none }
   if coach.remark(event) is some(words) { say_briefly(words) }
-  if event is :seated(_) and @played.is_won() { celebrate() }
 }
 
 // The card waits a moment, so that the last pupil is seen to sit down.
@@ -110,12 +117,33 @@ action celebrate() {
 
 pub fn close_result() { @shows_result = false }
 
-fn tick() {
-  for event in @played.tick(@steering.values().last() else :still) { notice(event) }
+pub fn watch() {
+  pause()
+  celebrate.stop()
+  @demonstration = Demonstration { played: Game(@lesson.hall()), steps: @lesson.route() }
+  @remark = none
 }
 
+pub fn stop_watching() {
+  @demonstration = none
+  @remark = none
+}
+
+fn tick() {
+  events = if edit @demonstration is some(shown) {
+    route.follow(edit shown.steps, edit shown.played)
+  } else {
+    @played.tick(@steering.values().last() else :still)
+  }
+
+  for event in events { notice(event) }
+  if @phase == :playing and @played.is_won() { celebrate() }
+}
+
+live is_running = if @is_watching { not @shown.is_won() } else { @phase == :playing }
+
 task keep_time {
-  run while @phase == :playing
+  run while @is_running
 
   // Starting half a tick in credit keeps a 60 Hz screen's jitter from skipping and doubling ticks.
   var owed_ms = tick_ms / 2.0
@@ -124,7 +152,7 @@ task keep_time {
     now = await Window.next_frame()
     owed_ms += min(now - last_frame, longest_frame_ms)
     last_frame = now
-    while owed_ms >= tick_ms and @phase == :playing {
+    while owed_ms >= tick_ms and @is_running {
       owed_ms -= tick_ms
       tick()
     }

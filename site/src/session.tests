@@ -1,0 +1,56 @@
+import test_tabs { becomes_true, css, open_tab, wait }
+import ./playing { position, take_ada }
+
+with test_tabs
+
+test "Show me finishes the hall whatever keys are pressed, and earns nothing" {
+  tab = open_tab("/")
+  tab.set_frame_rate(10)
+  tab.click("Show me")
+  wait(3s)
+  for key in ["space", "q", "left", "p"] { tab.press(key) }
+  wait(20s)
+  expect tab.texts(css(".desk.taken")) == ["Ada", "Bo", "Cleo"]
+  expect tab.texts(css(".attendance")) == ["0 of 26 present"]
+  expect tab.stored(:local, "report") is none
+}
+
+test "the player's own attempt is waiting after a demonstration" {
+  tab = open_tab("/")
+  take_ada(tab)
+  before = position(tab)
+  tab.click("Show me")
+  wait(5s)
+  tab.press("q")
+  tab.click("My turn")
+  expect position(tab) == before and tab.texts(css(".pull")) == ["−6"]
+}
+
+test "a classmate and a dictionary drift sideways through the cloister's window" {
+  tab = open_tab("/")
+  tab.set_frame_rate(10)
+  tab.click(css(".entry-cloister"))
+  expect tab.texts(css(".gate")) == ["= 0", "= +4"] and tab.texts(css(".gate.open")) == ["= +4"]
+  tab.click("Show me")
+  wait(4s)
+  expect becomes_true(20s, () => position(tab).0 > 440.0)
+  expect tab.texts(css(".term span, .total")) == ["Wren +4", "dictionary +2", "Jun −6", "pull = 0"]
+  expect tab.texts(css(".gate.open")) == ["= 0"] and position(tab).1 == 152.0
+}
+
+test "the game runs at the same speed on any screen" {
+  tab = open_tab("/")
+  tab.set_frame_rate(each(30, 120))
+  tab.press("e")
+  wait(10500ms)
+  expect tab.texts(css("[role=timer]")) == ["0:10 / 0:45"]
+}
+
+test "going to another tab pauses the game" {
+  tab = open_tab("/")
+  tab.key_down("right")
+  wait(200ms)
+  tab.hide()
+  tab.show()
+  expect tab.is_visible("Carry on")
+}
