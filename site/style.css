@@ -2,6 +2,7 @@
 @import "./styles/layout.css";
 @import "./styles/scene.css";
 @import "./styles/figures.css";
+@import "./styles/effects.css";
 
 @palette { color: #ffc857 }
 

@@ -4,6 +4,7 @@ import ./art/measures
 import ./art/scene { Scene }
 import ./coach
 import ./controls { perform }
+import ./feedback
 import ./panels/help { Help }
 import ./panels/pad { Pad }
 import ./panels/register { Register }
@@ -25,7 +26,7 @@ view Page() {
     <header><h1>"Down from the Ceiling"</h1><Toolbar/></header>
     <main>
       <Stage/>
-      <p class="coach" role="status">{session.remark else coach.advice(session.shown)}</p>
+      <p class="coach" role="status">{feedback.remark else coach.advice(session.shown)}</p>
       <Slate arms={session.shown.arms} speed={session.shown.wren.speed_y}/>
       <Pad can_take={session.shown.in_reach() is not none and not session.shown.arms.is_full()}/>
     </main>
@@ -75,7 +76,7 @@ view Stage() {
       class="camera"
       style.translate="clamp(var(--pan-limit), var(--pan-start) - {@across * 100.0}%, 0%)"
     >
-      <Scene lesson={session.lesson} played={session.shown}/>
+      <Scene lesson={session.lesson} played={session.shown} flourishes={feedback.flourishes}/>
     </div>
     <div class="caption">
       <h2>"{session.lesson.number()}. {session.lesson.title}"</h2>

@@ -1,6 +1,6 @@
 // The game that's on the screen, and the clock that drives it.
 import storage
-import ./coach
+import ./feedback
 import ./rules/body { ticks_a_second }
 import ./rules/game { Event, Game, Heading }
 import ./rules/pieces { Pupil }
@@ -22,7 +22,6 @@ pub live report = @saved.value
 pub var lesson: Lesson = @report.first_unfinished() else :form_room
 pub var played = Game(@lesson.hall())
 pub var phase = Phase.ready
-pub var remark: Text? = none
 pub var shows_result = false
 var demonstration: Demonstration? = none
 
@@ -53,7 +52,7 @@ pub fn enter(chosen: Lesson) {
   celebrate.stop()
   @shows_result = false
   @demonstration = none
-  @remark = none
+  feedback.clear()
   @steering = Map()
 }
 
@@ -91,18 +90,7 @@ pub fn let_go(slot: Int) {
   if 0 <= slot < @played.arms.held.size and begin_move() { notice(@played.let_go(slot)) }
 }
 
-action say_briefly(words: Text) {
-  restart if running
-
-  @remark = words
-  await sleep(3s)
-  @remark = none
-}
-
-fn notice(event: Event) {
-  if event is :took(_) { @remark = none }
-  if coach.remark(event) is some(words) { say_briefly(words) }
-}
+fn notice(event: Event) { feedback.react(event, @shown) }
 
 // The card waits a moment, so that the last pupil is seen to sit down.
 action celebrate() {
@@ -111,7 +99,7 @@ action celebrate() {
   @phase = :won
   earned = @mark
   @saved.change(it => it.add(earned))
-  await sleep(1s)
+  await sleep(1500ms)
   @shows_result = true
 }
 
@@ -121,12 +109,12 @@ pub fn watch() {
   pause()
   celebrate.stop()
   @demonstration = Demonstration { played: Game(@lesson.hall()), steps: @lesson.route() }
-  @remark = none
+  feedback.clear()
 }
 
 pub fn stop_watching() {
   @demonstration = none
-  @remark = none
+  feedback.clear()
 }
 
 fn tick() {

@@ -1,5 +1,5 @@
 // The picture of a game.
-import ../rules/game { Game }
+import ../rules/game { Game, gentle_speed }
 import ../rules/loose { Loose }
 import ../rules/pieces { Piece }
 import ../rules/room { Gate }
@@ -7,6 +7,7 @@ import ../rules/school { Lesson }
 import ../wording { signed }
 import ./backdrop { Backdrop, chalked_in }
 import ./building { Breeze, Gateway, SchoolDesk, Walls }
+import ./effects { Effect, Flourish }
 import ./measures { direction, placement }
 import ./people { Classmate, Mood, Wren }
 import ./things { Object }
@@ -15,7 +16,7 @@ import ./things { Object }
 const slot_offsets: List<Int> = [-29, 29, -58]
 const walking_pace = 100
 
-pub view Scene(lesson: Lesson, played: Game) {
+pub view Scene(lesson: Lesson, played: Game, flourishes: List<Flourish>) {
   live in_reach = played.in_reach()
 
   <svg
@@ -37,6 +38,7 @@ pub view Scene(lesson: Lesson, played: Game) {
     }
     for i, one in played.loose key i { <Adrift one={one} is_in_reach={@in_reach == i}/> }
     <Player played={played}/>
+    for flourish in flourishes { <Effect flourish={flourish}/> }
   </svg>
 }
 
@@ -80,6 +82,7 @@ view Adrift(one: Loose, is_in_reach: Bool) {
         <Figure piece={one.piece} mood={if one.is_dizzy { :dizzy } else { :worried }}/>
       </g>
     </g>
+    if one.piece.is_pupil() { <text class="name-tape" y="-42">{one.piece.label()}</text> }
     <g transform="translate(0 {@tag_offset})"><Tag weight={@weight}/></g>
   </g>
 }
@@ -89,6 +92,9 @@ view Player(played: Game) {
   live is_high = measures.middle_y(@wren) < 110.0 or @wren.footing == :ceiling
 
   <g class="player" transform={placement(@wren)}>
+    if played.arms.has_pupil() and @wren.speed_y > 0 {
+      <circle class="halo" class.fast={@wren.speed_y > gentle_speed} r="56"/>
+    }
     for slot, piece in played.arms.held key slot {
       <g
         class="held"

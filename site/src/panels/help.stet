@@ -18,7 +18,7 @@ pub view Help(on.close) {
           "You can hold {most_held} classmates or things. Your pull is the sum of their weights and yours."
         </li>
         <li>
-          "A fall speeds up until it matches your pull. Land at {speed(gentle_speed)} or less, or your classmates bounce away."
+          "A fall speeds up until it matches your pull. Land at {speed(gentle_speed)} or less, or your classmates bounce away. The ring around you is red while you're too fast."
         </li>
         <li>"After a gentle landing, take each one to the desk with their name."</li>
         <li>

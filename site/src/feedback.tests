@@ -1,0 +1,26 @@
+import test_tabs { css, open_tab, wait }
+import ./playing { flip_for, rescue_ada, run }
+
+with test_tabs
+
+test "a rescued pupil speaks for a moment" {
+  tab = open_tab("/")
+  rescue_ada(tab)
+  expect tab.texts(css(".bubble")) == ["Floor! I've missed you."]
+  wait(3s)
+  expect tab.count(css(".bubble")) == 0
+}
+
+test "the ring around her turns red when she's too fast, and braking turns it back" {
+  tab = open_tab("/")
+  tab.click(css(".entry-music_room"))
+  run(tab, "right", 350ms)
+  flip_for(tab, 2s)
+  tab.press("e")
+  flip_for(tab, 200ms)
+  expect tab.count(css(".halo:not(.fast)")) == 1
+  wait(600ms)
+  expect tab.count(css(".halo.fast")) == 1
+  flip_for(tab, 80ms)
+  expect tab.count(css(".halo:not(.fast)")) == 1
+}
