@@ -12,6 +12,7 @@ import ./panels/result { ResultCard }
 import ./panels/slate { Slate }
 import ./rules/body { ticks_a_second }
 import ./session
+import ./sound
 import ./wording { clock }
 
 view Page() {
@@ -47,12 +48,16 @@ view Toolbar() {
 
   fn open_help() {
     session.pause()
-
     @shows_help = true
   }
 
   fn close_help() {
     @shows_help = false
+    controls.return_focus()
+  }
+
+  fn toggle_sound() {
+    sound.toggle()
     controls.return_focus()
   }
 
@@ -64,6 +69,13 @@ view Toolbar() {
       <Icon name={icons.eye}/>"Show me"
     </button>
     <button class="ghost" on.click={open_help()}><Icon name={icons.book_open}/>"Help"</button>
+    <button
+      class="ghost icon"
+      aria-label={if sound.is_on { "Mute" } else { "Unmute" }}
+      on.click={toggle_sound()}
+    >
+      <Icon name={if sound.is_on { icons.volume_2 } else { icons.volume_x }}/>
+    </button>
   </div>
   if @shows_help { <Help on.close={close_help()}/> }
 }

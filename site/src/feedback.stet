@@ -3,6 +3,7 @@ import ./art/effects { Flourish }
 import ./art/measures
 import ./coach
 import ./rules/game { Event, Game }
+import ./sound
 
 pub var remark: Text? = none
 pub var flourishes: List<Flourish> = []
@@ -11,6 +12,7 @@ var next_id = 0
 pub fn react(event: Event, played: Game) {
   if event is :took(_) { @remark = none }
   if coach.remark(event) is some(words) { say_briefly(words) }
+  sound.play(event, played)
   @next_id += 1
   show_briefly(Flourish {
     id: @next_id,

@@ -24,3 +24,12 @@ test "the ring around her turns red when she's too fast, and braking turns it ba
   flip_for(tab, 80ms)
   expect tab.count(css(".halo:not(.fast)")) == 1
 }
+
+test "the sound stays off once it's turned off" {
+  tab = open_tab("/")
+  tab.click("Mute")
+  tab.press("space")
+  expect tab.texts(css(".pull")) == ["−4"]
+  tab.reload()
+  expect tab.is_visible("Unmute")
+}
