@@ -86,6 +86,7 @@ view Stage() {
   <div class="stage">
     <div
       class="camera"
+      class.following={session.is_running or session.phase == :won}
       style.translate="clamp(var(--pan-limit), var(--pan-start) - {@across * 100.0}%, 0%)"
     >
       <Scene lesson={session.lesson} played={session.shown} flourishes={feedback.flourishes}/>

@@ -72,3 +72,8 @@ test "starting again puts everyone back" {
   tab.press("shift+r")
   expect position(tab) == (140.0, 488.0) and tab.count(css(".adrift")) == 4
 }
+
+test "clicking about at random breaks nothing" {
+  set_time_limit(2m)
+  open_tab("/").run_random_steps(25)
+}

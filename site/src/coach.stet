@@ -9,7 +9,7 @@ import ./wording { signed }
 pub fn remark(event: Event) -> Text? {
   match event {
     :bumped(speed) => "Bump! You landed at {wording.speed(speed)}, and gentle is {wording.speed(gentle_speed)} or less."
-    :seated(pupil) => "{pupil.label} is marked present."
+    :seated(pupil) => "{pupil.label} is safely down."
     :hands_full => "You can only hold {most_held} at once. Let go of something first."
     :nothing_in_reach => "There's nothing within reach."
     else => none

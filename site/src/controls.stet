@@ -65,7 +65,10 @@ pub fn perform(chosen: Action) {
     :toggle_pause => if session.phase == :paused { session.resume() } else { session.pause() }
     :toggle_watching => if session.is_watching { session.stop_watching() } else { session.watch() }
     :restart => session.enter(session.lesson)
-    :enter(lesson) => session.enter(lesson)
+    :enter(lesson) => {
+      session.enter(lesson)
+      Window.scroll_to("school")  // On a phone, the register is far below the stage.
+    }
   }
 
   return_focus()

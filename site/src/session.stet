@@ -27,6 +27,7 @@ var demonstration: Demonstration? = none
 
 pub live is_watching = @demonstration is not none
 pub live shown: Game = @demonstration?.played else @played
+pub live is_running = if @is_watching { not @shown.is_won() } else { @phase == :playing }
 pub live mark = Mark { lesson: @lesson, ticks: @shown.ticks, bumps: @shown.bumps }
 live rescued = @played.register.map(rescue => rescue.pupil)
 pub live present = Lesson.all.flat_map(other => present_in(other))
@@ -127,8 +128,6 @@ fn tick() {
   for event in events { notice(event) }
   if @phase == :playing and @played.is_won() { celebrate() }
 }
-
-live is_running = if @is_watching { not @shown.is_won() } else { @phase == :playing }
 
 task keep_time {
   run while @is_running

@@ -2,7 +2,7 @@
 
 .school {
   /* The stage is as wide as it can be while the slate still fits under it. */
-  --stage-width: max(36rem, (100dvh - 15.5rem) * 24 / 14);
+  --stage-width: max(36rem, (100dvh - 14.3rem) * 24 / 14);
   display: grid;
   grid-template-columns: minmax(0, var(--stage-width)) 16.5rem;
   justify-content: center;
@@ -48,14 +48,14 @@ main {
 
 .banner {
   position: absolute;
-  top: 0;
+  bottom: 0;
   left: 50%;
   translate: -50%;
   display: flex;
   align-items: center;
   gap: 0.8rem;
-  padding: 0.25rem 0.4rem 0.3rem 1rem;
-  border-radius: 0 0 12px 12px;
+  padding: 0.3rem 0.4rem 0.25rem 1rem;
+  border-radius: 12px 12px 0 0;
   background: var(--night);
   font-weight: 700;
   white-space: nowrap;
@@ -101,13 +101,17 @@ main {
   .school { grid-template-columns: minmax(0, var(--stage-width)) }
 }
 
-/* A phone shows five eighths of the hall's width, and pans to follow Wren. */
+/* A phone shows the whole hall until Wren moves. Then it shows five eighths, and follows her. */
 @media (max-width: 40rem) and (orientation: portrait) {
   .school { padding: 0.5rem }
   .school > header { justify-content: center; gap: 0 }
   h1 { font-size: 1.5rem }
   .toolbar button { padding-inline: 0.5rem; font-size: 0.85rem }
-  .camera { --pan-start: 31.25%; --pan-limit: -37.5%; width: 160% }
+  .stage { display: flex; align-items: center; aspect-ratio: 15 / 14; background: #3a2f4d }
+  .camera { flex: none; width: 100%; transition: width 0.2s linear, translate 0.2s linear }
+  .camera.following { --pan-start: 31.25%; --pan-limit: -37.5%; width: 160% }
+  .banner { justify-content: center; width: 100%; padding: 0; border-radius: 0; font-size: 0.85rem }
+  .banner button { height: 1.7rem; min-height: 0; padding-block: 0 }
   .caption { gap: 0.7rem; font-size: 0.72rem }
   .coach { min-height: 2.4rem; font-size: 1rem }
 }

@@ -67,7 +67,7 @@ table thanks(pupil: Pupil) -> Str {
   :otto   => "Did I miss lunch?"
   :priya  => "I found the lost pancake."
   :quinn  => "My ears are ringing."
-  :rosa   => "WHAT DID YOU SAY?"
+  :rosa   => "Pardon? Speak up!"
   :sami   => "The bats say hello."
   :tariq  => "I'm writing this up."
   :uma    => "Let's not repeat it."

@@ -7,6 +7,9 @@
 }
 
 button { min-width: 3.4rem }
+button:not(.primary) { background: #4a3d61; color: var(--paper) }
+button:not(.primary):active { background: #66558a }
+.keys :global(kbd) { color: inherit; border-color: currentColor }
 .inviting { box-shadow: 0 0 0 2px var(--gold), 0 0 14px var(--gold) }
 
 @media (max-width: 40rem), (pointer: coarse) {

@@ -35,6 +35,12 @@ test "a phone fits the page, and keeps Wren in view" {
   expect not tab.overflows_horizontally(css("html"))
 }
 
+test "choosing a hall on a phone brings the stage back into view" {
+  tab = open_phone()
+  tab.tap(css(".entry-observatory"))
+  expect tab.bounding_box(css(".stage")).y > 0.0
+}
+
 test "Space flips her after any button has been clicked" {
   tab = open_tab("/")
   tab.click(each("Take", "Run left", "Start again"))

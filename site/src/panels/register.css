@@ -7,7 +7,7 @@
   color: var(--ink);
 }
 
-header { display: flex; align-items: baseline; justify-content: space-between; padding: 0.7rem 0.7rem 0.3rem 2.4rem }
+header { display: flex; align-items: center; justify-content: space-between; padding: 0.5rem 0.7rem 0.5rem 2.4rem }
 h2 { margin: 0; font: italic 700 1.35rem var(--font-heading); color: inherit }
 .attendance { margin: 0; font-size: 0.85rem }
 

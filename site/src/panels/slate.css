@@ -27,8 +27,8 @@ b { font-size: 1.5rem; color: var(--weight); font-variant-numeric: tabular-nums;
 
 .term { background: #ffffff1c; cursor: pointer }
 .term:hover { background: #ffffff33 }
-.term svg { flex: none; width: 2.2rem; height: 3.1rem }
-.term kbd { position: absolute; right: 3px; bottom: 3px }
+.term svg { flex: none; width: 2.2rem; height: 3.1rem; overflow: visible }
+.term kbd { position: absolute; right: 3px; bottom: 3px; color: #d5e6df; border-color: #ffffff55 }
 .free { border: 1.5px dashed #ffffff38; font-size: 0.78rem; color: #a3bdb4 }
 
 .total { text-align: center }

@@ -28,7 +28,9 @@ pub view Slate(arms: Arms, speed: Int) {
           aria-label="Let go of {piece.label()}, {signed(piece.weight())}"
           on.click={perform(:let_go(slot))}
         >
-          <Figure piece={piece} mood={:happy}/>
+          <g transform="scale({if piece.is_pupil() { 1.0 } else { 1.3 }})">
+            <Figure piece={piece} mood={:happy}/>
+          </g>
         </Term>
       } else {
         <div class="free">"free"</div>
