@@ -1,10 +1,10 @@
 import test_tabs { css, open_tab, wait }
-import ./playing { flip_for, position, run, take_ada }
+import ./playing { flip_for, open_muted, position, run, take_ada }
 
 with test_tabs
 
 test "the first hall shows everyone where the plan has them, with their weights" {
-  tab = open_tab("/")
+  tab = open_muted()
   expect tab.texts(css(".adrift text")) == ["Ada", "−2", "Bo", "−3", "Cleo", "−2", "+1"]
   expect tab.texts(css(".desk")) == ["Ada", "Bo", "Cleo"]
   expect tab.attribute(css("[data-piece=Ada]"), "transform") == "translate(260.0 72.0)"
@@ -12,7 +12,7 @@ test "the first hall shows everyone where the plan has them, with their weights"
 }
 
 test "she runs at 240 a second while a key is held, and stops at a wall" {
-  tab = open_tab("/")
+  tab = open_muted()
   run(tab, each("right", "d"), 1s)
   expect 370.0 < position(tab).0 < 385.0
   run(tab, "left", 3s)
@@ -20,7 +20,7 @@ test "she runs at 240 a second while a key is held, and stops at a wall" {
 }
 
 test "a flip takes her to the ceiling, and another in midair brings her back" {
-  tab = open_tab("/")
+  tab = open_muted()
   flip_for(tab, 2s)
   expect position(tab) == (140.0, 72.0) and tab.texts(css(".pull")) == ["−4"]
   flip_for(tab, 500ms)
@@ -30,7 +30,7 @@ test "a flip takes her to the ceiling, and another in midair brings her back" {
 }
 
 test "holding Space flips her once, and Up never flips her down" {
-  tab = open_tab("/")
+  tab = open_muted()
   tab.key_down("space")
   tab.key_repeat("space")
   tab.key_up("space")
@@ -42,7 +42,7 @@ test "holding Space flips her once, and Up never flips her down" {
 }
 
 test "she takes what's in reach, and letting go of nothing does nothing" {
-  tab = open_tab("/")
+  tab = open_muted()
   for key in ["e", "q", "3"] { tab.press(key) }
   expect tab.texts(css(".pull")) == ["+4"]
   take_ada(tab)
@@ -52,7 +52,7 @@ test "she takes what's in reach, and letting go of nothing does nothing" {
 }
 
 test "a pause stops her in midair, and forgets the keys that were held" {
-  tab = open_tab("/")
+  tab = open_muted()
   flip_for(tab, 500ms)
   tab.key_down("right")
   tab.press("p")
@@ -65,7 +65,7 @@ test "a pause stops her in midair, and forgets the keys that were held" {
 }
 
 test "starting again puts everyone back" {
-  tab = open_tab("/")
+  tab = open_muted()
   take_ada(tab)
   tab.press("r")
   expect tab.count(css(".adrift")) == 3

@@ -1,9 +1,10 @@
 import test_tabs { css, open_tab, wait }
-import ./playing { flip_for, rescue_ada, run }
+import ./playing { flip_for, open_muted, rescue_ada, run }
 
 with test_tabs
 
-test "a rescued pupil speaks for a moment" {
+test "a rescued pupil speaks for a moment, with the sound on" {
+  set_time_limit(2m)
   tab = open_tab("/")
   rescue_ada(tab)
   expect tab.texts(css(".bubble")) == ["Floor! I've missed you."]
@@ -12,7 +13,7 @@ test "a rescued pupil speaks for a moment" {
 }
 
 test "the ring around her turns red when she's too fast, and braking turns it back" {
-  tab = open_tab("/")
+  tab = open_muted()
   tab.click(css(".entry-music_room"))
   run(tab, "right", 350ms)
   flip_for(tab, 2s)

@@ -1,5 +1,14 @@
 // Steps that the page's tests share.
-import test_tabs { BrowserTab, css, wait }
+import test_tabs { BrowserTab, css, open_blank_tab, wait }
+
+// The simulated browser has no sound, and a test that needs Chromium for it is ten times slower.
+pub fn open_muted(report: Str? = none) -> BrowserTab {
+  tab = open_blank_tab()
+  tab.store(:local, "sound", "false")
+  tab.store(:local, "report", report)
+  tab.visit("/")
+  tab
+}
 
 pub fn run(tab: BrowserTab, key: Str, time: Duration) {
   tab.key_down(key)

@@ -1,10 +1,10 @@
-import test_tabs { becomes_true, css, open_tab, wait }
-import ./playing { position, take_ada }
+import test_tabs { becomes_true, css, wait }
+import ./playing { open_muted, position, take_ada }
 
 with test_tabs
 
 test "Show me finishes the hall whatever keys are pressed, and earns nothing" {
-  tab = open_tab("/")
+  tab = open_muted()
   tab.set_frame_rate(10)
   tab.click("Show me")
   wait(3s)
@@ -16,7 +16,7 @@ test "Show me finishes the hall whatever keys are pressed, and earns nothing" {
 }
 
 test "the player's own attempt is waiting after a demonstration" {
-  tab = open_tab("/")
+  tab = open_muted()
   take_ada(tab)
   before = position(tab)
   tab.click("Show me")
@@ -27,7 +27,7 @@ test "the player's own attempt is waiting after a demonstration" {
 }
 
 test "a classmate and a dictionary drift sideways through the cloister's window" {
-  tab = open_tab("/")
+  tab = open_muted()
   tab.set_frame_rate(10)
   tab.click(css(".entry-cloister"))
   expect tab.texts(css(".gate")) == ["= 0", "= +4"] and tab.texts(css(".gate.open")) == ["= +4"]
@@ -39,7 +39,7 @@ test "a classmate and a dictionary drift sideways through the cloister's window"
 }
 
 test "the game runs at the same speed on any screen" {
-  tab = open_tab("/")
+  tab = open_muted()
   tab.set_frame_rate(each(30, 120))
   tab.press("e")
   wait(10500ms)
@@ -47,7 +47,7 @@ test "the game runs at the same speed on any screen" {
 }
 
 test "going to another tab pauses the game" {
-  tab = open_tab("/")
+  tab = open_muted()
   tab.key_down("right")
   wait(200ms)
   tab.hide()

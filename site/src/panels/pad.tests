@@ -1,5 +1,5 @@
-import test_tabs { BrowserTab, css, open_blank_tab, open_tab, wait }
-import ../playing { flip_for, position, run }
+import test_tabs { BrowserTab, css, open_blank_tab, wait }
+import ../playing { flip_for, open_muted, position, run }
 
 with test_tabs
 
@@ -42,20 +42,20 @@ test "choosing a hall on a phone brings the stage back into view" {
 }
 
 test "Space flips her after any button has been clicked" {
-  tab = open_tab("/")
+  tab = open_muted()
   tab.click(each("Take", "Run left", "Start again"))
   tab.press("space")
   expect tab.texts(css(".pull")) == ["−4"]
 }
 
 test "Space presses a button that has been tabbed to" {
-  tab = open_tab("/")
+  tab = open_muted()
   tab.press_in(css(".entry-library"), "space")
   expect tab.texts(css(".pull, .caption h2")) == ["+4", "3. The Library"]
 }
 
 test "the help stops the game, and the keys work again afterward" {
-  tab = open_tab("/")
+  tab = open_muted()
   flip_for(tab, 500ms)
   tab.click("Help")
   before = position(tab)

@@ -1,12 +1,12 @@
 import json
-import test_tabs { css, open_blank_tab, open_tab, role, wait }
-import ../playing { finish_form_room, flip_for, rescue_ada, run }
+import test_tabs { css, role, wait }
+import ../playing { finish_form_room, flip_for, open_muted, rescue_ada, run }
 import ../rules/report { Mark }
 
 with test_tabs
 
 test "a pupil is ticked off when they're set down at their desk" {
-  tab = open_tab("/")
+  tab = open_muted()
   expect tab.texts(css(".attendance")) == ["0 of 26 present"]
   rescue_ada(tab)
   expect tab.texts(css(".attendance, .name.present")) == ["1 of 26 present", "Ada"]
@@ -14,7 +14,7 @@ test "a pupil is ticked off when they're set down at their desk" {
 }
 
 test "a hard landing right at the desk is a bump, and not a rescue" {
-  tab = open_tab("/")
+  tab = open_muted()
   tab.click(css(".entry-music_room"))
   run(tab, "right", 350ms)
   flip_for(tab, 2s)
@@ -27,7 +27,8 @@ test "a hard landing right at the desk is a bump, and not a rescue" {
 }
 
 test "a finished hall earns its stars, and they're still there after a reload" {
-  tab = open_tab("/")
+  set_time_limit(2m)
+  tab = open_muted()
   finish_form_room(tab)
   wait(2s)
   expect tab.texts(css("dialog li")) == [
@@ -45,7 +46,8 @@ test "a finished hall earns its stars, and they're still there after a reload" {
 }
 
 test "the clock waits for the first move, and missing the bell costs a star" {
-  tab = open_tab("/")
+  set_time_limit(2m)
+  tab = open_muted()
   wait(1m)
   expect tab.texts(role(:timer)) == ["0:00 / 0:45"]
   tab.press("e")
@@ -59,7 +61,8 @@ test "the clock waits for the first move, and missing the bell costs a star" {
 }
 
 test "leaving just after the last rescue keeps the stars, and shows no card in the next hall" {
-  tab = open_tab("/")
+  set_time_limit(2m)
+  tab = open_muted()
   finish_form_room(tab)
   tab.click(css(".entry-library"))
   wait(2s)
@@ -67,17 +70,14 @@ test "leaving just after the last rescue keeps the stars, and shows no card in t
 }
 
 test "a report that can't be read starts the school afresh" {
-  tab = open_blank_tab()
-  tab.store(:local, "report", "the cat ate it")
-  tab.visit("/")
+  tab = open_muted(report: "the cat ate it")
   expect tab.texts(css(".caption h2, .attendance")) == ["1. The Form Room", "0 of 26 present"]
 }
 
 test "finishing the last unfinished hall brings the whole class down" {
+  set_time_limit(2m)
   marks = Lesson.all[1..].map(lesson => Mark { lesson, ticks: 60, bumps: 1 })
-  tab = open_blank_tab()
-  tab.store(:local, "report", json.encode(Report { marks }))
-  tab.visit("/")
+  tab = open_muted(report: json.encode(Report { marks }))
   finish_form_room(tab)
   wait(2s)
   expect tab.is_visible("The whole class is down!") and tab.count(css(".photograph svg")) == 26

@@ -1,10 +1,10 @@
-import test_tabs { css, open_tab, role, wait }
-import ../playing { flip_for, take_ada }
+import test_tabs { css, wait }
+import ../playing { flip_for, open_muted, take_ada }
 
 with test_tabs
 
 test "the slate shows each weight and their sum" {
-  tab = open_tab("/")
+  tab = open_muted()
   expect tab.texts(css(".term span, .total")) == ["Wren +4", "pull = +4"]
   take_ada(tab)
   expect tab.texts(css(".term span, .total")) == ["Wren −4", "Ada −2", "pull = −6"]
@@ -15,7 +15,7 @@ test "the slate shows each weight and their sum" {
 }
 
 test "the speedometer follows her fall" {
-  tab = open_tab("/")
+  tab = open_muted()
   take_ada(tab)
   expect tab.texts(css(".speedometer p")) == ["still 0.0"]
   flip_for(tab, 1500ms)
@@ -27,7 +27,7 @@ test "the speedometer follows her fall" {
 }
 
 test "a remark gives way to advice again" {
-  tab = open_tab("/")
+  tab = open_muted()
   tab.press("e")
   expect tab.texts(css(".coach")) == ["There's nothing within reach."]
   wait(4s)
