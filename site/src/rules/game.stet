@@ -113,6 +113,11 @@ pub fn Game.tick(edit self, heading: Heading) -> List<Event> {
     every piece in landing.passengers { comes_down(old self, piece, landing.speed) }
   }
 
+  // A fall that's too fast rescues nobody, even if it ends right at their desk.
+  claim if old @wren.footing != :floor and old @wren.next_fall(@arms.pull) > gentle_speed {
+    @register == old @register and @landing is none
+  }
+
   // What moves her is the sum of what she holds.
   claim if @wren.footing == :air { @wren.y == old @wren.y + old @wren.next_fall(@arms.pull) }
 
@@ -122,6 +127,14 @@ pub fn Game.tick(edit self, heading: Heading) -> List<Event> {
   if @seat_pupil() is some(pupil) { events.push(:seated(pupil)) }
   loose.drift(edit @loose, @hall.room)
   events
+}
+
+// A load that makes her pull positive really does start her down. No three pieces make more
+// than 40. If it makes 1 or 2, a fall that's gentle now stays gentle, however long it is.
+pub proof fn a_downward_pull_sinks(falling: Body, pull: Int) {
+  require 0 < pull <= 40 and 0 <= falling.speed_y <= gentle_speed
+  claim falling.next_fall(pull) > 0
+  claim if pull <= 2 { falling.next_fall(pull) <= gentle_speed }
 }
 
 // Whether the piece has landed at this speed, or will have if the next tick ends on a floor.
