@@ -1,6 +1,6 @@
 import json
 import test_tabs { css, role, wait }
-import ../playing { finish_form_room, flip_for, open_muted, rescue_ada, run }
+import ../playing { finish_form_room, flip_for, open_muted, rescue_ada, run, take_ada }
 import ../rules/report { Mark }
 
 with test_tabs
@@ -58,6 +58,23 @@ test "the clock waits for the first move, and missing the bell costs a star" {
   tab.click("Play this hall again")
   expect tab.texts(css(".attendance")) == ["0 of 26 present"]
   expect tab.name_of(css(".entry-form_room .stars")) == "2 stars"
+}
+
+test "a pupil who was bumped can still be rescued, at the cost of a star" {
+  set_time_limit(2m)
+  tab = open_muted()
+
+  // With the apple, Ada comes down at +3.
+  run(tab, "right", 3s)
+  tab.press("e")
+  run(tab, "left", 3s)
+  take_ada(tab)
+  flip_for(tab, 6s)
+  run(tab, "left", 500ms)
+  tab.press("q")
+  finish_form_room(tab)
+  wait(2s)
+  expect tab.texts(css("dialog li:not(.earned)")) == ["☆ 1 bump on the way"]
 }
 
 test "leaving just after the last rescue keeps the stars, and shows no card in the next hall" {

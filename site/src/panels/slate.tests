@@ -1,5 +1,5 @@
 import test_tabs { css, wait }
-import ../playing { flip_for, open_muted, take_ada }
+import ../playing { flip_for, open_muted, run, take_ada }
 
 with test_tabs
 
@@ -32,4 +32,20 @@ test "a remark gives way to advice again" {
   expect tab.texts(css(".coach")) == ["There's nothing within reach."]
   wait(4s)
   expect tab.texts(css(".coach")) == ["Flip, and you'll fall up toward your classmates."]
+}
+
+test "Q lets go of the latest, and a number or a click lets go of just that one" {
+  tab = open_muted()
+  tab.click(css(".entry-music_room"))
+  run(tab, "right", 1850ms)
+  flip_for(tab, 2s)
+  for _ in 0..3 {
+    tab.press("e")
+    run(tab, "right", 670ms)
+  }
+
+  expect tab.texts(css(".term small")) == ["Wren", "Effie", "Finn", "balloon"]
+  (way, kept) = each(("q", "Finn"), ("2", "balloon"), ("click", "balloon"))
+  if way == "click" { tab.click("Let go of Finn, −1") } else { tab.press(way) }
+  expect tab.texts(css(".term small")) == ["Wren", "Effie", kept]
 }
