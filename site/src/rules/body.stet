@@ -28,6 +28,45 @@ pub fn Body.next_fall(self, pull: Int) -> Int {
   eased(@speed_y, pull * speed_per_pull, falling_lag)
 }
 
+// How fast it goes sideways in the next tick, unless something stops it.
+fn Body.next_run(self, room: Room, pull: Int, run: Int) -> Int {
+  is_blown = pull == 0 and room.breezes.any(breeze => breeze.overlaps(@area()))
+  eased(@speed_x, if is_blown { run + breeze_speed } else { run }, running_lag)
+}
+
+// A move goes sideways, and then up or down. Nowhere on the way does it enter a wall, or a gate
+// that's shut to its pull, so it can't jump a thin one either.
+pub spec fn keeps_clear(from: Body, to: Body, room: Room, pull: Int) -> Bool {
+  (every wall in room.walls { not enters(from, to, wall) })
+    and every gate in room.gates { not (gate.is_shut_to(pull) and enters(from, to, gate.area)) }
+}
+
+spec fn enters(from: Body, to: Body, solid: Area) -> Bool {
+  not runs_into(from.x, from.y, 0, 0, solid)
+    and (runs_into(from.x, from.y, to.x - from.x, 0, solid)
+      or runs_into(to.x, from.y, 0, to.y - from.y, solid))
+}
+
+// Whether a body at `x` and `y` meets `solid` anywhere on its way, and not just where it stops.
+spec fn runs_into(x: Int, y: Int, across: Int, down: Int, solid: Area) -> Bool {
+  x + min(across, 0) < solid.right
+    and solid.left < x + width + max(across, 0)
+    and y + min(down, 0) < solid.bottom
+    and solid.top < y + height + max(down, 0)
+}
+
+pub spec fn Body.stands_on(self, solid: Area) -> Bool {
+  solid.top == @y + height and @x < solid.right and solid.left < @x + width
+}
+
+spec fn Body.hangs_under(self, solid: Area) -> Bool {
+  solid.bottom == @y and @x < solid.right and solid.left < @x + width
+}
+
+spec fn Body.is_beside(self, solid: Area) -> Bool {
+  (solid.left == @x + width or solid.right == @x) and @y < solid.bottom and solid.top < @y + height
+}
+
 // Moves it on by one tick, in which it tries to go sideways at the speed `run`.
 pub fn Body.advance(edit self, room: Room, pull: Int, run: Int) {
   // Nothing ever gets into a wall, or into a gate that's shut to it.
@@ -35,28 +74,46 @@ pub fn Body.advance(edit self, room: Room, pull: Int, run: Int) {
     old @area().overlaps(solid) or not @area().overlaps(solid)
   }
 
+  claim keeps_clear(old self, self, room, pull)
+
+  // Nothing else stops it. So an open gate lets it through, and a floor is really under its feet.
+  claim if @footing == :floor {
+    any solid: Area { room.is_solid(solid, pull) and @stands_on(solid) }
+  }
+
+  claim if @footing == :ceiling {
+    any solid: Area { room.is_solid(solid, pull) and @hangs_under(solid) }
+  }
+
+  claim if @x != old @x + old @next_run(room, pull, run) {
+    any solid: Area {
+      room.is_solid(solid, pull) and Body { ..old self, x: @x }.is_beside(solid)
+    }
+  }
+
   // In the air, it falls just as its pull says. Only a fall can end on a floor.
   claim if @footing == :air { @speed_y == old @next_fall(pull) and @y == old @y + @speed_y }
   claim if @footing == :floor { 0 <= @y - old @y < old @next_fall(pull) }
 
   obstacles = room.obstacles(@area(), pull)
-  is_blown = pull == 0 and room.breezes.any(breeze => breeze.overlaps(@area()))
-  @move_sideways(
-    eased(@speed_x, if is_blown { run + breeze_speed } else { run }, running_lag),
-    obstacles,
-  )
+  @move_sideways(@next_run(room, pull, run), obstacles)
   @move_down(@next_fall(pull), obstacles)
 }
 
 fn Body.move_sideways(edit self, speed: Int, obstacles: [Area]) {
   claim identical(self, Body { ..old self, x: @x, speed_x: @speed_x })
-  claim every solid in obstacles { old @area().overlaps(solid) or not @area().overlaps(solid) }
+  claim every solid in obstacles { not enters(old self, self, solid) }
+  claim @x == old @x + speed or any solid in obstacles { @is_beside(solid) }
 
   here = @area()
   var step = speed
   for at, solid in obstacles {
     invariant every seen in obstacles[..at] {
-      here.overlaps(seen) or not runs_into(here, step, 0, seen)
+      here.overlaps(seen) or not runs_into(@x, @y, step, 0, seen)
+    }
+
+    invariant step == speed or any seen in obstacles {
+      seen.shares_rows(here) and (step == seen.left - here.right or step == seen.right - here.left)
     }
 
     if not solid.shares_rows(here) { continue }
@@ -69,7 +126,16 @@ fn Body.move_sideways(edit self, speed: Int, obstacles: [Area]) {
 }
 
 fn Body.move_down(edit self, speed: Int, obstacles: [Area]) {
-  claim every solid in obstacles { old @area().overlaps(solid) or not @area().overlaps(solid) }
+  claim @x == old @x
+  claim every solid in obstacles { not enters(old self, self, solid) }
+  claim if @footing == :floor {
+    any solid in obstacles { @stands_on(solid) }
+  }
+
+  claim if @footing == :ceiling {
+    any solid in obstacles { @hangs_under(solid) }
+  }
+
   claim if @footing == :air { @speed_y == speed and @y == old @y + speed }
   claim if @footing == :floor { 0 <= @y - old @y < speed }
 
@@ -78,8 +144,13 @@ fn Body.move_down(edit self, speed: Int, obstacles: [Area]) {
   for at, solid in obstacles {
     invariant min(speed, 0) <= step <= max(speed, 0)
     invariant every seen in obstacles[..at] {
-      here.overlaps(seen) or not runs_into(here, 0, step, seen)
+      here.overlaps(seen) or not runs_into(@x, @y, 0, step, seen)
     }
+
+    invariant step >= speed
+      or any seen in obstacles { seen.shares_columns(here) and step == seen.top - here.bottom }
+    invariant step <= speed
+      or any seen in obstacles { seen.shares_columns(here) and step == seen.bottom - here.top }
 
     if not solid.shares_columns(here) { continue }
     if solid.top >= here.bottom { step = min(step, solid.top - here.bottom) }
@@ -89,14 +160,6 @@ fn Body.move_down(edit self, speed: Int, obstacles: [Area]) {
   @y += step
   @speed_y = if step == speed { speed } else { 0 }
   @footing = if step < speed { :floor } else if step > speed { :ceiling } else { :air }
-}
-
-// Whether `area` meets `solid` anywhere on its way, and not just where it stops.
-spec fn runs_into(area: Area, across: Int, down: Int, solid: Area) -> Bool {
-  area.left + min(across, 0) < solid.right
-    and solid.left < area.right + max(across, 0)
-    and area.top + min(down, 0) < solid.bottom
-    and solid.top < area.bottom + max(down, 0)
 }
 
 // The change is rounded up, so that a speed really reaches its goal and a pull of 0 really hovers.

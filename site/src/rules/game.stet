@@ -1,9 +1,10 @@
 // One attempt at one hall: what Wren can do, and when a pupil counts as rescued.
 import ./arms { Arms }
-import ./body { Body }
+import ./body { Body, keeps_clear }
 import ./hall { Hall }
 import ./loose { Loose }
 import ./pieces { Piece, Pupil }
+import ./room { Area }
 
 // A fall with a pull of 1 or 2 stays under this by itself, and one with 3 has to be braked.
 pub const gentle_speed = 250
@@ -120,6 +121,18 @@ pub fn Game.tick(edit self, heading: Heading) -> List<Event> {
 
   // What moves her is the sum of what she holds.
   claim if @wren.footing == :air { @wren.y == old @wren.y + old @wren.next_fall(@arms.pull) }
+
+  // It's that sum which the hall's gates answer to, and she only stands on a wall or a shut gate.
+  claim keeps_clear(old @wren, @wren, @hall.room, old @arms.pull)
+  claim if @wren.footing == :floor {
+    any solid: Area {
+      @hall.room.is_solid(solid, old @arms.pull) and @wren.stands_on(solid)
+    }
+  }
+
+  claim every index, was in old @loose {
+    keeps_clear(was.body, @loose[index].body, @hall.room, was.piece.weight())
+  }
 
   var events = List<Event>()
   @ticks += 1

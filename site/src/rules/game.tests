@@ -141,3 +141,19 @@ test "however she plays, nothing is lost or doubled" (inputs: List<Input>) {
     expect everything.map(piece => piece.label()).sorted() == ["Ada", "Dev", "apple", "balloon"]
   }
 }
+
+test "a window answers to her whole pull, and not to her own weight" {
+  plan = """
+    #######
+    #..|..#
+    #@1|..#
+    #######
+    """
+  var game = Game(read_hall(plan, latches: [('|', :window(5))]))
+  _ = game.run(:right, 60)
+  expect game.wren.x == 6900 and game.grab() == :took(:thing(:apple))
+  _ = game.run(:right, 60)
+  expect game.wren.x == 15900 and game.let_go(0) == :let_go(:thing(:apple))
+  _ = game.run(:left, 60)
+  expect game.wren.x == 12000
+}

@@ -1,5 +1,5 @@
 // The pupils and things that nobody is holding, each of which follows its own weight.
-import ./body { Body }
+import ./body { Body, keeps_clear }
 import ./pieces { Piece }
 import ./room { Room }
 
@@ -12,6 +12,14 @@ const shuffling_speed = 60
 pub data Loose { piece: Piece, body: Body, ticks_out_of_reach: Int = 0, is_dizzy: Bool = false }
 
 pub fn drift(edit all: List<Loose>, room: Room) {
+  claim all.size == old all.size
+
+  // Each is still the same piece, and a gate only lets it through for its own weight.
+  claim every index, was in old all {
+    all[index].piece == was.piece
+      and keeps_clear(was.body, all[index].body, room, was.piece.weight())
+  }
+
   for index in 0..all.size {
     run = shuffle(all, index)
     edit one = all[index]

@@ -1,5 +1,5 @@
 import ./pieces { Thing }
-import ./room { Area }
+import ./room { Area, Gate }
 
 fn lying_at(x: Int, thing: Thing) -> Loose {
   Loose { piece: :thing(thing), body: Body { x, y: -body.height } }
@@ -20,4 +20,11 @@ test "things that are dropped in a heap edge apart, and then lie still" {
 
   expect all[1].body.x - all[0].body.x >= 2500
   expect all.all(one => one.body.speed_x == 0)
+}
+
+test "a trapdoor weighs each loose thing by itself" {
+  hatch = Gate { area: Area.of_tiles(-5, 0, columns: 10), latch: :trapdoor(7) }
+  var all: List<Loose> = [lying_at(-5000, :dumbbell), lying_at(0, :bell), lying_at(5000, :apple)]
+  for _ in 0..60 { drift(edit all, Room { walls: [], gates: [hatch] }) }
+  expect all.map(one => one.body.y > 0) == [false, true, false]
 }

@@ -45,12 +45,33 @@ pub fn Latch.opens_to(self, pull: Int) -> Bool {
 
 pub data Gate { area: Area, latch: Latch }
 
+// What the sign on a gate promises. The claims use this, so that a slip in `opens_to` is caught.
+pub spec fn Gate.is_shut_to(self, pull: Int) -> Bool {
+  match @latch {
+    :window(wanted) => pull != wanted
+    :trapdoor(least) => pull < least
+    :skylight(most) => pull > most
+  }
+}
+
 // A breeze blows whatever is weightless to the right.
 pub data Room { walls: List<Area>, gates: List<Gate> = [], breezes: List<Area> = [] }
+
+// Whether `area` is one of the walls, or a gate that's shut to this pull.
+pub spec fn Room.is_solid(self, area: Area, pull: Int) -> Bool {
+  @walls.has(area) or any gate in @gates { gate.area == area and gate.is_shut_to(pull) }
+}
 
 // What stands in the way of something in `area` that has this pull. A gate never shuts on what's
 // already inside it, so nobody can be trapped in one.
 pub fn Room.obstacles(self, area: Area, pull: Int) -> List<Area> {
+  claim every wall in @walls { result.has(wall) }
+  claim every gate in @gates {
+    if gate.is_shut_to(pull) and not gate.area.overlaps(area) { result.has(gate.area) }
+  }
+
+  claim every solid in result { @is_solid(solid, pull) }
+
   shut = @gates.filter(gate => not gate.latch.opens_to(pull) and not gate.area.overlaps(area))
   @walls + shut.map(gate => gate.area)
 }
