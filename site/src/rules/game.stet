@@ -1,8 +1,8 @@
 // One attempt at one hall: what Wren can do, and when a pupil counts as rescued.
-import ./arms { Arms }
+import ./arms { Arms, most_held, own_weight }
 import ./body { Body, keeps_clear }
 import ./hall { Hall }
-import ./loose { Loose }
+import ./loose { Loose, count_loose }
 import ./pieces { Piece, Pupil }
 import ./room { Area }
 
@@ -45,9 +45,29 @@ pub type Game {
 }
   // A landing only counts while she stays on the floor that she landed on.
   claim @landing is none or @wren.footing == :floor
+  // Each piece of the hall is loose, held or seated. None is ever lost, doubled or made up.
+  claim every piece: Piece {
+    count_loose(@loose, piece) + @arms.held.count_of(piece) + count_seated(@register, piece)
+      == @hall.stock_of(piece)
+  }
+
+spec fn count_seated(register: [Rescue], piece: Piece) -> Int {
+  register.count(rescue => piece == :pupil(rescue.pupil))
+}
 
 pub fn Game.new(take hall: Hall) -> Game {
+  claim result.hall == old hall and result.wren == old hall.start
+  claim result.arms.held.is_empty() and result.arms.pull == own_weight
   claim result.register.is_empty() and result.landing is none
+
+  // Everyone and everything starts loose, just where the hall has them.
+  claim every it in old hall.pupils {
+    result.loose.has(Loose { piece: :pupil(it.pupil), body: it.body })
+  }
+
+  claim every it in old hall.things {
+    result.loose.has(Loose { piece: :thing(it.thing), body: it.body })
+  }
 
   pupils = hall.pupils.map(it => Loose { piece: :pupil(it.pupil), body: it.body })
   things = hall.things.map(it => Loose { piece: :thing(it.thing), body: it.body })
@@ -69,13 +89,23 @@ pub fn Game.in_reach(self) -> Int? { loose.nearest_in_reach(@loose, @wren) }
 
 pub fn Game.flip(edit self) -> Event {
   claim identical(self, Game { ..old self, arms: @arms })
+  claim @arms.own == -(old @arms.own) and @arms.held == old @arms.held
 
   @arms.flip()
   :flipped
 }
 
 pub fn Game.grab(edit self) -> Event {
-  claim @register == old @register and @landing == old @landing
+  claim identical(self, Game { ..old self, arms: @arms, loose: @loose })
+  claim @arms.own == old @arms.own
+
+  // She takes what's in reach whenever she has a hold to spare.
+  claim if old @in_reach() is some(nearest) and old @arms.held.size < most_held {
+    @arms.held == old @arms.held + [(old @loose)[nearest].piece]
+      and @loose == (old @loose).without(nearest)
+  } else {
+    identical(self, old self)
+  }
 
   index = @in_reach() else return :nothing_in_reach
   if @arms.is_full() { return :hands_full }
@@ -86,6 +116,11 @@ pub fn Game.grab(edit self) -> Event {
 
 pub fn Game.let_go(edit self, slot: Int) -> Event {
   require 0 <= slot < @arms.held.size
+  claim @hall == old @hall and @wren == old @wren and @arms.own == old @arms.own
+
+  // Just that piece leaves her arms, and it's left where she is.
+  claim @arms.held == (old @arms.held).without(slot)
+  claim @loose.last()?.body == @wren and @loose[..@loose.size - 1] == old @loose
   claim @register == old @register and @landing?.speed == old @landing?.speed
   claim every piece: Piece {
     if @has_landed(piece) { (old self).has_landed(piece) }
@@ -98,6 +133,8 @@ pub fn Game.let_go(edit self, slot: Int) -> Event {
 }
 
 pub fn Game.tick(edit self, heading: Heading) -> List<Event> {
+  claim @hall == old @hall and @arms.own == old @arms.own
+
   // Nobody is struck off the register.
   claim every rescue in old @register { @register.has(rescue) }
 

@@ -20,6 +20,14 @@ pub type Hall {
   // Each hall contains a load that can bring down any of its pupils, and so its heaviest.
   claim every stranded in @pupils { has_load_for(stranded.pupil, @things) }
 
+// How many of this piece the hall starts with.
+pub spec fn Hall.stock_of(self, piece: Piece) -> Int {
+  match piece {
+    :pupil(pupil) => @pupils.count(it => it.pupil == pupil)
+    :thing(thing) => @things.count(it => it.thing == thing)
+  }
+}
+
 // The pupil takes one of her three holds, so a load is one thing, or two different ones.
 spec fn has_load_for(pupil: Pupil, things: [Stored]) -> Bool {
   any first in 0..things.size {

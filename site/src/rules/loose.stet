@@ -11,8 +11,11 @@ const shuffling_speed = 60
 // it for its neighbor, which would otherwise never be the nearer one.
 pub data Loose { piece: Piece, body: Body, ticks_out_of_reach: Int = 0, is_dizzy: Bool = false }
 
+pub spec fn count_loose(all: [Loose], piece: Piece) -> Int { all.count(one => one.piece == piece) }
+
 pub fn drift(edit all: List<Loose>, room: Room) {
   claim all.size == old all.size
+  claim every piece: Piece { count_loose(all, piece) == count_loose(old all, piece) }
 
   // Each is still the same piece, and a gate only lets it through for its own weight.
   claim every index, was in old all {

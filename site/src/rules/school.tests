@@ -1,6 +1,7 @@
 import ./body { ticks_a_second }
 import ./game { Game }
 import ./pieces { Pupil }
+import ./room { Area }
 
 fn played_through(lesson: Lesson) -> Game {
   var played = Game(lesson.hall()), steps = lesson.route()
@@ -25,6 +26,17 @@ test "nobody and nothing starts inside a wall" {
     start = Game(lesson.hall())
     for placed in start.loose.map(it => it.body) + [start.wren] {
       expect not start.hall.room.walls.any(wall => wall.overlaps(placed.area()))
+    }
+  }
+}
+
+// Nothing can pass through a wall, so this is what keeps a load from falling out of the world.
+test "each hall has a wall all the way around it" {
+  walls = Lesson.all[each(0..9)].hall().room.walls
+  for row in 0..14 {
+    for column in 0..24 {
+      if 0 < row < 13 and 0 < column < 23 { continue }
+      expect walls.any(wall => wall.overlaps(Area.of_tiles(column, row)))
     }
   }
 }

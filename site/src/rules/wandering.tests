@@ -1,0 +1,71 @@
+// Plays the real halls at random. Random keys alone would seldom get past a gate or pick anybody
+// up, so each run follows its hall's route for a while first.
+import sim
+import ./game { Game, Heading }
+import ./pieces { Piece }
+import ./room { Area }
+import ./route
+import ./school { Lesson }
+
+type Move = flip | grab | let_go(u8) | run(Heading)
+
+// A key for running is held for some ticks, and any other is pressed once.
+data Input { move: Move, ticks: u8 }
+
+fn moves_of(inputs: [Input]) -> List<Move> {
+  inputs.flat_map(
+    it => List.filled(if it.move is :run(_) { 1 + it.ticks % 80 } else { 1 }, it.move)
+  )
+}
+
+fn make(move: Move, edit game: Game) {
+  match move {
+    :flip => _ = game.flip()
+    :grab => _ = game.grab()
+    :let_go(slot) => if not game.arms.held.is_empty() {
+      _ = game.let_go(slot % game.arms.held.size)
+    }
+    :run(heading) => _ = game.tick(heading)
+  }
+}
+
+fn partway_through(lesson: Lesson) -> Game {
+  var game = Game(lesson.hall()), steps = lesson.route()
+  steps.truncate(Sim.below(steps.size + 1))
+  while not steps.is_empty() { _ = route.follow(edit steps, edit game) }
+  game
+}
+
+// These were read off the plans by eye.
+table contents(lesson: Lesson) -> Str {
+  :form_room   => "Ada Bo Cleo apple"
+  :music_room  => "Dev Effie Finn balloon"
+  :library     => "Greta Hugo Imani apple dictionary"
+  :cloister    => "Jun Kofi apple apple cat dictionary"
+  :gymnasium   => "Lola Magnus dumbbell lantern"
+  :kitchen     => "Nia Otto Priya cat cauldron cloud dictionary flour"
+  :belfry      => "Quinn Rosa Sami apple bell"
+  :laboratory  => "Tariq Uma apple cat cauldron cloud dictionary dumbbell flour"
+  :observatory => "Vera Wilf Xia Yusuf Zelda anvil apple cloud dictionary flour lantern"
+}
+
+fn everything_in(game: Game) -> Text {
+  seated = game.register.map(rescue => Piece.pupil(rescue.pupil))
+  pieces = game.loose.map(it => it.piece) + game.arms.held + seated
+  pieces.map(piece => piece.label()).sorted().join(" ")
+}
+
+test "however she plays a hall, everything stays in it and out of its walls" (inputs: List<Input>) {
+  set_time_limit(2m)
+  indoors = Area.of_tiles(1, 1, columns: 22, rows: 12)
+  for lesson in Lesson.all {
+    var game = partway_through(lesson)
+    for move in moves_of(inputs) {
+      make(move, edit game)
+      expect everything_in(game) == contents(lesson)
+      for placed in game.loose.map(it => it.body.area()) + [game.wren.area()] {
+        expect placed.overlaps(indoors) and not game.hall.room.walls.any(it => it.overlaps(placed))
+      }
+    }
+  }
+}
