@@ -6,6 +6,8 @@ import ./loose { Loose, count_loose }
 import ./pieces { Piece, Pupil }
 import ./room { Area }
 
+part proofs/game
+
 // A fall with a pull of 1 or 2 stays under this by itself, and one with 3 has to be braked.
 pub const gentle_speed = 250
 const swapping_ticks = 25
@@ -50,6 +52,11 @@ pub type Game {
     count_loose(@loose, piece) + @arms.held.count_of(piece) + count_seated(@register, piece)
       == @hall.stock_of(piece)
   }
+  // So the heads add up, which is what `is_won` relies on.
+  claim @register.size
+      + @loose.count(one => one.piece.is_pupil())
+      + @arms.held.count(piece => piece.is_pupil())
+    == @hall.pupils.size
 
 spec fn count_seated(register: [Rescue], piece: Piece) -> Int {
   register.count(rescue => piece == :pupil(rescue.pupil))
@@ -74,7 +81,25 @@ pub fn Game.new(take hall: Hall) -> Game {
   Game { wren: hall.start, loose: pupils + things, hall }
 }
 
-pub fn Game.is_won(self) -> Bool { @register.size == @hall.pupils.size }
+pub fn Game.is_won(self) -> Bool {
+  claim result == every stranded in @hall.pupils { @has_rescued(stranded.pupil) }
+
+  // A hall is never won while someone is overhead or in her arms, and always is once nobody is.
+  claim result
+    == not (@loose.any(one => one.piece.is_pupil()) or @arms.held.any(piece => piece.is_pupil()))
+
+  proof the_rest_are_at_large(self)
+  @register.size == @hall.pupils.size
+}
+
+// Whoever is on the register belongs to this hall, is on it just once, and is nowhere else.
+pub proof fn the_register_is_true(game: Game, rescue: Rescue) {
+  require game.register.has(rescue)
+  claim any stranded in game.hall.pupils { stranded.pupil == rescue.pupil }
+  claim game.register.count(other => other.pupil == rescue.pupil) == 1
+  claim not game.arms.held.has(:pupil(rescue.pupil))
+  claim every one in game.loose { one.piece != :pupil(rescue.pupil) }
+}
 
 pub fn Game.has_rescued(self, pupil: Pupil) -> Bool {
   @register.any(rescue => rescue.pupil == pupil)

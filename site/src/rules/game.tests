@@ -65,8 +65,16 @@ test "a pupil is carried past a desk that isn't theirs" {
   game.fetch_from_overhead()
   expect game.grab() == :took(:pupil(:ada))
   _ = game.run(:still, 250)
-  expect game.run(:right, 60) == [:seated(:ada)]
-  expect game.run(:right, 60) == [:seated(:dev)]
+  expect game.run(:right, 60) == [:seated(:ada)] and not game.is_won()
+  expect game.run(:right, 60) == [:seated(:dev)] and game.is_won()
+}
+
+test "walking back past a pupil's desk doesn't seat them again" {
+  var game = game_under("AD")
+  game.fetch_from_overhead()
+  _ = game.run(:still, 200)
+  expect game.run(:right, 120) + game.run(:left, 120) == [:seated(:ada)]
+  expect game.register.size == 1 and not game.is_won()
 }
 
 test "a pupil who's taken while she stands on the floor still has to land" {

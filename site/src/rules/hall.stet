@@ -9,6 +9,7 @@ pub data Stored { thing: Thing, body: Body }
 pub data Desk { key owner: Pupil, area: Area }
 
 pub data TooHeavy { pupil: Pupil }
+pub data StrandedTwice { pupil: Pupil }
 
 pub type Hall {
   pub readonly room: Room,
@@ -19,11 +20,17 @@ pub type Hall {
 }
   // Each hall contains a load that can bring down any of its pupils, and so its heaviest.
   claim every stranded in @pupils { has_load_for(stranded.pupil, @things) }
+  // Nobody is in it twice, so counting the register tells whether everyone is down.
+  claim every pupil: Pupil { count_stranded(@pupils, pupil) <= 1 }
+
+spec fn count_stranded(pupils: [Stranded], pupil: Pupil) -> Int {
+  pupils.count(it => it.pupil == pupil)
+}
 
 // How many of this piece the hall starts with.
 pub spec fn Hall.stock_of(self, piece: Piece) -> Int {
   match piece {
-    :pupil(pupil) => @pupils.count(it => it.pupil == pupil)
+    :pupil(pupil) => count_stranded(@pupils, pupil)
     :thing(thing) => @things.count(it => it.thing == thing)
   }
 }
@@ -45,10 +52,19 @@ pub fn Hall.new(
   take things: List<Stored>,
   take desks: List<Desk>,
 ) -> Hall {
-  claim succeeds == every stranded in pupils { has_load_for(stranded.pupil, things) }
+  claim succeeds == every stranded in pupils {
+    count_stranded(pupils, stranded.pupil) == 1 and has_load_for(stranded.pupil, things)
+  }
+
+  claim if succeeds {
+    (result.room, result.start, result.pupils, result.things, result.desks)
+      == old (room, start, pupils, things, desks)
+  }
 
   for stranded in pupils {
-    if not can_weigh_down(stranded.pupil, things) { fail TooHeavy { pupil: stranded.pupil } }
+    pupil = stranded.pupil
+    if pupils.count(it => it.pupil == pupil) > 1 { fail StrandedTwice { pupil } }
+    if not can_weigh_down(pupil, things) { fail TooHeavy { pupil } }
   }
 
   Hall { room, start, pupils, things, desks }

@@ -16,6 +16,7 @@ pub spec fn count_loose(all: [Loose], piece: Piece) -> Int { all.count(one => on
 pub fn drift(edit all: List<Loose>, room: Room) {
   claim all.size == old all.size
   claim every piece: Piece { count_loose(all, piece) == count_loose(old all, piece) }
+  claim all.count(one => one.piece.is_pupil()) == old all.count(one => one.piece.is_pupil())
 
   // Each is still the same piece, and a gate only lets it through for its own weight.
   claim every index, was in old all {
