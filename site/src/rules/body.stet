@@ -42,7 +42,7 @@ pub spec fn keeps_clear(from: Body, to: Body, room: Room, pull: Int) -> Bool {
 }
 
 spec fn enters(from: Body, to: Body, solid: Area) -> Bool {
-  not runs_into(from.x, from.y, 0, 0, solid)
+  not from.is_in(solid)
     and (runs_into(from.x, from.y, to.x - from.x, 0, solid)
       or runs_into(to.x, from.y, 0, to.y - from.y, solid))
 }
@@ -54,6 +54,8 @@ spec fn runs_into(x: Int, y: Int, across: Int, down: Int, solid: Area) -> Bool {
     and y + min(down, 0) < solid.bottom
     and solid.top < y + height + max(down, 0)
 }
+
+pub spec fn Body.is_in(self, area: Area) -> Bool { runs_into(@x, @y, 0, 0, area) }
 
 pub spec fn Body.stands_on(self, solid: Area) -> Bool {
   solid.top == @y + height and @x < solid.right and solid.left < @x + width

@@ -3,7 +3,7 @@ import ./arms { Arms, most_held, own_weight }
 import ./body { Body, keeps_clear }
 import ./hall { Hall }
 import ./loose { Loose, count_loose }
-import ./pieces { Piece, Pupil }
+import ./pieces { Piece, Pupil, Thing }
 import ./room { Area }
 
 part proofs/game
@@ -47,6 +47,9 @@ pub type Game {
 }
   // A landing only counts while she stays on the floor that she landed on.
   claim @landing is none or @wren.footing == :floor
+  claim if @landing is some(landing) {
+    every piece in landing.passengers { @arms.held.has(piece) }
+  }
   // Each piece of the hall is loose, held or seated. None is ever lost, doubled or made up.
   claim every piece: Piece {
     count_loose(@loose, piece) + @arms.held.count_of(piece) + count_seated(@register, piece)
@@ -148,7 +151,7 @@ pub fn Game.let_go(edit self, slot: Int) -> Event {
   claim @loose.last()?.body == @wren and @loose[..@loose.size - 1] == old @loose
   claim @register == old @register and @landing?.speed == old @landing?.speed
   claim every piece: Piece {
-    if @has_landed(piece) { (old self).has_landed(piece) }
+    @has_landed(piece) == ((old self).has_landed(piece) and piece != (old @arms.held)[slot])
   }
 
   dropped = @arms.remove(slot)
@@ -169,7 +172,31 @@ pub fn Game.tick(edit self, heading: Heading) -> List<Event> {
     (old @register).has(rescue) or comes_down(old self, :pupil(rescue.pupil), rescue.landing_speed)
   }
 
+  // And she's standing at their own desk.
   claim @register == old @register or @wren.footing == :floor
+  claim every rescue in @register { (old @register).has(rescue) or @is_at_desk_of(rescue.pupil) }
+
+  // A gentle landing always counts, for everyone in her arms, until she leaves the floor.
+  claim every pupil: Pupil {
+    if @wren.footing == :floor and is_coming_down_gently(old self, pupil) {
+      @has_landed(:pupil(pupil)) or @has_rescued(pupil)
+    }
+  }
+
+  // At their desk they're then seated, unless a classmate was, since it's one to a tick.
+  claim every pupil: Pupil {
+    if @has_landed(:pupil(pupil)) and @is_at_desk_of(pupil) {
+      @register.size == old @register.size + 1
+    }
+  }
+
+  // No thing leaves her arms or gets into them by itself, so a bump doesn't cost her the load.
+  claim every thing: Thing {
+    @arms.held.count_of(:thing(thing)) == old @arms.held.count_of(:thing(thing))
+  }
+
+  // Off the floor, she keeps hold of everyone too.
+  claim if @wren.footing != :floor { @arms == old @arms }
 
   // A landing is never made up, and it never gains a passenger afterward.
   claim if @landing is some(landing) {
@@ -223,6 +250,15 @@ spec fn comes_down(game: Game, piece: Piece, speed: Int) -> Bool {
     and speed == game.wren.next_fall(game.arms.pull)
 }
 
+spec fn is_coming_down_gently(game: Game, pupil: Pupil) -> Bool {
+  if game.wren.footing == :floor { return game.has_landed(:pupil(pupil)) }
+  game.arms.held.has(:pupil(pupil)) and game.wren.next_fall(game.arms.pull) <= gentle_speed
+}
+
+spec fn Game.is_at_desk_of(self, pupil: Pupil) -> Bool {
+  any desk in @hall.desks { desk.owner == pupil and @wren.is_in(desk.area) }
+}
+
 // If she has just come down on a floor, this returns how fast.
 fn Game.move_wren(edit self, heading: Heading) -> Int? {
   was_standing = @wren.footing == :floor
@@ -247,8 +283,12 @@ fn Game.touch_down(edit self, impact: Int) -> Event {
 }
 
 fn Game.shake_pupils_loose(edit self) {
-  claim not @arms.has_pupil()
+  claim not @arms.has_pupil() and @landing is none
+  claim every thing: Thing {
+    @arms.held.count_of(:thing(thing)) == old @arms.held.count_of(:thing(thing))
+  }
 
+  @landing = none
   while @arms.held.find_where(piece => piece.is_pupil()) is some(slot) {
     // Each one bounces off in a different direction.
     bouncing = Body { ..@wren, speed_x: (slot - 1) * body.running_speed, speed_y: -gentle_speed }

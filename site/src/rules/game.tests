@@ -77,6 +77,41 @@ test "walking back past a pupil's desk doesn't seat them again" {
   expect game.register.size == 1 and not game.is_won()
 }
 
+// She's on the floor with Ada and Dev, who have both landed gently.
+fn game_with_two_landed() -> Game {
+  var game = game_under("DA")
+  game.fetch_from_overhead()
+  _ = game.grab()
+  _ = game.run(:still, 250)
+  game
+}
+
+test "a pupil who's let go and taken again has lost their landing, but their classmate hasn't" {
+  var game = game_with_two_landed()
+  expect game.let_go(0) == :let_go(:pupil(:dev))
+  _ = game.run(:still, 25)
+  expect game.grab() == :took(:pupil(:dev))
+  expect game.run(:right, 120) == [:seated(:ada)]
+}
+
+test "a landing across two desks seats both pupils, one tick apart" {
+  var game = Game(read_hall("""
+    ######
+    #AD..#
+    #....#
+    #@ad1#
+    ######
+    """))
+  expect [game.grab(), game.grab()] == [:took(:pupil(:ada)), :took(:pupil(:dev))]
+  _ = game.run(:right, 15)
+  _ = game.flip()
+  _ = game.run(:still, 20)
+  _ = game.flip()
+  var events = List<Event>()
+  while events.is_empty() { events = game.tick(:still) }
+  expect events is [:landed(_), :seated(:ada)] and game.tick(:still) == [:seated(:dev)]
+}
+
 test "a pupil who's taken while she stands on the floor still has to land" {
   var game = Game(read_hall("""
     #######

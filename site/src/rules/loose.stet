@@ -51,10 +51,23 @@ fn shuffle(all: [Loose], index: Int) -> Int {
   run
 }
 
+spec fn can_take(one: Loose, from: Body) -> Bool {
+  one.ticks_out_of_reach <= 0
+    and (one.body.x - from.x).abs() < body.width + reach
+    and (one.body.y - from.y).abs() < body.height + reach
+}
+
 // The position of the nearest piece that someone could take from there.
 pub fn nearest_in_reach(all: [Loose], from: Body) -> Int? {
+  claim (result is none) == every one in all { not can_take(one, from) }
+  claim if result is some(found) { 0 <= found < all.size and can_take(all[found], from) }
+
   var nearest: Int? = none, least = Int.max_value()
   for index, one in all {
+    invariant if nearest is none {
+      least == Int.max_value() and every seen in all[..index] { not can_take(seen, from) }
+    }
+
     if one.ticks_out_of_reach > 0 or not from.area().grown(reach).overlaps(one.body.area()) {
       continue
     }

@@ -2,7 +2,7 @@
 // up, so each run follows its hall's route for a while first.
 import sim
 import ./game { Game, Heading }
-import ./pieces { Piece }
+import ./pieces { Piece, Pupil }
 import ./room { Area }
 import ./route
 import ./school { Lesson }
@@ -66,6 +66,47 @@ test "however she plays a hall, everything stays in it and out of its walls" (in
       for placed in game.loose.map(it => it.body.area()) + [game.wren.area()] {
         expect placed.overlaps(indoors) and not game.hall.room.walls.any(it => it.overlaps(placed))
       }
+    }
+  }
+}
+
+// Keeps a register of its own by README.md's rule, from what an onlooker could see.
+data Referee { landed: List<Piece>, seated: List<Pupil> }
+
+fn Referee.watch(edit self, before: Game, move: Move, after: Game) {
+  if after.wren.footing != :floor {
+    @landed = []
+  } else if before.wren.footing != :floor and before.wren.next_fall(before.arms.pull) <= 250 {
+    @landed = before.arms.held
+  }
+
+  for desk in after.hall.desks {
+    if move is :run(_)
+        and @landed.has(:pupil(desk.owner))
+        and desk.area.overlaps(after.wren.area()) {
+      @seated.push(desk.owner)
+      break
+    }
+  }
+
+  @landed.retain(piece => after.arms.held.has(piece))
+}
+
+test "however she plays a hall, its register agrees with a referee's" (inputs: List<Input>) {
+  set_time_limit(2m)
+  for lesson in Lesson.all {
+    var game = partway_through(lesson)
+    var referee = Referee {
+      landed: game.arms.held.filter(piece => game.has_landed(piece)),
+      seated: game.register.map(rescue => rescue.pupil),
+    }
+
+    for move in moves_of(inputs) {
+      before = copy game
+      make(move, edit game)
+      referee.watch(before, move, game)
+      expect game.register.map(rescue => rescue.pupil) == referee.seated
+      expect game.is_won() == lesson.pupils().all(pupil => referee.seated.has(pupil))
     }
   }
 }
