@@ -1,7 +1,7 @@
 // One attempt at one hall: what Wren can do, and when a pupil counts as rescued.
 import ./arms { Arms, most_held, own_weight }
 import ./body { Body, keeps_clear }
-import ./hall { Hall }
+import ./hall { Hall, weighs_down }
 import ./loose { Loose, count_loose }
 import ./pieces { Piece, Pupil, Thing }
 import ./room { Area }
@@ -102,6 +102,17 @@ pub proof fn the_register_is_true(game: Game, rescue: Rescue) {
   claim game.register.count(other => other.pupil == rescue.pupil) == 1
   claim not game.arms.held.has(:pupil(rescue.pupil))
   claim every one in game.loose { one.piece != :pupil(rescue.pupil) }
+}
+
+// However the game has gone, each pupil still has a load, among what's loose and what she holds.
+pub proof fn a_load_is_still_there(game: Game, pupil: Pupil) {
+  require any stranded in game.hall.pupils { stranded.pupil == pupil }
+  claim any load: List<Thing> {
+    weighs_down(load, pupil) and every thing in load {
+      load.count_of(thing)
+        <= count_loose(game.loose, :thing(thing)) + game.arms.held.count_of(:thing(thing))
+    }
+  }
 }
 
 pub fn Game.has_rescued(self, pupil: Pupil) -> Bool {

@@ -1,8 +1,10 @@
 // A hall as Wren finds it. One whose pupils can't be weighed down can't be made.
-import ./arms { own_weight }
+import ./arms { most_held, own_weight }
 import ./body { Body }
 import ./pieces { Piece, Pupil, Thing }
 import ./room { Area, Room }
+
+part proofs/hall
 
 pub data Stranded { pupil: Pupil, body: Body }
 pub data Stored { thing: Thing, body: Body }
@@ -27,22 +29,29 @@ spec fn count_stranded(pupils: [Stranded], pupil: Pupil) -> Int {
   pupils.count(it => it.pupil == pupil)
 }
 
+spec fn count_stored(things: [Stored], thing: Thing) -> Int {
+  things.count(it => it.thing == thing)
+}
+
 // How many of this piece the hall starts with.
 pub spec fn Hall.stock_of(self, piece: Piece) -> Int {
   match piece {
     :pupil(pupil) => count_stranded(@pupils, pupil)
-    :thing(thing) => @things.count(it => it.thing == thing)
+    :thing(thing) => count_stored(@things, thing)
   }
 }
 
-// The pupil takes one of her three holds, so a load is one thing, or two different ones.
+// She can hold the load and the pupil at once, and together they sink.
+pub spec fn weighs_down(load: [Thing], pupil: Pupil) -> Bool {
+  0 < load.size < most_held and own_weight + pupil.weight + load.sum(thing => thing.weight) > 0
+}
+
+pub spec fn is_among(load: [Thing], things: [Stored]) -> Bool {
+  every thing in load { load.count_of(thing) <= count_stored(things, thing) }
+}
+
 spec fn has_load_for(pupil: Pupil, things: [Stored]) -> Bool {
-  any first in 0..things.size {
-    any second in 0..things.size {
-      extra = if second == first { 0 } else { things[second].thing.weight }
-      own_weight + pupil.weight + things[first].thing.weight + extra > 0
-    }
-  }
+  any load: List<Thing> { weighs_down(load, pupil) and is_among(load, things) }
 }
 
 pub fn Hall.new(
@@ -70,13 +79,21 @@ pub fn Hall.new(
   Hall { room, start, pupils, things, desks }
 }
 
+// This tries loads of one thing and of two. Its proof fails if she's given more holds, or fewer.
 fn can_weigh_down(pupil: Pupil, things: [Stored]) -> Bool {
   claim result == has_load_for(pupil, things)
 
+  proof a_load_is_one_thing_or_two(pupil, things)
   for i, first in things {
+    invariant every tried in 0..i {
+      every other in 0..things.size { not pair_sinks(pupil, things, tried, other) }
+    }
+
     pull = own_weight + pupil.weight + first.thing.weight
     if pull > 0 { return true }
     for j, second in things {
+      invariant every other in 0..j { not pair_sinks(pupil, things, i, other) }
+
       if j != i and pull + second.thing.weight > 0 { return true }
     }
   }
