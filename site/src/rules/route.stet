@@ -1,5 +1,6 @@
-// A way through a hall, written as steps such as "flip, take Ada, flip, settle, run 8". The tests
-// follow one to show that its hall can be finished, and the page follows it to show the player how.
+// A way through a hall, written as steps such as "flip, take Ada, flip, settle, run 8". The build
+// follows one to show that its hall can be finished, and the page follows it to show the player
+// how.
 import ./body
 import ./game { Event, Game, Heading }
 import ./room { tile }

@@ -13,6 +13,7 @@ spec fn has_pair_for(pupil: Pupil, things: [Stored]) -> Bool {
 }
 
 proof fn a_load_is_one_thing_or_two(pupil: Pupil, things: [Stored]) {
+  about has_load_for  // This finds a load in each of halls.stet's constants.
   claim has_load_for(pupil, things) == has_pair_for(pupil, things)
 
   prove every load: List<Thing> {
