@@ -7,9 +7,13 @@ import ./hall { Desk, Hall, Stored, Stranded }
 import ./pieces { Pupil, Thing }
 import ./room { Area, Gate, Latch, Room, tile }
 
-pub type PlanError = no_start | no_desk(Pupil) | no_gate(u8)
+pub type PlanError = no_start | no_desk(Pupil) | no_gate(u8) | unknown(u8) | drawn_twice(u8)
 
 pub fn read_hall(plan: Str, latches: [(u8, Latch)] = []) -> Hall {
+  if plan.bytes.first_where(symbol => not is_known(symbol, latches)) is some(stray) {
+    fail PlanError.unknown(stray)
+  }
+
   var pupils = List<Stranded>(), desks = List<Desk>(), things = List<Stored>()
   for index, pupil in Pupil.all {
     spot = outline(plan, u8('A' + index)) else continue
@@ -19,7 +23,7 @@ pub fn read_hall(plan: Str, latches: [(u8, Latch)] = []) -> Hall {
   }
 
   for thing in Thing.all {
-    for spot in runs_of(plan, thing.symbol) {
+    for spot in tiles_of(plan, thing.symbol) {
       things.push(Stored {
         thing,
         body: if thing.weight < 0 { hanging_in(spot) } else { standing_in(spot) },
@@ -31,14 +35,21 @@ pub fn read_hall(plan: Str, latches: [(u8, Latch)] = []) -> Hall {
   Hall(read_room(plan, latches), standing_in(start), pupils, things, desks)
 }
 
+fn is_known(symbol: u8, latches: [(u8, Latch)]) -> Bool {
+  symbol is '#' | '.' | ' ' | '@' | '~' | '\n' | 'A'..='Z' | 'a'..='z'
+    or Thing.all.any(thing => thing.symbol == symbol)
+    or latches.any(((latched, _)) => latched == symbol)
+}
+
 fn read_room(plan: Str, latches: [(u8, Latch)]) -> Room {
   var gates = List<Gate>()
   for (symbol, latch) in latches {
-    area = outline(plan, symbol) else fail PlanError.no_gate(symbol)
-    gates.push(Gate { area, latch })
+    blocks = blocks_of(plan, symbol)
+    if blocks.is_empty() { fail PlanError.no_gate(symbol) }
+    for area in blocks { gates.push(Gate { area, latch }) }
   }
 
-  Room { walls: stacked(runs_of(plan, '#')), gates, breezes: stacked(runs_of(plan, '~')) }
+  Room { walls: blocks_of(plan, '#'), gates, breezes: blocks_of(plan, '~') }
 }
 
 fn standing_in(spot: Area) -> Body {
@@ -47,17 +58,26 @@ fn standing_in(spot: Area) -> Body {
 
 fn hanging_in(spot: Area) -> Body { Body { ..standing_in(spot), y: spot.top, footing: :ceiling } }
 
-// Each unbroken row of a symbol, from the top left.
-fn runs_of(plan: Str, symbol: u8) -> List<Area> {
-  var runs = List<Area>()
+// Each tile that has this symbol, from the top left.
+fn tiles_of(plan: Str, symbol: u8) -> List<Area> {
+  var tiles = List<Area>()
   for row, line in plan.lines() {
     for column, found in line.bytes {
-      if found != symbol { continue }
-      if column > 0 and line[column - 1] == symbol {
-        runs[runs.size - 1].right += tile
-      } else {
-        runs.push(Area.of_tiles(column, row))
-      }
+      if found == symbol { tiles.push(Area.of_tiles(column, row)) }
+    }
+  }
+
+  tiles
+}
+
+// Each unbroken row of a symbol.
+fn runs_of(plan: Str, symbol: u8) -> List<Area> {
+  var runs = List<Area>()
+  for spot in tiles_of(plan, symbol) {
+    if runs.last() is some(run) and (run.top, run.right) == (spot.top, spot.left) {
+      runs[runs.size - 1].right = spot.right
+    } else {
+      runs.push(spot)
     }
   }
 
@@ -77,5 +97,11 @@ fn stacked(runs: [Area]) -> List<Area> {
   blocks
 }
 
-// The first block of a symbol.
-fn outline(plan: Str, symbol: u8) -> Area? { stacked(runs_of(plan, symbol)).first() }
+fn blocks_of(plan: Str, symbol: u8) -> List<Area> { stacked(runs_of(plan, symbol)) }
+
+// The only block of a symbol.
+fn outline(plan: Str, symbol: u8) -> Area? {
+  blocks = blocks_of(plan, symbol)
+  if blocks.size > 1 { fail PlanError.drawn_twice(symbol) }
+  blocks.first()
+}

@@ -34,3 +34,35 @@ expect read_hall("@AaIi") fails TooHeavy { pupil: :ada }
 expect read_hall("Aa1") fails PlanError.no_start
 expect read_hall("@A1") fails PlanError.no_desk(:ada)
 expect read_hall("@Aa1", latches: [('|', :window(0))]) fails PlanError.no_gate('|')
+
+// Nothing that's drawn on a plan may go missing from its hall.
+expect read_hall("@11").things.map(it => it.body.x) == [3450, 6450]
+
+expect read_hall("@|.|", latches: [('|', :window(0))]).room.gates.map(it => it.area.left)
+  == [3000, 9000]
+
+expect read_hall("@|") fails PlanError.unknown('|')
+expect read_hall("@Aa1A") fails PlanError.drawn_twice('A')
+expect read_hall("@Aa1a") fails PlanError.drawn_twice('a')
+
+table Tile | symbol: Str {
+  air      | "."
+  wall     | "#"
+  window   | "|"
+  breeze   | "~"
+}
+
+test "each wall, gate and breeze covers just the tiles that it's drawn on" (tiles: List<Tile>) {
+  var plan = "@|"
+  for at, drawn in tiles {
+    plan.add("{if at % 4 == 0 { "\n" } else { "" }}{drawn.symbol}")
+  }
+
+  found = read_hall(plan, latches: [('|', :window(0))]).room
+  for at, drawn in tiles {
+    spot = Area.of_tiles(at % 4, 1 + at / 4)
+    expect found.walls.any(wall => wall.overlaps(spot)) == (drawn == :wall)
+    expect found.gates.any(gate => gate.area.overlaps(spot)) == (drawn == :window)
+    expect found.breezes.any(breeze => breeze.overlaps(spot)) == (drawn == :breeze)
+  }
+}
