@@ -3,7 +3,6 @@ import storage
 import ./feedback
 import ./rules/body { ticks_a_second }
 import ./rules/game { Event, Game, Heading }
-import ./rules/pieces { Pupil }
 import ./rules/report { Mark, Report }
 import ./rules/route { Step }
 import ./rules/school { Lesson }
@@ -28,20 +27,9 @@ var demonstration: Demonstration? = none
 pub live is_watching = @demonstration is not none
 pub live shown: Game = @demonstration?.played else @played
 pub live is_running = if @is_watching { not @shown.is_won() } else { @phase == :playing }
-pub live mark = Mark { lesson: @lesson, ticks: @shown.ticks, bumps: @shown.bumps }
+pub live mark = Mark.of(@lesson, @shown)
 live rescued = @played.register.map(rescue => rescue.pupil)
-pub live present = Lesson.all.flat_map(other => present_in(other))
-
-// The pupils of the hall that's being played count only once this attempt has rescued them.
-fn present_in(other: Lesson) -> List<Pupil> {
-  if other == @lesson {
-    @rescued
-  } else if @report.mark_for(other) is none {
-    []
-  } else {
-    other.pupils()
-  }
-}
+pub live present = @report.present(@lesson, @rescued)
 
 // Each key or button that's being held, and the way that it runs. The latest one wins.
 var steering = Map<Text, Heading>()
@@ -98,8 +86,8 @@ action celebrate() {
   restart if running
 
   @phase = :won
-  earned = @mark
-  @saved.change(it => it.add(earned))
+  (finished, attempt) = (@lesson, @played)
+  @saved.change(it => it.record(finished, attempt))
   await sleep(1500ms)
   @shows_result = true
 }

@@ -1,12 +1,18 @@
 // Wren's school report, which keeps her best in each hall that she has finished.
 import json { Json }
 import ./body { ticks_a_second }
+import ./game { Game }
+import ./pieces { Pupil }
 import ./school { Lesson }
 
 pub data Mark { lesson: Lesson, ticks: Size, bumps: Size }
 pub data Report { marks: List<Mark> = [] }
 Mark is Json
 pub Report is Json
+
+pub fn Mark.of(lesson: Lesson, played: Game) -> Mark {
+  Mark { lesson, ticks: played.ticks, bumps: played.bumps }
+}
 
 pub fn Mark.is_smooth(self) -> Bool { @bumps == 0 }
 
@@ -21,10 +27,29 @@ pub fn Report.mark_for(self, lesson: Lesson) -> Mark? {
   @marks.first_where(mark => mark.lesson == lesson)
 }
 
+spec fn Report.has_finished(self, lesson: Lesson) -> Bool {
+  any mark in @marks { mark.lesson == lesson }
+}
+
 pub fn Report.stars_for(self, lesson: Lesson) -> Int { @mark_for(lesson)?.stars() else 0 }
 
+// `played` is an attempt at this lesson.
+pub fn Report.record(edit self, lesson: Lesson, played: Game) {
+  // A hall is finished only by rescuing all of its pupils, and then it stays finished.
+  spec is_everyone_down = every stranded in played.hall.pupils {
+    played.has_rescued(stranded.pupil)
+  }
+
+  claim every other: Lesson {
+    @has_finished(other)
+      == ((old self).has_finished(other) or (other == lesson and is_everyone_down))
+  }
+
+  if played.is_won() { @add(Mark.of(lesson, played)) }
+}
+
 // The best time and the fewest bumps may come from different attempts.
-pub fn Report.add(edit self, mark: Mark) {
+fn Report.add(edit self, mark: Mark) {
   index = @marks.find_where(other => other.lesson == mark.lesson) else {
     @marks.push(mark)
     return
@@ -37,4 +62,20 @@ pub fn Report.add(edit self, mark: Mark) {
 
 pub fn Report.first_unfinished(self) -> Lesson? {
   Lesson.all.first_where(lesson => @mark_for(lesson) is none)
+}
+
+// Who is ticked on the school's register. The pupils of the hall that's being played count only
+// once this attempt has `rescued` them.
+pub fn Report.present(self, current: Lesson, rescued: [Pupil]) -> List<Pupil> {
+  claim every pupil: Pupil {
+    result.has(pupil)
+      == (rescued.has(pupil) or any other: Lesson {
+        other != current and @has_finished(other) and other.has(pupil)
+      })
+  }
+
+  Pupil.all.filter(
+    pupil => rescued.has(pupil)
+      or @marks.any(mark => mark.lesson != current and mark.lesson.has(pupil))
+  )
 }

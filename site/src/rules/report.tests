@@ -23,3 +23,15 @@ test "playing again never loses a star" (marks: List<Mark>, lesson: Lesson) {
     expect report.stars_for(lesson) >= before
   }
 }
+
+test "an attempt that isn't won finishes nothing" {
+  var report = Report {}
+  report.record(:library, Game(Lesson.library.hall()))
+  expect report == Report {}
+}
+
+test "a finished hall's pupils are present, except while it's played again" {
+  report = Report { marks: [Mark { lesson: :cloister, ticks: 60, bumps: 0 }] }
+  expect report.present(:library, [:hugo]) == [:hugo, :jun, :kofi]
+  expect report.present(:cloister, []) == []
+}

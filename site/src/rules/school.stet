@@ -44,4 +44,8 @@ fn Lesson.solution(self) -> read Solution {
 
 pub fn Lesson.pupils(self) -> List<Pupil> { @hall().pupils.map(stranded => stranded.pupil) }
 
+pub fn Lesson.has(self, pupil: Pupil) -> Bool {
+  @solution().hall.pupils.any(stranded => stranded.pupil == pupil)
+}
+
 pub fn Lesson.route(self) -> List<Step> { @solution().route }
