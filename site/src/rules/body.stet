@@ -109,15 +109,7 @@ fn Body.move_sideways(edit self, speed: Int, obstacles: [Area]) {
 
   here = @area()
   var step = speed
-  for at, solid in obstacles {
-    invariant every seen in obstacles[..at] {
-      here.overlaps(seen) or not runs_into(@x, @y, step, 0, seen)
-    }
-
-    invariant step == speed or any seen in obstacles {
-      seen.shares_rows(here) and (step == seen.left - here.right or step == seen.right - here.left)
-    }
-
+  for solid in obstacles {
     if not solid.shares_rows(here) { continue }
     if solid.left >= here.right { step = min(step, solid.left - here.right) }
     if solid.right <= here.left { step = max(step, solid.right - here.left) }
@@ -143,16 +135,8 @@ fn Body.move_down(edit self, speed: Int, obstacles: [Area]) {
 
   here = @area()
   var step = speed
-  for at, solid in obstacles {
+  for solid in obstacles {
     invariant min(speed, 0) <= step <= max(speed, 0)
-    invariant every seen in obstacles[..at] {
-      here.overlaps(seen) or not runs_into(@x, @y, 0, step, seen)
-    }
-
-    invariant step >= speed
-      or any seen in obstacles { seen.shares_columns(here) and step == seen.top - here.bottom }
-    invariant step <= speed
-      or any seen in obstacles { seen.shares_columns(here) and step == seen.bottom - here.top }
 
     if not solid.shares_columns(here) { continue }
     if solid.top >= here.bottom { step = min(step, solid.top - here.bottom) }

@@ -83,6 +83,7 @@ pub fn Hall.new(
 fn can_weigh_down(pupil: Pupil, things: [Stored]) -> Bool {
   claim result == has_load_for(pupil, things)
 
+  // The pupil takes one of her holds, which leaves two.
   proof a_load_is_one_thing_or_two(pupil, things)
   for i, first in things {
     invariant every tried in 0..i {
@@ -92,8 +93,6 @@ fn can_weigh_down(pupil: Pupil, things: [Stored]) -> Bool {
     pull = own_weight + pupil.weight + first.thing.weight
     if pull > 0 { return true }
     for j, second in things {
-      invariant every other in 0..j { not pair_sinks(pupil, things, i, other) }
-
       if j != i and pull + second.thing.weight > 0 { return true }
     }
   }

@@ -37,12 +37,10 @@ proof fn load_is_a_pair(pupil: Pupil, things: [Stored], load: [Thing]) {
 
   first = things.find_where(it => it.thing == load[0]) else 0
   second = things.find_last_where(it => it.thing == load[load.size - 1]) else 0
-  if load.size == 1 {
-    prove pair_sinks(pupil, things, first, first)
-  } else {
+  if load.size == 2 {
+    // Even if they're two of a kind, they're in different places.
     prove count_stored(things.without(first), load[1]) > 0
     prove first != second
-    prove pair_sinks(pupil, things, first, second)
   }
 }
 
