@@ -93,9 +93,11 @@ pub fn Body.advance(edit self, room: Room, pull: Int, run: Int) {
     }
   }
 
-  // In the air, it falls just as its pull says. Only a fall can end on a floor.
+  // In the air, it falls just as its pull says. Only a fall can end on a floor, and only a rise on
+  // a ceiling.
   claim if @footing == :air { @speed_y == old @next_fall(pull) and @y == old @y + @speed_y }
   claim if @footing == :floor { 0 <= @y - old @y < old @next_fall(pull) }
+  claim if @footing == :ceiling { old @next_fall(pull) < @y - old @y <= 0 }
 
   obstacles = room.obstacles(@area(), pull)
   @move_sideways(@next_run(room, pull, run), obstacles)
@@ -132,6 +134,7 @@ fn Body.move_down(edit self, speed: Int, obstacles: [Area]) {
 
   claim if @footing == :air { @speed_y == speed and @y == old @y + speed }
   claim if @footing == :floor { 0 <= @y - old @y < speed }
+  claim if @footing == :ceiling { speed < @y - old @y <= 0 }
 
   here = @area()
   var step = speed
