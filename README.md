@@ -28,26 +28,36 @@ The register opens any hall, and **Show me** plays a way through it without dist
 The brief says both that Wren lends her gravity to what she holds, and that what she holds adds its weight to hers. Here a flip reverses only her own weight, and whatever she holds travels with her under the total.
 
 **Her pull is the exact sum of the weights that she holds, including her own.**
-- Proved: the sum holds after every flip, take and release, and it's that pull which moves her in the air.
-- Only tested: that the slate and the tag over her head show it.
+- Proved: the sum always holds, and it's that pull which moves her in the air. A flip changes only her own weight, and taking or letting go moves just the one piece.
+- Only tested: that she takes the nearest piece in reach, and that the slate and the tag over her head show the sum.
 
 **Each hall contains a load that can bring its heaviest pupil down.**
-- Proved: a hall can be made if, and only if, each of its pupils has one or two things there that make her pull positive. A positive pull starts her falling.
-- Only tested: that she can reach the load and get it through the gates. A test plays each of the nine halls to the end, before the bell and without a bump.
+- Proved: a hall can be made if, and only if, nobody is in it twice and each of its pupils has a load there. A load is one or more things that fit in her arms along with the pupil, and make her pull positive. A positive pull starts her falling.
+- Proved: a game starts with every piece of its hall, in its place. However it's played, each piece is loose, held or seated, and none is lost or doubled. So each pupil always has a load among what's loose and what she holds.
+- Checked at every build, and not proved: that she can reach a load and use it. A hall only gets into the school with a route, which is played in a real game and has to seat every pupil while her pull with them is positive. So the build stops at a hall whose only load is walled off, or is an anvil that she can't lift. That covers the start of a hall. Later, a player can still leave a load where she can't get it back.
+- Only tested: that a hall has what's drawn on its plan, that it has a wall all the way around, and that its route beats the bell without a bump.
 
 **A pupil counts as rescued only after a gentle landing.**
-- Proved: whoever joins an attempt's register was in her arms when she came down on a floor at 2.5 or less, and she hasn't left the floor since. A harder landing rescues nobody, and nobody is struck off during an attempt.
-- Only tested: that a gentle landing does lead to a rescue, that it has to be at the pupil's own desk, and that the page's register shows the attempt and the halls that were finished before.
+- Proved: whoever joins an attempt's register was in her arms when she came down at 2.5 or less, on a wall or a shut gate. She hasn't left the floor since, and is at that pupil's own desk. A harder landing rescues nobody, and nobody is struck off during an attempt.
+- Proved: a gentle landing counts for every pupil in her arms, until she leaves the floor or lets them go. At their desk they're then seated, one to a tick.
+- Proved: everyone on an attempt's register belongs to that hall, and is on it once. The hall is won exactly when all of its pupils are on it, and only a won attempt is recorded as finishing a hall.
+- Proved: the school's register has just this attempt's rescues and the pupils of the other finished halls.
+- Only tested: that the page gives those rules the player's own attempt and lesson, and shows their answers. A saved report is taken on trust.
 
-It's also proved that a gentle fall stays gentle under a pull of 1 or 2, and that a move never ends inside something that was in its way. Which walls and gates are in the way is only tested. The proofs are about calls that return, and don't rule out a panic.
+**Walls and shut gates are in the way.**
+- Proved: neither Wren nor a loose piece ever enters or jumps a wall, or a gate that's shut to it, from any side or at any speed. A gate answers to Wren's whole pull, and to a loose piece's own weight. Whatever is already inside a gate when it shuts may go on through.
+- Proved: a move is only cut short by a wall or a shut gate of the room that it's made in.
+- Only tested: that Wren does get through the halls' open gates, that nothing starts inside a wall, and what the breezes do.
 
-The controls, the advice, the stars, saving, and that no piece is lost or doubled are only tested. The sounds are played in tests, but nothing checks how they sound.
+It's also proved that a gentle fall stays gentle under a pull of 1 or 2. The proofs are about calls that return, and don't rule out a panic. They take the weights, the three holds and the limit of 2.5 from the code, so only tests would notice if the limit changed.
+
+The controls, the advice, the stars and saving are only tested. Other tests play all nine halls at random, against a list of each hall's contents and a referee that keeps its own register. The sounds are played in tests, but nothing checks how they sound.
 
 ## The code
 
 | In site/src | |
 |-|-|
-| rules/ | The game, in whole numbers, with no vars or views. The three rules are in arms.stet, hall.stet and game.stet, and the halls' plans are in halls.stet |
+| rules/ | The game, in whole numbers, with no vars or views. The three rules are in arms.stet, hall.stet and game.stet, and the halls' plans and routes are in halls.stet. solution.stet checks the routes, and proofs/ has the lemmas |
 | session.stet, controls.stet | The game that's being played, its clock and its keys |
 | feedback.stet, coach.stet, sound.stet | What the page says and plays in answer |
 | art/ | The SVG drawings |
