@@ -146,6 +146,47 @@ test "a gentle landing on a shelf doesn't excuse a hard one below it" {
   expect game.run(:right, 200) == [:bumped(300)] and game.register.is_empty()
 }
 
+// Greta's -4 cancels Wren's weight, so it's the apple that brings them down.
+test "a gentle landing still counts if she becomes weightless on the floor" {
+  var game = Game(read_hall("""
+    #######
+    #G....#
+    #.....#
+    #.....#
+    #@1..g#
+    #######
+    """))
+  expect game.grab() == :took(:thing(:apple))
+  game.fetch_from_overhead()
+  expect game.run(:still, 90) == [:landed(100)]
+  expect game.let_go(0) == :let_go(:thing(:apple)) and game.arms.pull == 0
+  expect game.run(:right, 60) == [:seated(:greta)]
+}
+
+// Some of these falls end exactly on the floor, without being cut short by it.
+test "however she brakes, a landing is judged in the tick that her feet touch the floor" {
+  var overhead = game_under("D")
+  overhead.fetch_from_overhead()
+  for falling in 30..60 {
+    for braking in 0..24 {
+      var game = copy overhead, speed = 0, events = List<Event>()
+      _ = game.run(:still, falling)
+      _ = game.flip()
+      _ = game.run(:still, braking)
+      _ = game.flip()
+      while game.wren.area().bottom < 8 * room.tile {
+        speed = game.wren.next_fall(game.arms.pull)
+        events = game.tick(:still)
+      }
+
+      // It's too late to brake now.
+      _ = game.flip()
+      events.append(game.tick(:still))
+      expect events == [if speed <= 250 { Event.landed(speed) } else { Event.bumped(speed) }]
+    }
+  }
+}
+
 test "2.5 is gentle, and anything more isn't" {
   var game = game_under("D")
   game.arms.add(:pupil(:dev))
