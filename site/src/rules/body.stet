@@ -57,8 +57,13 @@ spec fn runs_into(x: Int, y: Int, across: Int, down: Int, solid: Area) -> Bool {
 
 pub spec fn Body.is_in(self, area: Area) -> Bool { runs_into(@x, @y, 0, 0, area) }
 
-pub spec fn Body.stands_on(self, solid: Area) -> Bool {
+spec fn Body.stands_on(self, solid: Area) -> Bool {
   solid.top == @y + height and @x < solid.right and solid.left < @x + width
+}
+
+// Whether its feet are on a wall, or on a gate that's shut to this pull.
+pub spec fn Body.has_floor(self, room: Room, pull: Int) -> Bool {
+  any solid: Area { room.is_solid(solid, pull) and @stands_on(solid) }
 }
 
 spec fn Body.hangs_under(self, solid: Area) -> Bool {
@@ -78,11 +83,10 @@ pub fn Body.advance(edit self, room: Room, pull: Int, run: Int) {
 
   claim keeps_clear(old self, self, room, pull)
 
-  // Nothing else stops it. So an open gate lets it through, and a floor is really under its feet.
-  claim if @footing == :floor {
-    any solid: Area { room.is_solid(solid, pull) and @stands_on(solid) }
-  }
+  // It's on the floor exactly when there's one under its feet, unless it's on its way up.
+  claim (@footing == :floor) == (old @next_fall(pull) >= 0 and @has_floor(room, pull))
 
+  // Nothing else stops it, so an open gate lets it through.
   claim if @footing == :ceiling {
     any solid: Area { room.is_solid(solid, pull) and @hangs_under(solid) }
   }

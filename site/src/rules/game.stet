@@ -4,7 +4,6 @@ import ./body { Body, keeps_clear }
 import ./hall { Hall, weighs_down }
 import ./loose { Loose, count_loose }
 import ./pieces { Piece, Pupil, Thing }
-import ./room { Area }
 
 part proofs/game
 
@@ -222,13 +221,13 @@ pub fn Game.tick(edit self, heading: Heading) -> List<Event> {
   // What moves her is the sum of what she holds.
   claim if @wren.footing == :air { @wren.y == old @wren.y + old @wren.next_fall(@arms.pull) }
 
-  // It's that sum which the hall's gates answer to, and she only stands on a wall or a shut gate.
+  // It's that sum which the hall's gates answer to.
   claim keeps_clear(old @wren, @wren, @hall.room, old @arms.pull)
-  claim if @wren.footing == :floor {
-    any solid: Area {
-      @hall.room.is_solid(solid, old @arms.pull) and @wren.stands_on(solid)
-    }
-  }
+
+  // She lands as soon as her feet touch a wall or a shut gate, and only leaves the floor by rising
+  // from it or by having none under her.
+  claim (@wren.footing == :floor)
+    == (old @wren.next_fall(@arms.pull) >= 0 and @wren.has_floor(@hall.room, old @arms.pull))
 
   claim every index, was in old @loose {
     keeps_clear(was.body, @loose[index].body, @hall.room, was.piece.weight())

@@ -1,4 +1,5 @@
 import ./plan { read_hall }
+import ./room
 
 // Whatever is named in `overhead` is right above Wren, and the desks are off to her right.
 fn game_under(overhead: Str) -> Game {
