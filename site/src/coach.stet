@@ -53,7 +53,7 @@ fn coming_down(played: Game, pupil: Piece) -> Text {
     return "To bring {pupil.label()} down, you'll need another {signed(1 - strongest)}."
   }
 
-  if played.wren.footing == :floor {
+  if played.wren.footing == :floor and strongest > 0 {
     return "{pupil.label()} still needs a gentle landing. Leave the floor, and come down again."
   }
 

@@ -1,3 +1,4 @@
+import ./rules/plan { read_hall }
 import ./rules/route
 import ./rules/school { Lesson }
 
@@ -17,3 +18,15 @@ expect advice_after(:library, "run 9, flip, take Hugo")
 
 expect advice_after(:library, "run 6, flip, settle, take Greta, flip").starts_with("Weightless!")
 expect advice_after(:laboratory, "take flour").starts_with("That's too heavy to lift")
+
+test "weightless on the floor, she isn't told to leave it and come down again" {
+  var played = Game(read_hall("""
+    #######
+    #G....#
+    #@..g1#
+    #######
+    """))
+  _ = played.grab()
+  _ = played.tick(:still)
+  expect advice(played).starts_with("Weightless!")
+}

@@ -97,10 +97,9 @@ pub fn Body.advance(edit self, room: Room, pull: Int, run: Int) {
     }
   }
 
-  // In the air, it falls just as its pull says. Only a fall can end on a floor, and only a rise on
-  // a ceiling.
+  // In the air, it falls just as its pull says. A floor or a ceiling can only cut that short.
   claim if @footing == :air { @speed_y == old @next_fall(pull) and @y == old @y + @speed_y }
-  claim if @footing == :floor { 0 <= @y - old @y < old @next_fall(pull) }
+  claim if @footing == :floor { 0 <= @y - old @y <= old @next_fall(pull) }
   claim if @footing == :ceiling { old @next_fall(pull) < @y - old @y <= 0 }
 
   obstacles = room.obstacles(@area(), pull)
@@ -128,22 +127,22 @@ fn Body.move_sideways(edit self, speed: Int, obstacles: [Area]) {
 fn Body.move_down(edit self, speed: Int, obstacles: [Area]) {
   claim @x == old @x
   claim every solid in obstacles { not enters(old self, self, solid) }
-  claim if @footing == :floor {
-    any solid in obstacles { @stands_on(solid) }
-  }
+  claim (@footing == :floor) == (speed >= 0 and any solid in obstacles { @stands_on(solid) })
 
   claim if @footing == :ceiling {
     any solid in obstacles { @hangs_under(solid) }
   }
 
   claim if @footing == :air { @speed_y == speed and @y == old @y + speed }
-  claim if @footing == :floor { 0 <= @y - old @y < speed }
+  claim if @footing == :floor { 0 <= @y - old @y <= speed }
   claim if @footing == :ceiling { speed < @y - old @y <= 0 }
 
   here = @area()
   var step = speed
   for solid in obstacles {
     invariant min(speed, 0) <= step <= max(speed, 0)
+    invariant step >= speed
+      or any met in obstacles { met.top == here.bottom + step and met.shares_columns(here) }
 
     if not solid.shares_columns(here) { continue }
     if solid.top >= here.bottom { step = min(step, solid.top - here.bottom) }
@@ -151,8 +150,13 @@ fn Body.move_down(edit self, speed: Int, obstacles: [Area]) {
   }
 
   @y += step
-  @speed_y = if step == speed { speed } else { 0 }
-  @footing = if step < speed { :floor } else if step > speed { :ceiling } else { :air }
+
+  // A floor doesn't always cut a move short. A fall may end exactly on it, or be no fall at all.
+  there = @area()
+  is_standing =
+    speed >= 0 and obstacles.any(solid => solid.top == there.bottom and solid.shares_columns(there))
+  @footing = if is_standing { :floor } else if step > speed { :ceiling } else { :air }
+  @speed_y = if @footing == :air { speed } else { 0 }
 }
 
 // The change is rounded up, so that a speed really reaches its goal and a pull of 0 really hovers.

@@ -12,7 +12,8 @@ pub const gentle_speed = 250
 const swapping_ticks = 25
 const dizzy_ticks = 120
 
-pub type GentleSpeed = Int where 0 < it <= gentle_speed
+// It's 0 if she drifts onto a ledge that's level with her feet.
+pub type GentleSpeed = Int where 0 <= it <= gentle_speed
 
 // `passengers` came down in her arms, and haven't left them since.
 pub data Landing { speed: GentleSpeed, passengers: List<Piece> }

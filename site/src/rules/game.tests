@@ -164,6 +164,21 @@ test "a gentle landing still counts if she becomes weightless on the floor" {
   expect game.run(:right, 60) == [:seated(:greta)]
 }
 
+test "weightless, she has to leave the floor to land, and drifting back onto a ledge is no bump" {
+  var game = Game(read_hall("""
+    #######
+    #G....#
+    #g@...#
+    ###...#
+    #....1#
+    #######
+    """))
+  expect game.grab() == :took(:pupil(:greta)) and game.arms.pull == 0
+  expect game.run(:left, 30).is_empty() and game.wren.footing == :floor
+  expect game.run(:right, 40).is_empty() and game.wren.footing == :air
+  expect game.run(:left, 60) == [:landed(0), :seated(:greta)]
+}
+
 // Some of these falls end exactly on the floor, without being cut short by it.
 test "however she brakes, a landing is judged in the tick that her feet touch the floor" {
   var overhead = game_under("D")
