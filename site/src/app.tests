@@ -73,6 +73,28 @@ test "starting again puts everyone back" {
   expect position(tab) == (140.0, 488.0) and tab.count(css(".adrift")) == 4
 }
 
+test "a window that's shut to her looks shut, even with an apple left in it" {
+  tab = open_muted()
+  tab.click(css(".entry-cloister"))
+
+  // The window takes +4, so she puts the apple down beside it, and fetches it from inside.
+  run(tab, "right", 1200ms)
+  tab.press("e")
+  run(tab, "right", 1s)
+  tab.press("q")
+  run(tab, "right", 130ms)
+  wait(500ms)
+  tab.press("e")
+  expect tab.texts(css(".gate.open, .pull")) == ["= +4", "+5"]
+  tab.press("q")
+
+  run(tab, "left", 900ms)
+  tab.press("e")
+  run(tab, "right", 2s)
+  expect position(tab) == (426.0, 488.0)
+  expect tab.texts(css(".gate.open, .pull")) == ["+6"]
+}
+
 test "clicking about at random breaks nothing" {
   set_time_limit(2m)
   open_tab("/").run_random_steps(25)
