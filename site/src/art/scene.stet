@@ -52,6 +52,9 @@ view Building(lesson: Lesson) {
 }
 
 fn is_open(gate: Gate, played: Game) -> Bool {
+  // It looks shut exactly when it would stop her.
+  claim (not result) == (gate.is_shut_to(played.arms.pull) and not played.wren.is_in(gate.area))
+
   gate.latch.opens_to(played.arms.pull)
     or gate.area.overlaps(played.wren.area())
     or played.loose.any(one => gate.area.overlaps(one.body.area()))
