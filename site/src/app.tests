@@ -1,4 +1,4 @@
-import test_tabs { css, open_tab, wait }
+import test_tabs { becomes_true, css, open_tab, wait }
 import ./playing { flip_for, open_muted, position, run, take_ada }
 
 with test_tabs
@@ -92,7 +92,16 @@ test "a window that's shut to her looks shut, even with an apple left in it" {
   tab.press("e")
   run(tab, "right", 2s)
   expect position(tab) == (426.0, 488.0)
-  expect tab.texts(css(".gate.open, .pull")) == ["+6"]
+  expect tab.texts(css(".gate.open, .gate.ajar, .pull")) == ["+6"]
+}
+
+test "a trapdoor parts for the flour that she lets go in it, and shuts behind it" {
+  tab = open_muted()
+  tab.click(css(".entry-kitchen"))
+  tab.click("Show me")
+  expect becomes_true(10s, () => tab.texts(css(".gate.ajar")) == ["≥ +7"])
+  wait(1s)
+  expect tab.count(css(".gate.ajar")) == 0
 }
 
 test "clicking about at random breaks nothing" {

@@ -51,7 +51,7 @@
 .gate .gap { fill: #fff; opacity: 0.2 }
 .gate .leaf { fill: #b87a45; stroke: #5c3a24; stroke-width: 3; transition: scale 0.25s }
 .gate.glazed .leaf { fill: #bfe6f7d0; stroke: #4a3d61 }
-.gate.open .leaf { scale: 0.1 1 }
+.gate:is(.open, .ajar) .leaf { scale: 0.1 1 }
 .gate .plaque { transition: opacity 0.25s }
 .gate.open .plaque { --weight: var(--safe); opacity: 0.75 }
 

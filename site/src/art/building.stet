@@ -27,7 +27,7 @@ pub view Walls(walls: List<Area>) {
 }
 
 // A gate is drawn lying down, and turned upright if it's a window. Its two leaves slide apart.
-pub view Gateway(gate: Gate, is_open: Bool) {
+pub view Gateway(gate: Gate, is_open: Bool, is_ajar: Bool) {
   live area = gate.area
   live is_window = gate.latch is :window(_)
   live half =
@@ -36,6 +36,7 @@ pub view Gateway(gate: Gate, is_open: Bool) {
   <g
     class="gate"
     class.open={is_open}
+    class.ajar={is_ajar}
     class.glazed={@is_window}
     transform="translate({pixels(@area.left + @area.right) / 2.0} {pixels(@area.top + @area.bottom) / 2.0})"
   >

@@ -27,7 +27,7 @@ pub view Scene(lesson: Lesson, played: Game, flourishes: List<Flourish>) {
   >
     <Building lesson={lesson}/>
     for i, gate in played.hall.room.gates key i {
-      <Gateway gate={gate} is_open={is_open(gate, played)}/>
+      <Gateway gate={gate} is_open={is_open(gate, played)} is_ajar={is_ajar(gate, played)}/>
     }
     for desk in played.hall.desks {
       <SchoolDesk
@@ -55,9 +55,12 @@ fn is_open(gate: Gate, played: Game) -> Bool {
   // It looks shut exactly when it would stop her.
   claim (not result) == (gate.is_shut_to(played.arms.pull) and not played.wren.is_in(gate.area))
 
-  gate.latch.opens_to(played.arms.pull)
-    or gate.area.overlaps(played.wren.area())
-    or played.loose.any(one => gate.area.overlaps(one.body.area()))
+  gate.latch.opens_to(played.arms.pull) or gate.area.overlaps(played.wren.area())
+}
+
+// Its leaves part for a loose piece that's falling through, but its sign doesn't turn green.
+fn is_ajar(gate: Gate, played: Game) -> Bool {
+  played.loose.any(one => one.body.footing == :air and gate.area.overlaps(one.body.area()))
 }
 
 pub view Figure(piece: Piece, mood: Mood) {
