@@ -3,10 +3,10 @@ import ../playing { flip_for, open_muted, position, run }
 
 with test_tabs
 
-fn open_phone() -> BrowserTab {
+fn open_phone(width: Int = 390, height: Int = 800) -> BrowserTab {
   tab = open_blank_tab()
   tab.add_touch_screen()
-  tab.resize(390, 800)
+  tab.resize(width, height)
   tab.visit("/")
   tab
 }
@@ -38,6 +38,12 @@ test "a phone fits the page, and keeps Wren in view" {
 test "choosing a hall on a phone brings the stage back into view" {
   tab = open_phone()
   tab.tap(css(".entry-observatory"))
+  expect tab.bounding_box(css(".stage")).y > 0.0
+}
+
+test "on a phone that's on its side, Show me plays where it can be seen" {
+  tab = open_phone(width: 740, height: 340)
+  tab.tap("Show me")
   expect tab.bounding_box(css(".stage")).y > 0.0
 }
 
