@@ -35,10 +35,13 @@ test "a phone fits the page, and keeps Wren in view" {
   expect not tab.overflows_horizontally(css("html"))
 }
 
-test "choosing a hall on a phone brings the stage back into view" {
-  tab = open_phone()
-  tab.tap(css(".entry-observatory"))
-  expect tab.bounding_box(css(".stage")).y > 0.0
+test "whatever sets the stage brings all of it into view, whichever way up the phone is" {
+  set_time_limit(2m)
+  (width, height) = each((390, 800), (740, 340))
+  tab = open_phone(width: width, height: height)
+  tab.tap(each(css(".entry-observatory"), "Start again", "Show me"))
+  stage = tab.bounding_box(css(".stage"))
+  expect stage.y > 0.0 and stage.y + stage.height < F64(height)
 }
 
 test "on a phone that's on its side, Show me plays where it can be seen" {
