@@ -65,12 +65,11 @@ pub fn perform(chosen: Action) {
     :toggle_pause => if session.phase == :paused { session.resume() } else { session.pause() }
     :toggle_watching => if session.is_watching { session.stop_watching() } else { session.watch() }
     :restart => session.enter(session.lesson)
-    :enter(lesson) => {
-      session.enter(lesson)
-      Window.scroll_to("school")  // On a phone, the register is far below the stage.
-    }
+    :enter(lesson) => session.enter(lesson)
   }
 
+  // On a phone, the register is far below the stage, and so is the toolbar if it's on its side.
+  if chosen is :toggle_watching | :restart | :enter(_) { Window.scroll_to("school") }
   return_focus()
 }
 
