@@ -1,5 +1,5 @@
 import test_tabs { becomes_true, css, wait }
-import ./playing { open_muted, position, take_ada }
+import ./playing { finish_form_room, open_muted, position, take_ada }
 
 with test_tabs
 
@@ -24,6 +24,17 @@ test "the player's own attempt is waiting after a demonstration" {
   tab.press("q")
   tab.click("My turn")
   expect position(tab) == before and tab.texts(css(".pull")) == ["−6"]
+}
+
+test "a demonstration just after the last rescue doesn't cost her the result card" {
+  set_time_limit(2m)
+  tab = open_muted()
+  finish_form_room(tab)
+  tab.click("Show me")
+  wait(3s)
+  expect tab.count(css("dialog")) == 0
+  tab.click("My turn")
+  expect tab.is_visible("All present!")
 }
 
 test "a classmate and a dictionary drift sideways through the cloister's window" {
