@@ -37,6 +37,24 @@ test "a demonstration just after the last rescue doesn't cost her the result car
   expect tab.is_visible("All present!")
 }
 
+test "a won hall shows its card just once, whatever she does in it before and after" {
+  set_time_limit(2m)
+  tab = open_muted()
+  finish_form_room(tab)
+  for key in ["p", "space", "left", "e"] { tab.press(key) }
+  (away, back) = each(("Help", "Got it"), ("Show me", "My turn"))
+  tab.click(away)
+  wait(500ms)
+  tab.click(back)
+  wait(2s)
+  expect tab.is_visible("All present!")
+  tab.press("escape")
+  tab.click(away)
+  tab.click(back)
+  wait(2s)
+  expect tab.count(css("dialog")) == 0
+}
+
 test "a classmate and a dictionary drift sideways through the cloister's window" {
   tab = open_muted()
   tab.set_frame_rate(10)
