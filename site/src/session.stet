@@ -21,10 +21,11 @@ pub live report = @saved.value
 pub var lesson: Lesson = @report.first_unfinished() else :form_room
 pub var played = Game(@lesson.hall())
 pub var phase = Phase.ready
-pub var shows_result = false
+var is_result_due = false
 var demonstration: Demonstration? = none
 
 pub live is_watching = @demonstration is not none
+pub live shows_result = @is_result_due and not @is_watching
 pub live shown: Game = @demonstration?.played else @played
 pub live is_running = if @is_watching { not @shown.is_won() } else { @phase == :playing }
 pub live mark = Mark.of(@lesson, @shown)
@@ -39,7 +40,7 @@ pub fn enter(chosen: Lesson) {
   @played = Game(chosen.hall())
   @phase = :ready
   celebrate.stop()
-  @shows_result = false
+  @is_result_due = false
   @demonstration = none
   feedback.clear()
   @steering = Map()
@@ -89,14 +90,13 @@ action celebrate() {
   (finished, attempt) = (@lesson, @played)
   @saved.change(it => it.record(finished, attempt))
   await sleep(1500ms)
-  @shows_result = true
+  @is_result_due = true
 }
 
-pub fn close_result() { @shows_result = false }
+pub fn close_result() { @is_result_due = false }
 
 pub fn watch() {
   pause()
-  celebrate.stop()
   @demonstration = Demonstration { played: Game(@lesson.hall()), steps: @lesson.route() }
   feedback.clear()
 }

@@ -34,7 +34,7 @@ test "a demonstration just after the last rescue doesn't cost her the result car
   wait(3s)
   expect tab.count(css("dialog")) == 0
   tab.click("My turn")
-  expect tab.is_visible("All present!")
+  expect tab.is_visible("All present!") and tab.is_focused("Next: The Music Room")
 }
 
 test "a won hall shows its card just once, whatever she does in it before and after" {
