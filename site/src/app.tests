@@ -64,6 +64,19 @@ test "a pause stops her in midair, and forgets the keys that were held" {
   expect position(tab) == (140.0, 72.0)
 }
 
+// A Mac never reports a key that's let go while ⌘ is down. With Option, it reports D as ∂.
+test "she doesn't run on for good when a modifier hides a key's release" {
+  tab = open_muted()
+  tab.key_down("d")
+  wait(200ms)
+  tab.key_down("meta")
+  tab.key_up("meta")
+  wait(500ms)
+  before = position(tab)
+  wait(1s)
+  expect position(tab) == before
+}
+
 test "starting again puts everyone back" {
   tab = open_muted()
   take_ada(tab)
