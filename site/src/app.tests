@@ -67,14 +67,23 @@ test "a pause stops her in midair, and forgets the keys that were held" {
 // A Mac never reports a key that's let go while ⌘ is down. With Option, it reports D as ∂.
 test "she doesn't run on for good when a modifier hides a key's release" {
   tab = open_muted()
-  tab.key_down("d")
-  wait(200ms)
-  tab.key_down("meta")
-  tab.key_up("meta")
-  wait(500ms)
-  before = position(tab)
+  tab.key_down(each("a", "d", "left", "right"))
+  wait(100ms)
+  modifier = each("meta", "alt")
+  tab.key_down(modifier)
+  tab.key_up(modifier)
   wait(1s)
-  expect position(tab) == before
+  expect 0.0 < (position(tab).0 - 140.0).abs() < 30.0
+}
+
+test "Shift doesn't stop her, or hide a key's release" {
+  tab = open_muted()
+  tab.key_down("d")
+  tab.key_down("shift")
+  wait(1s)
+  tab.key_up("d")
+  wait(1s)
+  expect 370.0 < position(tab).0 < 385.0
 }
 
 test "starting again puts everyone back" {
