@@ -42,6 +42,9 @@ pub fn key_down(event: KeyEvent) {
   // Space still presses a button that someone has tabbed to.
   if event.key == " " and not event.target_is_self { return }
 
+  // A key that's let go under one of these is reported by another name, or not at all.
+  if event.key is "Meta" | "Alt" | "AltGraph" { session.release_controls() }
+
   key = event.key.lower_ascii()
   if heading_of(key) != :still and not (event.ctrl or event.alt or event.meta) {
     event.prevent_default()

@@ -43,12 +43,12 @@ pub fn enter(chosen: Lesson) {
   @is_result_due = false
   @demonstration = none
   feedback.clear()
-  @steering = Map()
+  release_controls()
 }
 
 pub fn pause() {
   if @phase == :playing { @phase = :paused }
-  @steering = Map()
+  release_controls()
 }
 
 pub fn resume() {
@@ -67,6 +67,8 @@ pub fn start_running(control: Str, heading: Heading) {
 }
 
 pub fn stop_running(control: Str) { @steering.retain((held, _) => held != control) }
+
+pub fn release_controls() { @steering = Map() }
 
 pub fn flip() {
   if begin_move() { notice(@played.flip()) }
