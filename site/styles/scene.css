@@ -64,7 +64,11 @@
   animation: blow 2s linear infinite;
 }
 
-@keyframes blow { to { stroke-dashoffset: -160 } }
+@keyframes blow {
+  from { opacity: 0; transform: translateX(-30px) }
+  50% { opacity: 1 }
+  to { opacity: 0; transform: translateX(30px) }
+}
 
 .desk text { font-size: 11.5px }
 .desk .card { fill: var(--paper) }
