@@ -25,6 +25,11 @@ pub fn Body.area(self) -> Area {
 
 // How fast it falls in the next tick, unless something stops it.
 pub fn Body.next_fall(self, pull: Int) -> Int {
+  // Its speed gets nearer to that of its whole pull, never passes it, and stays there.
+  spec settled = pull * speed_per_pull
+  claim min(@speed_y, settled) <= result <= max(@speed_y, settled)
+  claim (result == @speed_y) == (@speed_y == settled)
+
   eased(@speed_y, pull * speed_per_pull, falling_lag)
 }
 
@@ -70,8 +75,21 @@ spec fn Body.hangs_under(self, solid: Area) -> Bool {
   solid.bottom == @y and @x < solid.right and solid.left < @x + width
 }
 
+spec fn Body.has_ceiling(self, room: Room, pull: Int) -> Bool {
+  any solid: Area { room.is_solid(solid, pull) and @hangs_under(solid) }
+}
+
 spec fn Body.is_beside(self, solid: Area) -> Bool {
   (solid.left == @x + width or solid.right == @x) and @y < solid.bottom and solid.top < @y + height
+}
+
+// Whether it went up or down just as this pull says, unless a floor or a ceiling was in the way.
+pub spec fn follows_pull(from: Body, to: Body, room: Room, pull: Int) -> Bool {
+  match to.footing {
+    :air => to.speed_y == from.next_fall(pull) and to.y == from.y + to.speed_y
+    :floor => to.has_floor(room, pull) and 0 <= to.y - from.y <= from.next_fall(pull)
+    :ceiling => to.has_ceiling(room, pull) and from.next_fall(pull) < to.y - from.y <= 0
+  }
 }
 
 // Moves it on by one tick, in which it tries to go sideways at the speed `run`.
@@ -87,20 +105,12 @@ pub fn Body.advance(edit self, room: Room, pull: Int, run: Int) {
   claim (@footing == :floor) == (old @next_fall(pull) >= 0 and @has_floor(room, pull))
 
   // Nothing else stops it, so an open gate lets it through.
-  claim if @footing == :ceiling {
-    any solid: Area { room.is_solid(solid, pull) and @hangs_under(solid) }
-  }
-
+  claim follows_pull(old self, self, room, pull)
   claim if @x != old @x + old @next_run(room, pull, run) {
     any solid: Area {
       room.is_solid(solid, pull) and Body { ..old self, x: @x }.is_beside(solid)
     }
   }
-
-  // In the air, it falls just as its pull says. A floor or a ceiling can only cut that short.
-  claim if @footing == :air { @speed_y == old @next_fall(pull) and @y == old @y + @speed_y }
-  claim if @footing == :floor { 0 <= @y - old @y <= old @next_fall(pull) }
-  claim if @footing == :ceiling { old @next_fall(pull) < @y - old @y <= 0 }
 
   obstacles = room.obstacles(@area(), pull)
   @move_sideways(@next_run(room, pull, run), obstacles)

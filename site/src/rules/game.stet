@@ -1,6 +1,6 @@
 // One attempt at one hall: what Wren can do, and when a pupil counts as rescued.
 import ./arms { Arms, most_held, own_weight }
-import ./body { Body, keeps_clear }
+import ./body { Body, follows_pull, keeps_clear }
 import ./hall { Hall, weighs_down }
 import ./loose { Loose, count_loose }
 import ./pieces { Piece, Pupil, Thing }
@@ -220,7 +220,7 @@ pub fn Game.tick(edit self, heading: Heading) -> List<Event> {
   }
 
   // What moves her is the sum of what she holds.
-  claim if @wren.footing == :air { @wren.y == old @wren.y + old @wren.next_fall(@arms.pull) }
+  claim follows_pull(old @wren, @wren, @hall.room, old @arms.pull)
 
   // It's that sum which the hall's gates answer to.
   claim keeps_clear(old @wren, @wren, @hall.room, old @arms.pull)
@@ -230,8 +230,13 @@ pub fn Game.tick(edit self, heading: Heading) -> List<Event> {
   claim (@wren.footing == :floor)
     == (old @wren.next_fall(@arms.pull) >= 0 and @wren.has_floor(@hall.room, old @arms.pull))
 
+  // Whatever is loose answers to its own weight.
   claim every index, was in old @loose {
     keeps_clear(was.body, @loose[index].body, @hall.room, was.piece.weight())
+  }
+
+  claim every index, was in old @loose {
+    follows_pull(was.body, @loose[index].body, @hall.room, was.piece.weight())
   }
 
   var events = List<Event>()

@@ -1,5 +1,5 @@
 // The pupils and things that nobody is holding, each of which follows its own weight.
-import ./body { Body, keeps_clear }
+import ./body { Body, follows_pull, keeps_clear }
 import ./pieces { Piece }
 import ./room { Room }
 
@@ -22,6 +22,11 @@ pub fn drift(edit all: List<Loose>, room: Room) {
   claim every index, was in old all {
     all[index].piece == was.piece
       and keeps_clear(was.body, all[index].body, room, was.piece.weight())
+  }
+
+  // It's that weight which moves it, so a pupil who's let go floats back up.
+  claim every index, was in old all {
+    follows_pull(was.body, all[index].body, room, was.piece.weight())
   }
 
   for index in 0..all.size {
