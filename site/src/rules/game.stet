@@ -1,6 +1,6 @@
 // One attempt at one hall: what Wren can do, and when a pupil counts as rescued.
 import ./arms { Arms, most_held, own_weight }
-import ./body { Body, follows_pull, keeps_clear }
+import ./body { Body, follows_pull, keeps_clear, ticks_a_second }
 import ./hall { Hall, weighs_down }
 import ./loose { Loose, count_loose }
 import ./pieces { Piece, Pupil, Thing }
@@ -60,6 +60,8 @@ pub type Game {
       + @loose.count(one => one.piece.is_pupil())
       + @arms.held.count(piece => piece.is_pupil())
     == @hall.pupils.size
+  // Nothing is kept from her for more than two seconds after it leaves her arms.
+  claim every one in @loose { one.ticks_out_of_reach <= 2 * ticks_a_second }
 
 spec fn count_seated(register: [Rescue], piece: Piece) -> Int {
   register.count(rescue => piece == :pupil(rescue.pupil))
@@ -238,6 +240,8 @@ pub fn Game.tick(edit self, heading: Heading) -> List<Event> {
   claim every index, was in old @loose {
     follows_pull(was.body, @loose[index].body, @hall.room, was.piece.weight())
   }
+
+  claim every index, was in old @loose { @loose[index].has_waited_since(was) }
 
   var events = List<Event>()
   @ticks += 1

@@ -13,6 +13,11 @@ pub data Loose { piece: Piece, body: Body, ticks_out_of_reach: Int = 0, is_dizzy
 
 pub spec fn count_loose(all: [Loose], piece: Piece) -> Int { all.count(one => one.piece == piece) }
 
+// Whether it can be taken again, or is at least a tick nearer to that.
+pub spec fn Loose.has_waited_since(self, was: Loose) -> Bool {
+  @ticks_out_of_reach <= max(0, was.ticks_out_of_reach - 1)
+}
+
 pub fn drift(edit all: List<Loose>, room: Room) {
   claim all.size == old all.size
   claim every piece: Piece { count_loose(all, piece) == count_loose(old all, piece) }
@@ -28,6 +33,8 @@ pub fn drift(edit all: List<Loose>, room: Room) {
   claim every index, was in old all {
     follows_pull(was.body, all[index].body, room, was.piece.weight())
   }
+
+  claim every index, was in old all { all[index].has_waited_since(was) }
 
   for index in 0..all.size {
     run = shuffle(all, index)
