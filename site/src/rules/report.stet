@@ -45,6 +45,12 @@ pub fn Report.record(edit self, lesson: Lesson, played: Game) {
       == ((old self).has_finished(other) or (other == lesson and is_everyone_down))
   }
 
+  // No star is ever taken away, and no other hall gains one.
+  claim @stars_for(lesson) >= (old self).stars_for(lesson)
+  claim every other: Lesson {
+    other == lesson or @mark_for(other) == (old self).mark_for(other)
+  }
+
   if played.is_won() { @add(Mark.of(lesson, played)) }
 }
 
