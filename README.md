@@ -8,6 +8,16 @@ It's a game in HTML and SVG, written in Stet. Stet's pages are experimental, and
     stet prove
     stet test
 
+## Questions for the owner
+
+The brief doesn't settle these.
+
+1. **Should the game notice when she's stuck?** In the Kitchen, carry the flour, the cauldron and the cat down, and go back up empty-handed. Nothing that's left opens the trapdoor. Only Help says to start again. Loads could go back to their places, or the advice could say that she's stuck.
+2. **Should a hatch be strictly one-way?** It answers to her pull, and not to the way that she's moving. So she can fall at a skylight, flip just above it and coast down through. That gets her out of the Kitchen's loft, but also gets a pupil down without the trapdoor's +7. A hatch could refuse anything that comes from the wrong side.
+3. **Should a finished school open with a full register?** With all nine halls done, a new visit starts in the Form Room, and reads "23 of 26 present" until that's played again. The register could stay full until her first move.
+4. **Should Show me pause?** It plays on through P and behind Help, and only My turn stops it.
+5. **Does a flip turn over what she holds?** The brief says both that Wren lends her gravity to what she holds, and that what she holds adds its weight to hers. Here a flip reverses only her own weight, and whatever she holds travels with her under the total.
+
 ## Playing
 
 | | |
@@ -19,26 +29,25 @@ It's a game in HTML and SVG, written in Stet. Stet's pages are experimental, and
 | P | Pause |
 | Shift R | Start the hall again |
 
-A touch screen has buttons under the hall, and a tap on anything in the sum lets it go. Plus pulls down, and minus pulls up. A fall speeds up until it matches the pull, and a landing at 2.5 or less is gentle. A harder one shakes her classmates loose. Windows and hatches open to the pull that's written on them. Some work only one way, so it's possible to get stuck and have to start the hall again.
+A touch screen has buttons under the hall, and a tap on anything in the sum lets it go. Plus pulls down, and minus pulls up. A fall speeds up until it matches the pull, and a landing at 2.5 or less is gentle. A harder one shakes her classmates loose. Windows and hatches open to the pull that's written on them. Some are meant to work only one way, so it's possible to get stuck and have to start the hall again.
 
-The register opens any hall, and **Show me** plays a way through it without disturbing your own attempt. A hall has a star for finishing, one for no bumps and one for beating the bell. The browser keeps your stars, but not a hall that's half played. When you play a finished hall again, its pupils go back on the ceiling and off the register until you rescue them or leave.
+The register opens any hall, and **Show me** plays a way through it without disturbing your own attempt. A hall has a star for finishing, one for no bumps and one for beating the bell, and they can come from different attempts. The browser keeps your stars, but not a hall that's half played. When you play a finished hall again, its pupils go back on the ceiling and off the register until you rescue them or leave.
 
 ## The rules that it keeps
 
-The brief says both that Wren lends her gravity to what she holds, and that what she holds adds its weight to hers. Here a flip reverses only her own weight, and whatever she holds travels with her under the total.
-
 **Her pull is the exact sum of the weights that she holds, including her own.**
-- Proved: the sum always holds, and it's that pull which moves her in the air. A flip changes only her own weight, and taking or letting go moves just the one piece.
-- Only tested: that she takes the nearest piece in reach, and that the slate and the tag over her head show the sum.
+- Proved: the sum always holds, and it's that pull which moves her up or down. In the air, her speed gets nearer to it at each tick, and never passes it. A loose piece follows its own weight in the same way. A flip changes only her own weight, and taking or letting go moves just the one piece.
+- Only tested: how quickly her speed changes, that she takes the nearest piece in reach, and that the slate and the tag over her head show the sum.
 
 **Each hall contains a load that can bring its heaviest pupil down.**
 - Proved: a hall can be made if, and only if, nobody is in it twice and each of its pupils has a load there. A load is one or more things that fit in her arms along with the pupil, and make her pull positive. A positive pull starts her falling.
-- Proved: a game starts with every piece of its hall, in its place. However it's played, each piece is loose, held or seated, and none is lost or doubled. So each pupil always has a load among what's loose and what she holds.
-- Checked at every build, and not proved: that she can reach a load and use it. A hall only gets into the school with a route, which is played in a real game and has to seat every pupil while her pull with them is positive. So the build stops at a hall whose only load is walled off, or is an anvil that she can't lift. That covers the start of a hall. Later, a player can still leave a load where she can't get it back.
+- Proved: a game starts with every piece of its hall, in its place. However it's played, each piece is loose, held or seated, and none is lost or doubled. So each pupil always has a load among what's loose and what she holds. Whatever leaves her arms can be taken again within two seconds, if she's next to it.
+- Checked at every build, and not proved: that she can reach a load and use it, for each pupil who needs one. A hall only gets into the school with a route, which is played in a real game and has to seat every pupil while her pull with them is positive. So the build stops if such a pupil's only load is walled off, or is an anvil that she can't lift. It also stops if a change to the physics breaks a route. Where Wren's own weight is enough, as in the first two halls, nothing checks that the load can be reached. And it only covers the start of a hall: see the first question above.
 - Only tested: that a hall has what's drawn on its plan, that it has a wall all the way around, and that its route beats the bell without a bump.
 
 **A pupil counts as rescued only after a gentle landing.**
 - Proved: whoever joins an attempt's register was in her arms when she came down at 2.5 or less, on a wall or a shut gate. She hasn't left the floor since, and is at that pupil's own desk. A harder landing rescues nobody, and nobody is struck off during an attempt.
+- Proved: she lands in the tick that her feet touch a wall or a shut gate. She only leaves the floor by rising from it or by having none under her, and not by becoming weightless.
 - Proved: a gentle landing counts for every pupil in her arms, until she leaves the floor or lets them go. At their desk they're then seated, one to a tick.
 - Proved: everyone on an attempt's register belongs to that hall, and is on it once. The hall is won exactly when all of its pupils are on it, and only a won attempt is recorded as finishing a hall.
 - Proved: the school's register has just this attempt's rescues and the pupils of the other finished halls.
@@ -47,11 +56,12 @@ The brief says both that Wren lends her gravity to what she holds, and that what
 **Walls and shut gates are in the way.**
 - Proved: neither Wren nor a loose piece ever enters or jumps a wall, or a gate that's shut to it, from any side or at any speed. A gate answers to Wren's whole pull, and to a loose piece's own weight. Whatever is already inside a gate when it shuts may go on through.
 - Proved: a move is only cut short by a wall or a shut gate of the room that it's made in.
-- Only tested: that Wren does get through the halls' open gates, that nothing starts inside a wall, and what the breezes do.
+- Proved: the picture's rule for an open gate says shut exactly when that gate would stop her.
+- Only tested: that the picture is drawn by that rule, that Wren does get through the halls' open gates, that nothing starts inside a wall, and what the breezes do.
 
-It's also proved that a gentle fall stays gentle under a pull of 1 or 2. The proofs are about calls that return, and don't rule out a panic. They take the weights, the three holds and the limit of 2.5 from the code, so only tests would notice if the limit changed.
+It's also proved that a gentle fall stays gentle under a pull of 1 or 2, and that recording an attempt takes no star away and changes no other hall's. The proofs are about calls that return, and don't rule out a panic. They take the weights, the three holds and the limit of 2.5 from the code, so only tests would notice if the limit changed.
 
-The controls, the advice, the stars and saving are only tested. Other tests play all nine halls at random, against a list of each hall's contents and a referee that keeps its own register. The sounds are played in tests, but nothing checks how they sound.
+The controls, the advice, what earns a star and saving are only tested. Other tests play all nine halls at random, against a list of each hall's contents and a referee that keeps its own register. The sounds are played in tests, but nothing checks how they sound.
 
 ## The code
 
