@@ -30,3 +30,79 @@ test "weightless on the floor, she isn't told to leave it and come down again" {
   _ = played.tick(:still)
   expect advice(played).starts_with("Weightless!")
 }
+
+const no_way_out = "Nothing here opens a way out. Start the hall again."
+
+// Follows the directions, and returns the advice after each tick.
+fn advice_along(edit played: Game, directions: Str) -> List<Text> {
+  var steps = route.read_route(directions), heard = List<Text>()
+  while not steps.is_empty() {
+    _ = route.follow(edit steps, edit played)
+    heard.push(advice(played))
+  }
+
+  heard
+}
+
+const up_to_the_loft = "run 2, flip, settle, run 4, flip, settle"
+
+fn carry_down(things: [Str]) -> Text {
+  things.map(it => "{up_to_the_loft}, take {it}, run 11, settle, drop {it}, run 8").join("\n")
+}
+
+test "in the kitchen's loft with only the dictionary, she's told to start again" {
+  var played = Game(Lesson.kitchen.hall())
+  expect not advice_along(edit played, carry_down(["flour", "cauldron", "cat"])).has(no_way_out)
+  expect advice(played) == "Flip, and you'll fall up toward your classmates."
+  expect advice_along(edit played, "run 2, flip, settle").last() == no_way_out
+  expect advice_along(edit played, "take Otto, flip, settle").all(words => words == no_way_out)
+  expect played.has_landed(:pupil(:otto))
+}
+
+test "with the cat left in the loft she's never shut in, even while she holds Otto" {
+  var played = Game(Lesson.kitchen.hall())
+  directions = "{carry_down(["flour", "cauldron"])}, run 2, flip, settle, take Otto, flip, settle"
+  expect not advice_along(edit played, directions).has(no_way_out)
+  expect played.arms.pull == 2
+}
+
+test "back in the observatory's loft without the anvil, she's shut in once she's through" {
+  var played = Game(Lesson.observatory.hall())
+  down_and_back = """
+    run 20, flip, take Yusuf, run 19, pass 1, take Xia, run 20, take anvil, run 22, flip
+    pass 7, drop anvil, flip, settle, run 19, pass 3
+    """
+  expect not advice_along(edit played, down_and_back).has(no_way_out)
+  expect played.arms.pull == -11
+
+  // The skylight's top is at 12,000, and she's 4,800 tall.
+  for _ in 0..30 {
+    _ = played.tick(:still)
+    expect (advice(played) == no_way_out) == (played.wren.y <= 7200)
+  }
+
+  expect advice(played) == no_way_out
+}
+
+test "she isn't shut in behind the laboratory's last window, with all that she needs" {
+  var played = Game(Lesson.laboratory.hall())
+  heard = advice_along(edit played, """
+    flip, take Tariq, flip, settle, take flour, flip, take Uma
+    run 10, flip, brake 10, settle, drop flour, take dictionary
+    run 14, drop dictionary, take dumbbell, flip, settle
+    run 19, flip, brake 10, settle, run 20
+    """)
+  expect played.arms.held == [:pupil(:uma), :thing(:dumbbell)] and played.has_rescued(:tariq)
+  expect not heard.has(no_way_out)
+}
+
+test "she's never shut in while Show me plays" {
+  lesson = Lesson.all[each(0..9)]
+  var played = Game(lesson.hall()), steps = lesson.route()
+  while not played.is_won() {
+    expect advice(played) != no_way_out
+    _ = route.follow(edit steps, edit played)
+  }
+
+  expect advice(played) == "Everyone in this hall is back at their desk."
+}

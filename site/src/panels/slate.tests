@@ -49,3 +49,39 @@ test "Q lets go of the latest, and a number or a click lets go of just that one"
   if way == "click" { tab.click("Let go of Finn, −1") } else { tab.press(way) }
   expect tab.texts(css(".term small")) == ["Wren", "Effie", kept]
 }
+
+test "shut in, she's told so between remarks, and plays on until she starts again" {
+  set_time_limit(2m)
+  no_way_out = "Nothing here opens a way out. Start the hall again."
+  tab = open_muted()
+  tab.set_frame_rate(20)
+  tab.click(css(".entry-kitchen"))
+
+  // The runs from the left wall to the flour, the cauldron and the cat, and on to the trapdoor.
+  trips = [(833ms, "right", 833ms), (2s, "left", 333ms), (2500ms, "left", 833ms)]
+  for (to_load, way, to_trapdoor) in trips {
+    run(tab, "left", 2s)
+    flip_for(tab, 2s)
+    run(tab, "right", to_load)
+    flip_for(tab, 1s)
+    tab.press("e")
+    run(tab, way, to_trapdoor)
+    wait(1s)
+    tab.press("q")
+  }
+
+  run(tab, "left", 2s)
+  expect tab.texts(css(".coach")) == ["Flip, and you'll fall up toward your classmates."]
+  flip_for(tab, 2s)
+  expect tab.texts(css(".coach")) == [no_way_out]
+  tab.press("e")
+  expect tab.texts(css(".coach")) == ["There's nothing within reach."]
+  wait(4s)
+  run(tab, "right", 2333ms)
+  tab.press("e")
+  flip_for(tab, 2500ms)
+  expect tab.texts(css(".term small")) == ["Wren", "Otto"]
+  expect tab.texts(css(".coach, [role=timer]")) == ["0:41 / 1:10", no_way_out]
+  tab.click("Start again")
+  expect tab.texts(css(".coach")) == ["Flip, and you'll fall up toward your classmates."]
+}
