@@ -1,4 +1,7 @@
+import random
+import ./rules/game { scattered }
 import ./rules/plan { read_hall }
+import ./rules/room { Area, Gate, tile }
 import ./rules/route
 import ./rules/school { Lesson }
 
@@ -105,4 +108,80 @@ test "she's never shut in while Show me plays" {
   }
 
   expect advice(played) == "Everyone in this hall is back at their desk."
+}
+
+// The rest is a slow model of README.md's rule for being shut in. It goes a tile at a time.
+fn next_to(spot: Area, across: Int, down: Int) -> Area {
+  Area.of_tiles(spot.left / tile + across, spot.top / tile + down)
+}
+
+const four_ways: List<(Int, Int)> = [(-1, 0), (1, 0), (0, -1), (0, 1)]
+
+fn tiles_around_wren(played: Game) -> List<Area> {
+  solids = played.hall.room.walls + played.hall.room.gates.map(gate => gate.area)
+  start = Area.of_tiles(played.wren.x / tile, played.wren.y / tile)
+  var found: List<Area> = [start], seen = Set.of([start]), done = 0
+  while done < found.size {
+    for (across, down) in four_ways {
+      spot = next_to(found[done], across, down)
+      if not seen.has(spot) and not solids.any(solid => solid.overlaps(spot)) { found.push(spot) }
+      _ = seen.add(spot)
+    }
+
+    done += 1
+  }
+
+  found
+}
+
+fn every_pull(weights: [Int]) -> List<Int> {
+  var choices: List<List<Int>> = [[]]
+  for weight in weights { choices.append(choices.map(choice => choice + [weight])) }
+  choices
+    .filter(choice => choice.size <= 3)
+    .flat_map(choice => [choice.sum() - 4, choice.sum() + 4])
+}
+
+fn is_shut_in_by_the_book(played: Game) -> Bool {
+  gates = played.hall.room.gates
+  if gates.any(gate => gate.area.overlaps(played.wren.area())) { return false }
+
+  // Each gate that a step from one of her tiles would enter, and which way that step goes.
+  tiles = tiles_around_wren(played)
+  var doors = List<(Gate, Int)>()
+  for spot in tiles {
+    for (across, down) in four_ways {
+      for gate in gates {
+        if gate.area.overlaps(next_to(spot, across, down)) { doors.push((gate, down)) }
+      }
+    }
+  }
+
+  places = tiles + doors.map(door => door.0.area)
+  near = played.loose.filter(one => places.any(place => place.overlaps(one.body.area())))
+  pieces = played.arms.held + near.map(one => one.piece)
+  has_all_she_needs = played.hall.desks.all(
+    desk => played.has_rescued(desk.owner)
+      or (pieces.has(:pupil(desk.owner)) and tiles.any(spot => spot.overlaps(desk.area)))
+  )
+
+  pulls = every_pull(pieces.map(piece => Int(piece.weight())))
+  has_way_out = doors.any(((gate, down)) => match gate.latch {
+    :window(wanted) => pulls.has(wanted)
+    :trapdoor(least) => down == 1 and pulls.any(pull => pull >= least)
+    :skylight(most) => down == -1 and pulls.any(pull => pull <= most)
+  })
+
+  not has_all_she_needs and not has_way_out
+}
+
+test "wherever everything is, she's told to start again just when she's shut in" (seed: u64) {
+  set_time_limit(2m)
+  var dice = random.new(seed)
+  for lesson in Lesson.all {
+    for _ in 0..4 {
+      played = scattered(lesson.hall(), edit dice)
+      expect (advice(played) == no_way_out) == is_shut_in_by_the_book(played)
+    }
+  }
 }

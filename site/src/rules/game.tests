@@ -1,3 +1,4 @@
+import random
 import ./plan { read_hall }
 import ./room
 
@@ -256,4 +257,30 @@ test "a window answers to her whole pull, and not to her own weight" {
   expect game.wren.x == 15900 and game.let_go(0) == :let_go(:thing(:apple))
   _ = game.run(:left, 60)
   expect game.wren.x == 12000
+}
+
+// A place that's clear of the walls. It often touches a wall or a gate exactly, or is in a gate.
+fn anywhere_in(hall: Hall, edit dice: random.Rng) -> Body {
+  loop {
+    spot = Body { x: 300 * dice.below(230), y: 300 * dice.below(124) }
+    if not hall.room.walls.any(wall => wall.overlaps(spot.area())) { return spot }
+  }
+}
+
+// A game in which she's anywhere, and each piece is seated, in her arms or anywhere too. Playing at
+// random would seldom get so much of a hall to the wrong side of its gates.
+pub fn scattered(hall: Hall, edit dice: random.Rng) -> Game {
+  var game = Game { hall, wren: anywhere_in(hall, edit dice), loose: [] }
+  if dice.below(2) == 0 { game.arms.flip() }
+  for one in Game(hall).loose {
+    if one.piece is :pupil(pupil) and dice.below(2) == 0 {
+      game.register.push(Rescue { pupil, landing_speed: 0 })
+    } else if not game.arms.is_full() and dice.below(5) == 0 {
+      game.arms.add(one.piece)
+    } else {
+      game.loose.push(Loose { piece: one.piece, body: anywhere_in(hall, edit dice) })
+    }
+  }
+
+  game
 }
