@@ -4,6 +4,7 @@
 //     .  air           ~  a breeze     a thing's symbol     a gate's symbol, from `latches`
 import ./body { Body }
 import ./hall { Desk, Hall, Stored, Stranded }
+import ./parts
 import ./pieces { Pupil, Thing }
 import ./room { Area, Gate, Latch, Room, tile }
 
@@ -38,7 +39,11 @@ pub fn read_hall(plan: Str, latches: [(u8, Latch)] = []) -> Hall {
 fn is_known(symbol: u8, latches: [(u8, Latch)]) -> Bool {
   symbol is '#' | '.' | ' ' | '@' | '~' | '\n' | 'A'..='Z' | 'a'..='z'
     or Thing.all.any(thing => thing.symbol == symbol)
-    or latches.any(((latched, _)) => latched == symbol)
+    or is_gate(symbol, latches)
+}
+
+fn is_gate(symbol: u8, latches: [(u8, Latch)]) -> Bool {
+  latches.any(((latched, _)) => latched == symbol)
 }
 
 fn read_room(plan: Str, latches: [(u8, Latch)]) -> Room {
@@ -49,7 +54,13 @@ fn read_room(plan: Str, latches: [(u8, Latch)]) -> Room {
     for area in blocks { gates.push(Gate { area, latch }) }
   }
 
-  Room { walls: blocks_of(plan, '#'), gates, breezes: blocks_of(plan, '~') }
+  open = tiles_where(plan, symbol => symbol != '#' and not is_gate(symbol, latches))
+  Room {
+    walls: blocks_of(plan, '#'),
+    gates,
+    breezes: blocks_of(plan, '~'),
+    parts: parts.divide(stacked(runs_of(open))),
+  }
 }
 
 fn standing_in(spot: Area) -> Body {
@@ -58,22 +69,24 @@ fn standing_in(spot: Area) -> Body {
 
 fn hanging_in(spot: Area) -> Body { Body { ..standing_in(spot), y: spot.top, footing: :ceiling } }
 
-// Each tile that has this symbol, from the top left.
-fn tiles_of(plan: Str, symbol: u8) -> List<Area> {
+fn tiles_of(plan: Str, symbol: u8) -> List<Area> { tiles_where(plan, found => found == symbol) }
+
+// Each tile whose symbol is wanted, from the top left.
+fn tiles_where(plan: Str, is_wanted: fn(u8) -> Bool) -> List<Area> {
   var tiles = List<Area>()
   for row, line in plan.lines() {
     for column, found in line.bytes {
-      if found == symbol { tiles.push(Area.of_tiles(column, row)) }
+      if is_wanted(found) { tiles.push(Area.of_tiles(column, row)) }
     }
   }
 
   tiles
 }
 
-// Each unbroken row of a symbol.
-fn runs_of(plan: Str, symbol: u8) -> List<Area> {
+// Each unbroken row of these tiles.
+fn runs_of(tiles: [Area]) -> List<Area> {
   var runs = List<Area>()
-  for spot in tiles_of(plan, symbol) {
+  for spot in tiles {
     if runs.last() is some(run) and (run.top, run.right) == (spot.top, spot.left) {
       runs[runs.size - 1].right = spot.right
     } else {
@@ -97,7 +110,7 @@ fn stacked(runs: [Area]) -> List<Area> {
   blocks
 }
 
-fn blocks_of(plan: Str, symbol: u8) -> List<Area> { stacked(runs_of(plan, symbol)) }
+fn blocks_of(plan: Str, symbol: u8) -> List<Area> { stacked(runs_of(tiles_of(plan, symbol))) }
 
 // The only block of a symbol.
 fn outline(plan: Str, symbol: u8) -> Area? {

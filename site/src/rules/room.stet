@@ -1,5 +1,6 @@
 // The walls and gates of a hall. Distances are whole numbers, with y pointing down, so a game plays
 // out in exactly the same way on every device.
+import ./parts { Part }
 
 pub const tile = 3000
 
@@ -55,7 +56,7 @@ pub spec fn Gate.is_shut_to(self, pull: Int) -> Bool {
 }
 
 // A breeze blows whatever is weightless to the right.
-pub data Room { walls: List<Area>, gates: List<Gate> = [], breezes: List<Area> = [] }
+pub data Room { walls: List<Area>, gates: List<Gate> = [], breezes: List<Area> = [], parts: List<Part> = [] }
 
 // Whether `area` is one of the walls, or a gate that's shut to this pull.
 pub spec fn Room.is_solid(self, area: Area, pull: Int) -> Bool {
