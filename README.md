@@ -12,11 +12,10 @@ It's a game in HTML and SVG, written in Stet. Stet's pages are experimental, and
 
 The brief doesn't settle these.
 
-1. **Should the game notice when she's stuck?** In the Kitchen, carry the flour, the cauldron and the cat down, and go back up empty-handed. Nothing that's left opens the trapdoor. Only Help says to start again. Loads could go back to their places, or the advice could say that she's stuck.
-2. **Should a hatch be strictly one-way?** It answers to her pull, and not to the way that she's moving. So she can fall at a skylight, flip just above it and coast down through. That gets her out of the Kitchen's loft, but also gets a pupil down without the trapdoor's +7. A hatch could refuse anything that comes from the wrong side.
-3. **Should a finished school open with a full register?** With all nine halls done, a new visit starts in the Form Room, and reads "23 of 26 present" until that's played again. The register could stay full until her first move.
-4. **Should Show me pause?** It plays on through P and behind Help, and only My turn stops it.
-5. **Does a flip turn over what she holds?** The brief says both that Wren lends her gravity to what she holds, and that what she holds adds its weight to hers. Here a flip reverses only her own weight, and whatever she holds travels with her under the total.
+1. **Should a hatch be strictly one-way?** It answers to her pull, and not to the way that she's moving. So she can fall at a skylight, flip just above it and coast down through. That gets her out of the Kitchen's loft, but also gets a pupil down without the trapdoor's +7. A hatch could refuse anything that comes from the wrong side.
+2. **Should a finished school open with a full register?** With all nine halls done, a new visit starts in the Form Room, and reads "23 of 26 present" until that's played again. The register could stay full until her first move.
+3. **Should Show me pause?** It plays on through P and behind Help, and only My turn stops it.
+4. **Does a flip turn over what she holds?** The brief says both that Wren lends her gravity to what she holds, and that what she holds adds its weight to hers. Here a flip reverses only her own weight, and whatever she holds travels with her under the total.
 
 ## Playing
 
@@ -29,7 +28,7 @@ The brief doesn't settle these.
 | P | Pause |
 | Shift R | Start the hall again |
 
-A touch screen has buttons under the hall, and a tap on anything in the sum lets it go. Plus pulls down, and minus pulls up. A fall speeds up until it matches the pull, and a landing at 2.5 or less is gentle. A harder one shakes her classmates loose. Windows and hatches open to the pull that's written on them. Some are meant to work only one way, so it's possible to get stuck and have to start the hall again.
+A touch screen has buttons under the hall, and a tap on anything in the sum lets it go. Plus pulls down, and minus pulls up. A fall speeds up until it matches the pull, and a landing at 2.5 or less is gentle. A harder one shakes her classmates loose. Windows and hatches open to the pull that's written on them. Some are meant to work only one way, so it's possible to get stuck and have to start the hall again. The advice says so while she's shut in, by the rule below. Other dead ends go unnoticed.
 
 The register opens any hall, and **Show me** plays a way through it without disturbing your own attempt. A hall has a star for finishing, one for no bumps and one for beating the bell, and they can come from different attempts. The browser keeps your stars, but not a hall that's half played. When you play a finished hall again, its pupils go back on the ceiling and off the register until you rescue them or leave.
 
@@ -42,7 +41,7 @@ The register opens any hall, and **Show me** plays a way through it without dist
 **Each hall contains a load that can bring its heaviest pupil down.**
 - Proved: a hall can be made if, and only if, nobody is in it twice and each of its pupils has a load there. A load is one or more things that fit in her arms along with the pupil, and make her pull positive. A positive pull starts her falling.
 - Proved: a game starts with every piece of its hall, in its place. However it's played, each piece is loose, held or seated, and none is lost or doubled. So each pupil always has a load among what's loose and what she holds. Whatever leaves her arms can be taken again within two seconds, if she's next to it.
-- Checked at every build, and not proved: that she can reach a load and use it, for each pupil who needs one. A hall only gets into the school with a route, which is played in a real game and has to seat every pupil while her pull with them is positive. So the build stops if such a pupil's only load is walled off, or is an anvil that she can't lift. It also stops if a change to the physics breaks a route. Where Wren's own weight is enough, as in the first two halls, nothing checks that the load can be reached. And it only covers the start of a hall: see the first question above.
+- Checked at every build, and not proved: that she can reach a load and use it, for each pupil who needs one. A hall only gets into the school with a route, which is played in a real game and has to seat every pupil while her pull with them is positive. So the build stops if such a pupil's only load is walled off, or is an anvil that she can't lift. It also stops if a change to the physics breaks a route. Where Wren's own weight is enough, as in the first two halls, nothing checks that the load can be reached. And it only covers the start of a hall, since she can leave a load where she can't get back to it.
 - Only tested: that a hall has what's drawn on its plan, that it has a wall all the way around, and that its route beats the bell without a bump.
 
 **A pupil counts as rescued only after a gentle landing.**
@@ -58,6 +57,11 @@ The register opens any hall, and **Show me** plays a way through it without dist
 - Proved: a move is only cut short by a wall or a shut gate of the room that it's made in.
 - Proved: the picture's rule for an open gate says shut exactly when that gate would stop her.
 - Only tested: that the picture is drawn by that rule, that Wren does get through the halls' open gates, that nothing starts inside a wall, and what the breezes do.
+
+**She's told to start again for just as long as she's shut in.** Walls and gates divide a hall into parts, and a piece that's in one of her part's gates counts as in her part. A way out is a window from either side, a trapdoor from above or a skylight from below. She can still move, the clock still runs, and no load goes back by itself.
+- Proved: the advice is "Nothing here opens a way out. Start the hall again." exactly when all of these hold. She isn't inside a gate. A pupil who isn't seated, or that pupil's desk, is outside her part. And no choice of up to three pieces in her part, held or loose, opens a way out, with her own weight either way.
+- Only tested: finding the parts and which one she's in, which gates are a part's and which of those lead out, and that a brief remark still shows. A slow model checks the whole rule with everything scattered at random, and Show me is never shut in.
+- Other dead ends go unnoticed. The rule doesn't ask whether she can reach or lift those pieces, whether a way out leads anywhere useful, or whether she has a load for a pupil who's in there with her.
 
 It's also proved that a gentle fall stays gentle under a pull of 1 or 2, and that recording an attempt takes no star away and changes no other hall's. The proofs are about calls that return, and don't rule out a panic. They take the weights, the three holds and the limit of 2.5 from the code, so only tests would notice if the limit changed.
 

@@ -3,7 +3,10 @@ import ./rules/arms { most_held, own_weight }
 import ./rules/game { Event, Game, gentle_speed }
 import ./rules/body { speed_per_pull }
 import ./rules/pieces { Piece }
+import ./rules/shut_in { is_shut_in }
 import ./wording { signed }
+
+const start_again = "Nothing here opens a way out. Start the hall again."
 
 // What to say about something that has just happened, if it needs any words.
 pub fn remark(event: Event) -> Text? {
@@ -17,7 +20,10 @@ pub fn remark(event: Event) -> Text? {
 }
 
 pub fn advice(played: Game) -> Text {
+  claim (result == start_again) == is_shut_in(played)
+
   if played.is_won() { return "Everyone in this hall is back at their desk." }
+  if is_shut_in(played) { return start_again }
 
   pupils = played.arms.held.filter(piece => piece.is_pupil())
   if pupils.first_where(piece => played.has_landed(piece)) is some(landed) {

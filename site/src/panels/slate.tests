@@ -58,7 +58,7 @@ test "shut in, she's told so between remarks, and plays on until she starts agai
   tab.click(css(".entry-kitchen"))
 
   // The runs from the left wall to the flour, the cauldron and the cat, and on to the trapdoor.
-  trips = [(833ms, "right", 833ms), (2s, "left", 333ms), (2500ms, "left", 833ms)]
+  trips = [(1s, "right", 667ms), (2167ms, "left", 500ms), (2667ms, "left", 1s)]
   for (to_load, way, to_trapdoor) in trips {
     run(tab, "left", 2s)
     flip_for(tab, 2s)
@@ -79,9 +79,9 @@ test "shut in, she's told so between remarks, and plays on until she starts agai
   wait(4s)
   run(tab, "right", 2333ms)
   tab.press("e")
-  flip_for(tab, 2500ms)
+  flip_for(tab, 3s)
   expect tab.texts(css(".term small")) == ["Wren", "Otto"]
-  expect tab.texts(css(".coach, [role=timer]")) == ["0:41 / 1:10", no_way_out]
+  expect tab.texts(css(".coach, [role=timer]")) == ["0:42 / 1:10", no_way_out]
   tab.click("Start again")
   expect tab.texts(css(".coach")) == ["Flip, and you'll fall up toward your classmates."]
 }

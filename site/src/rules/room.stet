@@ -56,7 +56,12 @@ pub spec fn Gate.is_shut_to(self, pull: Int) -> Bool {
 }
 
 // A breeze blows whatever is weightless to the right.
-pub data Room { walls: List<Area>, gates: List<Gate> = [], breezes: List<Area> = [], parts: List<Part> = [] }
+pub data Room {
+  walls: List<Area>,
+  gates: List<Gate> = [],
+  breezes: List<Area> = [],
+  parts: List<Part> = [],
+}
 
 // Whether `area` is one of the walls, or a gate that's shut to this pull.
 pub spec fn Room.is_solid(self, area: Area, pull: Int) -> Bool {
