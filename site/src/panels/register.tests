@@ -1,5 +1,5 @@
 import json
-import test_tabs { css, role, wait }
+import test_tabs { BrowserTab, css, role, wait }
 import ../playing { finish_form_room, flip_for, open_muted, rescue_ada, run, take_ada }
 import ../rules/report { Mark }
 
@@ -100,4 +100,40 @@ test "finishing the last unfinished hall brings the whole class down" {
   expect tab.is_visible("The whole class is down!") and tab.count(css(".photograph svg")) == 26
   tab.click("Class dismissed")
   expect tab.texts(css(".attendance")) == ["26 of 26 present"]
+}
+
+fn open_with_finished(lessons: [Lesson]) -> BrowserTab {
+  marks = lessons.map(lesson => Mark { lesson, ticks: 60, bumps: 1 })
+  open_muted(report: json.encode(Report { marks }))
+}
+
+fn attendance(tab: BrowserTab) -> Text { tab.texts(css(".attendance")).join("") }
+
+test "a finished school stays full until her first move, however a hall is opened" {
+  tab = open_with_finished(Lesson.all)
+  expect attendance(tab) == "26 of 26 present" and tab.count(css(".name.present")) == 26
+  tab.click("Show me")
+  wait(2s)
+  expect attendance(tab) == "26 of 26 present"
+  tab.click("My turn")
+  expect attendance(tab) == "26 of 26 present"
+  tab.press("space")
+  expect attendance(tab) == "23 of 26 present"
+  tab.click(css(".entry-observatory"))
+  expect attendance(tab) == "26 of 26 present"
+  tab.press("space")
+  expect attendance(tab) == "21 of 26 present"
+  tab.click("Start again")
+  expect attendance(tab) == "26 of 26 present"
+}
+
+test "from her first move in a finished hall, only this attempt's rescues count" {
+  tab = open_with_finished([:form_room])
+  tab.click(css(".entry-form_room"))
+  expect attendance(tab) == "3 of 26 present"
+  flip_for(tab, 100ms)
+  expect attendance(tab) == "0 of 26 present"
+  flip_for(tab, 1s)
+  rescue_ada(tab)
+  expect tab.texts(css(".attendance, .name.present")) == ["1 of 26 present", "Ada"]
 }
