@@ -137,3 +137,54 @@ test "from her first move in a finished hall, only this attempt's rescues count"
   rescue_ada(tab)
   expect tab.texts(css(".attendance, .name.present")) == ["1 of 26 present", "Ada"]
 }
+
+type Doing = visit | open(Lesson) | start_again | look_away(Detour) | idle(IdleKey) | move(MoveKey)
+type Doings = List<Doing> where it.size <= 8
+
+table Detour | away: Str | back: Str {
+  show_me    | "Show me" | "My turn"
+  help       | "Help"    | "Got it"
+}
+
+// Before her first move, none of these does anything.
+type IdleKey = p | q | down
+type MoveKey = space | up | e | left
+
+test "whatever she does, a finished hall is only unticked while she's replaying it" (
+  finished: List<Lesson>,
+  doings: Doings,
+) {
+  set_time_limit(2m)
+  tab = open_with_finished(Lesson.all.filter(lesson => finished.has(lesson)))
+  first = Lesson.all.first_where(lesson => not finished.has(lesson)) else Lesson.form_room
+  var current = first, has_moved = false
+
+  // No time passes, so nobody is rescued.
+  for doing in doings {
+    match doing {
+      :visit => {
+        tab.reload()
+        current = first
+      }
+      :open(lesson) => {
+        tab.click(css(".entry-{lesson.name}"))
+        current = lesson
+      }
+      :start_again => tab.click("Start again")
+      :look_away(detour) => {
+        tab.click(detour.away)
+        tab.press("left")
+        tab.click(detour.back)
+      }
+      :idle(key) => tab.press(key.name)
+      :move(key) => tab.press(key.name)
+    }
+
+    if doing is :visit | :open(_) | :start_again { has_moved = false }
+    if doing is :move(_) { has_moved = true }
+    ticked = Lesson.all.filter(it => finished.has(it) and not (it == current and has_moved))
+    names = ticked.flat_map(lesson => lesson.pupils().map(pupil => "{pupil.label}"))
+    expect tab.texts(css(".name.present")) == names
+    expect attendance(tab) == "{names.size} of 26 present"
+  }
+}
