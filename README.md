@@ -13,9 +13,8 @@ It's a game in HTML and SVG, written in Stet. Stet's pages are experimental, and
 The brief doesn't settle these.
 
 1. **Should a hatch be strictly one-way?** It answers to her pull, and not to the way that she's moving. So she can fall at a skylight, flip just above it and coast down through. That gets her out of the Kitchen's loft, but also gets a pupil down without the trapdoor's +7. A hatch could refuse anything that comes from the wrong side.
-2. **Should a finished school open with a full register?** With all nine halls done, a new visit starts in the Form Room, and reads "23 of 26 present" until that's played again. The register could stay full until her first move.
-3. **Should Show me pause?** It plays on through P and behind Help, and only My turn stops it.
-4. **Does a flip turn over what she holds?** The brief says both that Wren lends her gravity to what she holds, and that what she holds adds its weight to hers. Here a flip reverses only her own weight, and whatever she holds travels with her under the total.
+2. **Should Show me pause?** It plays on through P and behind Help, and only My turn stops it.
+3. **Does a flip turn over what she holds?** The brief says both that Wren lends her gravity to what she holds, and that what she holds adds its weight to hers. Here a flip reverses only her own weight, and whatever she holds travels with her under the total.
 
 ## Playing
 
@@ -30,7 +29,7 @@ The brief doesn't settle these.
 
 A touch screen has buttons under the hall, and a tap on anything in the sum lets it go. Plus pulls down, and minus pulls up. A fall speeds up until it matches the pull, and a landing at 2.5 or less is gentle. A harder one shakes her classmates loose. Windows and hatches open to the pull that's written on them. Some are meant to work only one way, so it's possible to get stuck and have to start the hall again. The advice says so while she's shut in, by the rule below. Other dead ends go unnoticed.
 
-The register opens any hall, and **Show me** plays a way through it without disturbing your own attempt. A hall has a star for finishing, one for no bumps and one for beating the bell, and they can come from different attempts. The browser keeps your stars, but not a hall that's half played. When you play a finished hall again, its pupils go back on the ceiling and off the register until you rescue them or leave.
+The register opens any hall, and **Show me** plays a way through it without disturbing your own attempt. A hall has a star for finishing, one for no bumps and one for beating the bell, and they can come from different attempts. The browser keeps your stars, but not a hall that's half played. When you open a finished hall again, its pupils go back on the ceiling, but stay on the register until the move that starts the clock. Then they're off it until you rescue them, start again or leave.
 
 ## The rules that it keeps
 
@@ -49,8 +48,8 @@ The register opens any hall, and **Show me** plays a way through it without dist
 - Proved: she lands in the tick that her feet touch a wall or a shut gate. She only leaves the floor by rising from it or by having none under her, and not by becoming weightless.
 - Proved: a gentle landing counts for every pupil in her arms, until she leaves the floor or lets them go. At their desk they're then seated, one to a tick.
 - Proved: everyone on an attempt's register belongs to that hall, and is on it once. The hall is won exactly when all of its pupils are on it, and only a won attempt is recorded as finishing a hall.
-- Proved: the school's register has just this attempt's rescues and the pupils of the other finished halls.
-- Only tested: that the page gives those rules the player's own attempt and lesson, and shows their answers. A saved report is taken on trust.
+- Proved: the school's register has just this attempt's rescues and the pupils of the finished halls, apart from a hall whose attempt is under way.
+- Only tested: that the page gives those rules the player's own attempt and lesson, and shows their answers, and that an attempt is under way from her first move. A saved report is taken on trust.
 
 **Walls and shut gates are in the way.**
 - Proved: neither Wren nor a loose piece ever enters or jumps a wall, or a gate that's shut to it, from any side or at any speed. A gate answers to Wren's whole pull, and to a loose piece's own weight. Whatever is already inside a gate when it shuts may go on through.

@@ -30,7 +30,8 @@ pub live shown: Game = @demonstration?.played else @played
 pub live is_running = if @is_watching { not @shown.is_won() } else { @phase == :playing }
 pub live mark = Mark.of(@lesson, @shown)
 live rescued = @played.register.map(rescue => rescue.pupil)
-pub live present = @report.present(@lesson, @rescued)
+live under_way: Lesson? = if @phase == :ready { none } else { @lesson }
+pub live present = @report.present(@under_way, @rescued)
 
 // Each key or button that's being held, and the way that it runs. The latest one wins.
 var steering = Map<Text, Heading>()

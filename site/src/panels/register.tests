@@ -56,6 +56,8 @@ test "the clock waits for the first move, and missing the bell costs a star" {
   wait(2s)
   expect tab.texts(css("dialog li:not(.earned)")) == ["☆ Done in 0:54, with the bell at 0:45"]
   tab.click("Play this hall again")
+  expect tab.texts(css(".attendance")) == ["3 of 26 present"]
+  tab.press("space")
   expect tab.texts(css(".attendance")) == ["0 of 26 present"]
   expect tab.name_of(css(".entry-form_room .stars")) == "2 stars"
 }

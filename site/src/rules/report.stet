@@ -70,18 +70,18 @@ pub fn Report.first_unfinished(self) -> Lesson? {
   Lesson.all.first_where(lesson => @mark_for(lesson) is none)
 }
 
-// Who is ticked on the school's register. The pupils of the hall that's being played count only
-// once this attempt has `rescued` them.
-pub fn Report.present(self, current: Lesson, rescued: [Pupil]) -> List<Pupil> {
+// Who is ticked on the school's register. While an attempt at a hall is `under_way`, its pupils
+// count only once that attempt has `rescued` them.
+pub fn Report.present(self, under_way: Lesson?, rescued: [Pupil]) -> List<Pupil> {
   claim every pupil: Pupil {
     result.has(pupil)
       == (rescued.has(pupil) or any other: Lesson {
-        other != current and @has_finished(other) and other.has(pupil)
+        under_way != other and @has_finished(other) and other.has(pupil)
       })
   }
 
   Pupil.all.filter(
     pupil => rescued.has(pupil)
-      or @marks.any(mark => mark.lesson != current and mark.lesson.has(pupil))
+      or @marks.any(mark => under_way != mark.lesson and mark.lesson.has(pupil))
   )
 }

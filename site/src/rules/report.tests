@@ -34,4 +34,5 @@ test "a finished hall's pupils are present, except while it's played again" {
   report = Report { marks: [Mark { lesson: :cloister, ticks: 60, bumps: 0 }] }
   expect report.present(:library, [:hugo]) == [:hugo, :jun, :kofi]
   expect report.present(:cloister, []) == []
+  expect report.present(none, []) == [:jun, :kofi]
 }
