@@ -1,4 +1,4 @@
-import test_tabs { becomes_true, css, wait }
+import test_tabs { BrowserTab, becomes_true, css, wait }
 import ./playing { finish_form_room, open_muted, position, take_ada }
 
 with test_tabs
@@ -82,4 +82,56 @@ test "going to another tab pauses the game" {
   tab.hide()
   tab.show()
   expect tab.is_visible("Carry on")
+}
+
+fn banner(tab: BrowserTab) -> Text { tab.texts(css(".banner")).join("") }
+
+// Where Wren is, and what the clock and the slate read.
+fn moment(tab: BrowserTab) -> ((F64, F64), List<Text>) {
+  (position(tab), tab.texts(css("[role=timer], .term span, .speedometer p")))
+}
+
+test "P and Help stop Show me, and it goes on from the same moment" {
+  set_time_limit(2m)
+  tab = open_muted()
+  take_ada(tab)
+  left_at = position(tab)
+  tab.click("Show me")
+  wait(2s)
+  tab.press("p")
+  stopped_at = moment(tab)
+  tab.press("space")
+  wait(10s)
+  expect moment(tab) == stopped_at
+  expect banner(tab) == "Paused Carry on My turn"
+
+  tab.click("Carry on")
+  tab.click("Help")
+  wait(25s)
+  tab.click("Got it")
+  wait(1s)
+  expect banner(tab) == "Paused Carry on My turn"
+  expect moment(tab) == stopped_at and tab.count(css(".desk.taken")) == 0
+
+  tab.press("p")
+  wait(20s)
+  expect tab.texts(css(".desk.taken, [role=timer]")) == ["Ada", "Bo", "Cleo", "0:16 / 0:45"]
+  tab.click("My turn")
+  expect position(tab) == left_at and tab.texts(css(".term small")) == ["Wren", "Ada"]
+}
+
+test "a Show me that has finished has nothing to pause" {
+  tab = open_muted()
+  tab.set_frame_rate(10)
+  tab.click("Show me")
+  expect banner(tab) == "Here's one way Pause My turn"
+  wait(20s)
+  expect tab.texts(css("[role=timer]")) == ["0:16 / 0:45"]
+  tab.press("p")
+  expect banner(tab) == "Here's one way My turn"
+  tab.click("Help")
+  tab.click("Got it")
+  tab.hide()
+  tab.show()
+  expect banner(tab) == "Here's one way My turn"
 }
