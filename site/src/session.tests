@@ -1,5 +1,5 @@
 import test_tabs { BrowserTab, becomes_true, css, wait }
-import ./playing { finish_form_room, open_muted, position, take_ada }
+import ./playing { finish_form_room, flip_for, open_muted, position, take_ada }
 
 with test_tabs
 
@@ -134,4 +134,60 @@ test "a Show me that has finished has nothing to pause" {
   tab.hide()
   tab.show()
   expect banner(tab) == "Here's one way My turn"
+}
+
+type MoveKey = space | up | down | left | e | q
+type Doing = p | banner_button | help | leave_window | move(MoveKey) | watch_afresh
+type Doings = List<Doing> where it.size <= 6
+
+test "Show me plays just when it isn't paused, and never touches her own attempt" (
+  is_in_midair: Bool,
+  doings: Doings,
+) {
+  set_time_limit(2m)
+  tab = open_muted()
+  tab.set_frame_rate(20)
+  if is_in_midair { flip_for(tab, 500ms) }
+  her_own = moment(tab)
+  tab.click("Show me")
+  var is_paused = false
+  for doing in doings {
+    match doing {
+      :p => tab.press("p")
+      :banner_button => tab.click(if is_paused { "Carry on" } else { "Pause" })
+      :help => {
+        tab.click("Help")
+        tab.press("p")
+        tab.click("Got it")
+      }
+      :leave_window => {
+        tab.hide()
+        tab.show()
+      }
+      :move(key) => tab.press(key.name)
+      :watch_afresh => {
+        tab.click("My turn")
+        tab.click("Show me")
+      }
+    }
+
+    is_paused = match doing {
+      :p | :banner_button => not is_paused
+      :help | :leave_window => true
+      :move(_) => is_paused
+      :watch_afresh => false
+    }
+
+    // The route keeps her moving for its first few seconds.
+    before = moment(tab)
+    wait(300ms)
+    expect (moment(tab) == before) == is_paused
+    expect banner(tab)
+      == "{if is_paused { "Paused Carry on" } else { "Here's one way Pause" }} My turn"
+  }
+
+  tab.click("My turn")
+  wait(300ms)
+  expect moment(tab) == her_own and tab.stored(:local, "report") is none
+  expect banner(tab) == if is_in_midair { "Paused Carry on" } else { "" }
 }
