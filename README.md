@@ -13,8 +13,7 @@ It's a game in HTML and SVG, written in Stet. Stet's pages are experimental, and
 The brief doesn't settle these.
 
 1. **Should a hatch be strictly one-way?** It answers to her pull, and not to the way that she's moving. So she can fall at a skylight, flip just above it and coast down through. That gets her out of the Kitchen's loft, but also gets a pupil down without the trapdoor's +7. A hatch could refuse anything that comes from the wrong side.
-2. **Should Show me pause?** It plays on through P and behind Help, and only My turn stops it.
-3. **Does a flip turn over what she holds?** The brief says both that Wren lends her gravity to what she holds, and that what she holds adds its weight to hers. Here a flip reverses only her own weight, and whatever she holds travels with her under the total.
+2. **Does a flip turn over what she holds?** The brief says both that Wren lends her gravity to what she holds, and that what she holds adds its weight to hers. Here a flip reverses only her own weight, and whatever she holds travels with her under the total.
 
 ## Playing
 
@@ -29,7 +28,7 @@ The brief doesn't settle these.
 
 A touch screen has buttons under the hall, and a tap on anything in the sum lets it go. Plus pulls down, and minus pulls up. A fall speeds up until it matches the pull, and a landing at 2.5 or less is gentle. A harder one shakes her classmates loose. Windows and hatches open to the pull that's written on them. Some are meant to work only one way, so it's possible to get stuck and have to start the hall again. The advice says so while she's shut in, by the rule below. Other dead ends go unnoticed.
 
-The register opens any hall, and **Show me** plays a way through it without disturbing your own attempt. A hall has a star for finishing, one for no bumps and one for beating the bell, and they can come from different attempts. The browser keeps your stars, but not a hall that's half played. When you open a finished hall again, its pupils go back on the ceiling, but stay on the register until the move that starts the clock. Then they're off it until you rescue them, start again or leave.
+The register opens any hall, and **Show me** plays a way through it without disturbing your own attempt. P, its Pause button, Help and leaving the window all pause it, and only P or Carry on resumes it. A hall has a star for finishing, one for no bumps and one for beating the bell, and they can come from different attempts. The browser keeps your stars, but not a hall that's half played. When you open a finished hall again, its pupils go back on the ceiling, but stay on the register until the move that starts the clock. Then they're off it until you rescue them, start again or leave.
 
 ## The rules that it keeps
 
@@ -64,7 +63,7 @@ The register opens any hall, and **Show me** plays a way through it without dist
 
 It's also proved that a gentle fall stays gentle under a pull of 1 or 2, and that recording an attempt takes no star away and changes no other hall's. The proofs are about calls that return, and don't rule out a panic. They take the weights, the three holds and the limit of 2.5 from the code, so only tests would notice if the limit changed.
 
-The controls, the advice, what earns a star and saving are only tested. Other tests play all nine halls at random, against a list of each hall's contents and a referee that keeps its own register. The sounds are played in tests, but nothing checks how they sound.
+The controls, the rest of the advice, what earns a star and saving are only tested. So is Show me: that it pauses, and that watching, pausing or leaving it never changes your own attempt or stars. Other tests play all nine halls at random, against a list of each hall's contents and a referee that keeps its own register. The sounds are played in tests, but nothing checks how they sound.
 
 ## The code
 

@@ -99,15 +99,20 @@ view Stage() {
         "{clock(session.mark.ticks)} / {clock(session.lesson.bell_seconds * ticks_a_second)}"
       </p>
     </div>
+    if session.is_watching or session.is_paused { <Banner/> }
+  </div>
+}
+
+view Banner() {
+  <div class="banner">
+    if session.is_paused {
+      "Paused" <button class="primary small" on.click={perform(:toggle_pause)}>"Carry on"</button>
+    } else {
+      "Here's one way"
+      if session.is_running { <button class="small" on.click={perform(:toggle_pause)}>"Pause"</button> }
+    }
     if session.is_watching {
-      <div class="banner">
-        "Here's one way"
-        <button class="primary small" on.click={perform(:toggle_watching)}>"My turn"</button>
-      </div>
-    } else if session.phase == :paused {
-      <div class="banner">
-        "Paused" <button class="primary small" on.click={perform(:toggle_pause)}>"Carry on"</button>
-      </div>
+      <button class="small" class.primary={not session.is_paused} on.click={perform(:toggle_watching)}>"My turn"</button>
     }
   </div>
 }

@@ -65,7 +65,7 @@ pub fn perform(chosen: Action) {
     :grab => session.grab()
     :let_go_of_last => session.let_go(session.played.arms.held.size - 1)
     :let_go(slot) => session.let_go(slot)
-    :toggle_pause => if session.phase == :paused { session.resume() } else { session.pause() }
+    :toggle_pause => if session.is_paused { session.resume() } else { session.pause() }
     :toggle_watching => if session.is_watching { session.stop_watching() } else { session.watch() }
     :restart => session.enter(session.lesson)
     :enter(lesson) => session.enter(lesson)

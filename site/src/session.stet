@@ -13,7 +13,7 @@ const longest_frame_ms = 100.0
 pub type Phase = ready | playing | paused | won
 
 // A demonstration has a game of its own, so it neither spoils the player's nor earns anything.
-pub type Demonstration { played: Game, steps: List<Step> }
+pub type Demonstration { played: Game, steps: List<Step>, is_paused: Bool = false }
 
 live saved = storage.slot("report", Report {})
 pub live report = @saved.value
@@ -27,7 +27,14 @@ var demonstration: Demonstration? = none
 pub live is_watching = @demonstration is not none
 pub live shows_result = @is_result_due and not @is_watching
 pub live shown: Game = @demonstration?.played else @played
-pub live is_running = if @is_watching { not @shown.is_won() } else { @phase == :playing }
+pub live is_paused = @demonstration?.is_paused else (@phase == :paused)
+
+pub live is_running = if @is_watching {
+  not @is_paused and not @shown.is_won()
+} else {
+  @phase == :playing
+}
+
 pub live mark = Mark.of(@lesson, @shown)
 live rescued = @played.register.map(rescue => rescue.pupil)
 live under_way: Lesson? = if @phase == :ready { none } else { @lesson }
@@ -49,11 +56,17 @@ pub fn enter(chosen: Lesson) {
 
 pub fn pause() {
   if @phase == :playing { @phase = :paused }
+  if edit @demonstration is some(shown) and not shown.played.is_won() { shown.is_paused = true }
   release_controls()
 }
 
+// Her own attempt stays paused for as long as she's watching.
 pub fn resume() {
-  if @phase == :paused and not @is_watching { @phase = :playing }
+  if edit @demonstration is some(shown) {
+    shown.is_paused = false
+  } else if @phase == :paused {
+    @phase = :playing
+  }
 }
 
 // Any move starts the clock. This returns false if the player can't move just now.

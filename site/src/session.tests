@@ -3,12 +3,12 @@ import ./playing { finish_form_room, flip_for, open_muted, position, take_ada }
 
 with test_tabs
 
-test "Show me finishes the hall whatever keys are pressed, and earns nothing" {
+test "Show me finishes the hall whatever moves are tried, and earns nothing" {
   tab = open_muted()
   tab.set_frame_rate(10)
   tab.click("Show me")
   wait(3s)
-  for key in ["space", "q", "left", "p"] { tab.press(key) }
+  for key in ["space", "q", "left", "p", "p"] { tab.press(key) }
   wait(20s)
   expect tab.texts(css(".desk.taken")) == ["Ada", "Bo", "Cleo"]
   expect tab.texts(css(".attendance")) == ["0 of 26 present"]
@@ -150,11 +150,11 @@ test "Show me plays just when it isn't paused, and never touches her own attempt
   if is_in_midair { flip_for(tab, 500ms) }
   her_own = moment(tab)
   tab.click("Show me")
-  var is_paused = false
+  var is_stopped = false
   for doing in doings {
     match doing {
       :p => tab.press("p")
-      :banner_button => tab.click(if is_paused { "Carry on" } else { "Pause" })
+      :banner_button => tab.click(if is_stopped { "Carry on" } else { "Pause" })
       :help => {
         tab.click("Help")
         tab.press("p")
@@ -171,19 +171,19 @@ test "Show me plays just when it isn't paused, and never touches her own attempt
       }
     }
 
-    is_paused = match doing {
-      :p | :banner_button => not is_paused
+    is_stopped = match doing {
+      :p | :banner_button => not is_stopped
       :help | :leave_window => true
-      :move(_) => is_paused
+      :move(_) => is_stopped
       :watch_afresh => false
     }
 
     // The route keeps her moving for its first few seconds.
     before = moment(tab)
     wait(300ms)
-    expect (moment(tab) == before) == is_paused
+    expect (moment(tab) == before) == is_stopped
     expect banner(tab)
-      == "{if is_paused { "Paused Carry on" } else { "Here's one way Pause" }} My turn"
+      == "{if is_stopped { "Paused Carry on" } else { "Here's one way Pause" }} My turn"
   }
 
   tab.click("My turn")

@@ -61,6 +61,8 @@ main {
   white-space: nowrap;
 }
 
+.banner button:not(.primary) { background: #4a3d61 }
+
 .coach {
   display: grid;
   place-items: center;
@@ -122,5 +124,7 @@ main {
   .school > header { order: 1 }
   .stage { order: -2; justify-self: center; width: min(100%, 72dvh * 24 / 14) }
   .pad { order: -1 }
+  .banner { gap: 0.5rem; padding-block: 0; font-size: 0.75rem }
+  .banner button { height: 1.5rem; min-height: 0; padding-block: 0; font-size: inherit }
   .caption { font-size: 0.7rem }
 }
