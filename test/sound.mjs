@@ -8,6 +8,9 @@ import { withChromium } from "./support/chromium.mjs";
 function listenIn() {
   localStorage.clear();
   window.notes = [];
+  window.complaints = [];
+  console.error = (...words) => complaints.push(words.join(" "));
+  addEventListener("unhandledrejection", (event) => complaints.push(`${event.reason}`));
   window.AudioContext = class extends AudioContext {
     constructor(...options) {
       super(...options);
@@ -19,6 +22,11 @@ function listenIn() {
     start(when) {
       notes.push(this);
       super.start(when);
+    }
+
+    disconnect() {
+      this.isDropped = true;
+      super.disconnect();
     }
   };
 }
@@ -51,6 +59,18 @@ await withChromium(async (address, send) => {
     for (const type of ["mousePressed", "mouseReleased"]) await send("Input.dispatchMouseEvent", { type, ...where });
   }
 
+  // A finger that stays down for a second sends no click.
+  async function touch(selector, milliseconds) {
+    await send("Input.dispatchTouchEvent", { type: "touchStart", touchPoints: [await middleOf(selector)] });
+    await sleep(milliseconds);
+    await send("Input.dispatchTouchEvent", { type: "touchEnd", touchPoints: [] });
+  }
+
+  async function openHelp() {
+    await click(".toolbar button:nth-child(3)");
+    await until("document.querySelector('dialog')");
+  }
+
   const suspend = () => read("audio.suspend()");
   const wakes = () => until("audio.state === 'running'");
 
@@ -79,6 +99,7 @@ await withChromium(async (address, send) => {
   }
 
   await send("Page.enable");
+  await send("Emulation.setTouchEmulationEnabled", { enabled: true });
   await send("Emulation.setDeviceMetricsOverride", { width: 1280, height: 800, deviceScaleFactor: 1, mobile: false });
   await send("Page.addScriptToEvaluateOnNewDocument", { source: `(${listenIn})()` });
 
@@ -95,5 +116,51 @@ await withChromium(async (address, send) => {
     await press(" ");
     await staysAsleep();
     assert.equal(await read("notes.length"), 2);
+    await click("[aria-label=Unmute]");
+    await wakes();
   });
+
+  const inputs = {
+    "a key for running": () => press("ArrowLeft"),
+    "a key that does nothing": () => press("x"),
+    "a click on the register": () => click(".entry-library"),
+    "a tap on the hall": () => touch(".scene", 0),
+    "a long touch on a button for running": () => touch("[aria-label='Run left']", 1000),
+    "a key in Help": () => press("x"),
+    "a tap in Help": () => touch("dialog h2", 0),
+  };
+
+  for (const [name, input] of Object.entries(inputs)) {
+    await test(`${name} wakes it, each time`, async () => {
+      if (name.endsWith("Help")) await openHelp();
+      for (let round = 0; round < 2; round++) {
+        await sleep(200);
+        await suspend();
+        await input();
+        await wakes();
+      }
+    });
+  }
+
+  const refusals = {
+    "says no": "Promise.reject(new DOMException('', 'NotAllowedError'))",
+    "never answers": "new Promise(() => {})",
+  };
+
+  for (const [name, answer] of Object.entries(refusals)) {
+    await test(`if the browser ${name}, play goes on, and it's asked again`, async () => {
+      await suspend();
+      await read(`audio.resume = () => ${answer}`);
+      for (const key of [" ", " ", " ", "p"]) await press(key);
+      await staysAsleep();
+      assert.equal(await read("document.querySelector('.pull').textContent"), "+4");
+      assert.deepEqual(await read("complaints"), []);
+
+      // The flips that went unheard don't all sound together as it wakes.
+      assert.ok((await read("notes.filter((note) => !note.isDropped).length")) <= 4);
+      await read("delete audio.resume");
+      await press("x");
+      await wakes();
+    });
+  }
 });
