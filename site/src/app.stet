@@ -109,10 +109,18 @@ view Banner() {
       "Paused" <button class="primary small" on.click={perform(:toggle_pause)}>"Carry on"</button>
     } else {
       "Here's one way"
-      if session.is_running { <button class="small" on.click={perform(:toggle_pause)}>"Pause"</button> }
+      if session.is_running {
+        <button class="small" on.click={perform(:toggle_pause)}>"Pause"</button>
+      }
     }
     if session.is_watching {
-      <button class="small" class.primary={not session.is_paused} on.click={perform(:toggle_watching)}>"My turn"</button>
+      <button
+        class="small"
+        class.primary={not session.is_paused}
+        on.click={perform(:toggle_watching)}
+      >
+        "My turn"
+      </button>
     }
   </div>
 }
