@@ -6,7 +6,7 @@ It's a game in HTML and SVG, written in Stet. Stet's pages are experimental, and
 
     stet run --watch    # serves it, with Node 22.15 or later
     stet prove
-    stet test
+    stet test --scripts
 
 ## Questions for the owner
 
@@ -29,6 +29,8 @@ The brief doesn't settle these.
 A touch screen has buttons under the hall, and a tap on anything in the sum lets it go. Plus pulls down, and minus pulls up. A fall speeds up until it matches the pull, and a landing at 2.5 or less is gentle. A harder one shakes her classmates loose. Windows and hatches open to the pull that's written on them. Some are meant to work only one way, so it's possible to get stuck and have to start the hall again. The advice says so while she's shut in, by the rule below. Other dead ends go unnoticed.
 
 The register opens any hall, and **Show me** plays a way through it without disturbing your own attempt. P, its Pause button, Help and leaving the window all pause it, and only P or Carry on resumes it. A hall has a star for finishing, one for no bumps and one for beating the bell, and they can come from different attempts. The browser keeps your stars, but not a hall that's half played. When you open a finished hall again, its pupils go back on the ceiling, but stay on the register until the move that starts the clock. Then they're off it until you rescue them, start again or leave.
+
+If the browser suspends the sound, your next key press or tap wakes it, unless it's muted. If the browser refuses, play goes on silently, and only the latest tune is heard when it does wake.
 
 ## The rules that it keeps
 
@@ -63,7 +65,7 @@ The register opens any hall, and **Show me** plays a way through it without dist
 
 It's also proved that a gentle fall stays gentle under a pull of 1 or 2, and that recording an attempt takes no star away and changes no other hall's. The proofs are about calls that return, and don't rule out a panic. They take the weights, the three holds and the limit of 2.5 from the code, so only tests would notice if the limit changed.
 
-The controls, the rest of the advice, what earns a star and saving are only tested. So is Show me: that it pauses, and that watching, pausing or leaving it never changes your own attempt or stars. Other tests play all nine halls at random, against a list of each hall's contents and a referee that keeps its own register. The sounds are played in tests, but nothing checks how they sound.
+The controls, the rest of the advice, what earns a star and saving are only tested. So is Show me: that it pauses, and that watching, pausing or leaving it never changes your own attempt or stars. Other tests play all nine halls at random, against a list of each hall's contents and a referee that keeps its own register. The sounds are played in tests, but nothing checks how they sound. test/sound.mjs has Chromium suspend the sound, and checks that it wakes. Nobody has tried that on Safari.
 
 ## The code
 

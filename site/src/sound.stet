@@ -11,6 +11,7 @@ pub live is_on = @setting.value
 
 // A browser allows sound only after a click or a key press, so this is made for the first note.
 var audio: AudioContext? = none
+var latest_tones: List<OscillatorNode> = []
 
 pub fn toggle() { @setting.set(not @is_on) }
 
@@ -31,12 +32,19 @@ pub fn play(event: Event, played: Game) {
   if not @is_on { return }
   if @audio is none and window.supports("AudioContext") { @audio = AudioContext() }
   context = @audio else return
+
+  // Its clock stops while it's suspended, so tunes would pile up and all sound together as it woke.
+  if context.state != :running {
+    for tone in @latest_tones { tone.disconnect() }
+  }
+
+  @latest_tones = []
   for beat, note in tune(event, played) {
-    pluck(context, note, context.current_time + F64(beat) * 0.07)
+    @latest_tones.push(pluck(context, note, context.current_time + F64(beat) * 0.07))
   }
 }
 
-fn pluck(context: AudioContext, note: Int, start: F64) {
+fn pluck(context: AudioContext, note: Int, start: F64) -> OscillatorNode {
   tone = OscillatorNode(context, frequency: middle_c, detune: F64(note * 100), type: :triangle)
   volume = GainNode(context, gain: 0.0)
   volume.gain.set_value_at_time(0.0, start)
@@ -46,4 +54,26 @@ fn pluck(context: AudioContext, note: Int, start: F64) {
   volume.connect(context.destination)
   tone.start(start)
   tone.stop(start + note_seconds)
+  tone
+}
+
+// A browser may suspend the sound, and only give it back during a key press or a tap.
+task wake_on_input {
+  // This captures, since a keydown never leaves a dialog.
+  window.on_keydown(_ => wake(), capture: true)
+
+  // A touch only counts as it ends, and may send no click.
+  window.on_pointerup(_ => wake())
+
+  // This comes after a button has acted, so Unmute wakes it too.
+  window.on_click(_ => wake())
+}
+
+// A browser that refuses may never answer, so each call asks afresh.
+action wake() {
+  restart if running
+
+  if @is_on and @audio is some(context) and context.state != :running {
+    await context.resume() catch _ { return }
+  }
 }
