@@ -59,10 +59,11 @@ await withChromium(async (address, send) => {
     for (const type of ["mousePressed", "mouseReleased"]) await send("Input.dispatchMouseEvent", { type, ...where });
   }
 
-  // A finger that stays down for a second sends no click.
-  async function touch(selector, milliseconds) {
-    await send("Input.dispatchTouchEvent", { type: "touchStart", touchPoints: [await middleOf(selector)] });
-    await sleep(milliseconds);
+  // A finger that slides sends no click.
+  async function touch(selector, slide = 0) {
+    const { x, y } = await middleOf(selector);
+    await send("Input.dispatchTouchEvent", { type: "touchStart", touchPoints: [{ x, y }] });
+    if (slide) await send("Input.dispatchTouchEvent", { type: "touchMove", touchPoints: [{ x: x + slide, y }] });
     await send("Input.dispatchTouchEvent", { type: "touchEnd", touchPoints: [] });
   }
 
@@ -124,10 +125,10 @@ await withChromium(async (address, send) => {
     "a key for running": () => press("ArrowLeft"),
     "a key that does nothing": () => press("x"),
     "a click on the register": () => click(".entry-library"),
-    "a tap on the hall": () => touch(".scene", 0),
-    "a long touch on a button for running": () => touch("[aria-label='Run left']", 1000),
+    "a tap on the hall": () => touch(".scene"),
+    "a finger that slides on a button for running": () => touch("[aria-label='Run left']", 20),
     "a key in Help": () => press("x"),
-    "a tap in Help": () => touch("dialog h2", 0),
+    "a tap in Help": () => touch("dialog h2"),
   };
 
   for (const [name, input] of Object.entries(inputs)) {
