@@ -8,13 +8,6 @@ It's a game in HTML and SVG, written in Stet. Stet's pages are experimental, and
     stet prove
     stet test --scripts
 
-## Questions for the owner
-
-The brief doesn't settle these.
-
-1. **Should a hatch be strictly one-way?** It answers to her pull, and not to the way that she's moving. So she can fall at a skylight, flip just above it and coast down through. That gets her out of the Kitchen's loft, but also gets a pupil down without the trapdoor's +7. A hatch could refuse anything that comes from the wrong side.
-2. **Does a flip turn over what she holds?** The brief says both that Wren lends her gravity to what she holds, and that what she holds adds its weight to hers. Here a flip reverses only her own weight, and whatever she holds travels with her under the total.
-
 ## Playing
 
 | | |
@@ -34,7 +27,7 @@ If the browser suspends the sound, your next key press or tap wakes it, unless i
 
 ## The rules that it keeps
 
-**Her pull is the exact sum of the weights that she holds, including her own.**
+**Her pull is the exact sum of the weights that she holds, including her own.** A flip reverses only her own weight.
 - Proved: the sum always holds, and it's that pull which moves her up or down. In the air, her speed gets nearer to it at each tick, and never passes it. A loose piece follows its own weight in the same way. A flip changes only her own weight, and taking or letting go moves just the one piece.
 - Only tested: how quickly her speed changes, that she takes the nearest piece in reach, and that the slate and the tag over her head show the sum.
 
@@ -52,15 +45,15 @@ If the browser suspends the sound, your next key press or tap wakes it, unless i
 - Proved: the school's register has just this attempt's rescues and the pupils of the finished halls, apart from a hall whose attempt is under way.
 - Only tested: that the page gives those rules the player's own attempt and lesson, and shows their answers, and that an attempt is under way from her first move. A saved report is taken on trust.
 
-**Walls and shut gates are in the way.**
+**Walls and shut gates are in the way.** A gate answers to her pull, and not to the way that she's moving, so coasting down through a skylight after a last-moment flip is a fair trick.
 - Proved: neither Wren nor a loose piece ever enters or jumps a wall, or a gate that's shut to it, from any side or at any speed. A gate answers to Wren's whole pull, and to a loose piece's own weight. Whatever is already inside a gate when it shuts may go on through.
 - Proved: a move is only cut short by a wall or a shut gate of the room that it's made in.
 - Proved: the picture's rule for an open gate says shut exactly when that gate would stop her.
-- Only tested: that the picture is drawn by that rule, that Wren does get through the halls' open gates, that nothing starts inside a wall, and what the breezes do.
+- Only tested: that the picture is drawn by that rule, that Wren does get through the halls' open gates, by coasting too, that nothing starts inside a wall, and what the breezes do.
 
 **She's told to start again for just as long as she's shut in.** Walls and gates divide a hall into parts, and a piece that's in one of her part's gates counts as in her part. A way out is a window from either side, a trapdoor from above or a skylight from below. She can still move, the clock still runs, and no load goes back by itself.
 - Proved: the advice is "Nothing here opens a way out. Start the hall again." exactly when all of these hold. She isn't inside a gate. A pupil who isn't seated, or that pupil's desk, is outside her part. And no choice of up to three pieces in her part, held or loose, opens a way out, with her own weight either way.
-- Only tested: finding the parts and which one she's in, which gates are a part's and which of those lead out, and that a brief remark still shows. A slow model checks the whole rule with everything scattered at random, and Show me is never shut in.
+- Only tested: finding the parts, which one she or a desk is in, which gates are a part's and which of those lead out, and that a brief remark still shows. A slow model checks the whole rule with everything scattered at random, and Show me is never shut in.
 - Other dead ends go unnoticed. The rule doesn't ask whether she can reach or lift those pieces, whether a way out leads anywhere useful, or whether she has a load for a pupil who's in there with her.
 
 It's also proved that a gentle fall stays gentle under a pull of 1 or 2, and that recording an attempt takes no star away and changes no other hall's. The proofs are about calls that return, and don't rule out a panic. They take the weights, the three holds and the limit of 2.5 from the code, so only tests would notice if the limit changed.
@@ -71,7 +64,7 @@ The controls, the rest of the advice, what earns a star and saving are only test
 
 | In site/src | |
 |-|-|
-| rules/ | The game, in whole numbers, with no vars or views. The three rules are in arms.stet, hall.stet and game.stet, and the halls' plans and routes are in halls.stet. solution.stet checks the routes, and proofs/ has the lemmas |
+| rules/ | The game, in whole numbers, with no vars or views. The three rules are in arms.stet, hall.stet and game.stet, and the halls' plans and routes are in halls.stet. solution.stet checks the routes, parts.stet and shut_in.stet tell when she's shut in, and proofs/ has the lemmas |
 | session.stet, controls.stet | The game that's being played, its clock and its keys |
 | feedback.stet, coach.stet, sound.stet | What the page says and plays in answer |
 | art/ | The SVG drawings |

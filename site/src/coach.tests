@@ -62,6 +62,20 @@ test "in the kitchen's loft with only the dictionary, she's told to start again"
   expect played.has_landed(:pupil(:otto))
 }
 
+test "a last-moment flip still coasts her down through the skylight, and the advice follows" {
+  var played = Game(Lesson.kitchen.hall())
+  directions = "{carry_down(["flour", "cauldron", "cat"])}, run 2, flip, settle, flip"
+  expect advice_along(edit played, directions).last() == no_way_out
+
+  // The skylight's top is at 15,000, and she's 4,800 tall.
+  while played.wren.y < 9800 { _ = played.tick(:still) }
+  expect advice(played) == no_way_out
+  _ = played.flip()
+  for _ in 0..5 { _ = played.tick(:still) }
+  expect not advice_along(edit played, "flip, settle").has(no_way_out)
+  expect played.wren.y == 13 * tile - 4800
+}
+
 test "with the cat left in the loft she's never shut in, even while she holds Otto" {
   var played = Game(Lesson.kitchen.hall())
   directions = "{carry_down(["flour", "cauldron"])}, run 2, flip, settle, take Otto, flip, settle"
