@@ -11,24 +11,11 @@ proof fn a_choice_has_the_first_piece_or_not(gate: Gate, pull: Int, pieces: [Pie
         or has_choice(gate, pull + pieces[0].weight(), pieces[1..], holds - 1)
     }
 
-  if holds == 0 or pieces.is_empty() {
-    prove opens([], gate, pull, pieces, holds) == not gate.is_shut_to(pull)
-    prove every choice: List<Piece> {
-      if opens(choice, gate, pull, pieces, holds) { choice.is_empty() }
-    }
-
-    return
-  }
+  if holds == 0 or pieces.is_empty() { return }
 
   (first, rest) = (pieces[0], pieces[1..])
-  prove every piece: Piece {
-    pieces.count_of(piece) == rest.count_of(piece) + (if piece == first { 1 } else { 0 })
-  }
 
-  prove every choice: List<Piece> {
-    if opens(choice, gate, pull, rest, holds) { opens(choice, gate, pull, pieces, holds) }
-  }
-
+  // A choice from the rest, with the first piece added, is a choice from them all.
   prove every choice: List<Piece> {
     if opens(choice, gate, pull + first.weight(), rest, holds - 1) {
       has_choice(gate, pull, pieces, holds)
@@ -39,6 +26,7 @@ proof fn a_choice_has_the_first_piece_or_not(gate: Gate, pull: Int, pieces: [Pie
     }
   }
 
+  // And a choice that has the first piece is one from the rest, once that's taken out.
   prove every choice: List<Piece> {
     if opens(choice, gate, pull, pieces, holds) {
       has_choice(gate, pull, rest, holds)
@@ -49,8 +37,6 @@ proof fn a_choice_has_the_first_piece_or_not(gate: Gate, pull: Int, pieces: [Pie
       prove if opens(choice, gate, pull, pieces, holds) {
         opens(choice.without(at), gate, pull + first.weight(), rest, holds - 1)
       }
-    } else {
-      prove if opens(choice, gate, pull, pieces, holds) { opens(choice, gate, pull, rest, holds) }
     }
   }
 }
