@@ -16,12 +16,22 @@ It's a game in HTML and SVG, written in Stet. Stet's pages are experimental, and
 | Space, or ↑ ↓ | Flip Wren's own weight between +4 and −4 |
 | E | Take a classmate or a thing. She can hold three |
 | Q, or 1 2 3 | Let go of the latest, or of that one |
+| U | Undo the latest flip, take or let go |
 | P | Pause |
 | Shift R | Start the hall again |
 
-A touch screen has buttons under the hall, and a tap on anything in the sum lets it go. Plus pulls down, and minus pulls up. A fall speeds up until it matches the pull, and a landing at 2.5 or less is gentle. A harder one shakes her classmates loose. Windows and hatches open to the pull that's written on them. Some are meant to work only one way, so it's possible to get stuck and have to start the hall again. The advice says so while she's shut in, by the rule below. Other dead ends go unnoticed.
+A touch screen has buttons under the hall, and a tap on anything in the sum lets it go. Plus pulls down, and minus pulls up. A fall speeds up until it matches the pull, and a landing at 2.5 or less is gentle. A harder one shakes her classmates loose. Windows and hatches open to the pull that's written on them. Some are meant to work only one way, so it's possible to get stuck and have to undo, or start the hall again. The advice says so while she's shut in, by the rule below. Other dead ends go unnoticed.
 
-The register opens any hall, and **Show me** plays a way through it without disturbing your own attempt. P, its Pause button, Help and leaving the window all pause it, and only P or Carry on resumes it. A hall has a star for finishing, one for no bumps and one for beating the bell, and they can come from different attempts. The browser keeps your stars, but not a hall that's half played. When you open a finished hall again, its pupils go back on the ceiling, but stay on the register until the move that starts the clock. Then they're off it until you rescue them, start again or leave.
+The register opens any hall, and **Show me** plays a way through it without disturbing your own attempt. P, its Pause button, Help and leaving the window all pause it, and only P or Carry on resumes it. A hall has a star for finishing, one for no bumps and one for beating the bell, and they can come from different attempts. When you open a finished hall afresh, its pupils go back on the ceiling, but stay on the register until the move that starts the clock. Then they're off it until you rescue them, start again or leave.
+
+**Undo** puts the hall back to just before the latest flip, take or let go, and pauses. Everything goes back but the clock and the bumps. Each press goes back one more move, as far as the first, and there's no redo. While she's shut in, one press goes back to the latest of those moments when she wasn't. It does nothing during Show me, or once the hall is won.
+
+**Each hall keeps its own attempt,** from the move that starts its clock until it's won or started again, and the register calls it "half played". However the hall is opened, that attempt comes back paused, with its clock, bumps and moves to undo. A hall that isn't open counts all its pupils if it has been finished, and otherwise those seated in its kept attempt.
+- The browser keeps your stars and these attempts. A reload in mid-play may lose up to a second, but never a move, a rescue or a bump. Show me is never kept.
+- A new visit opens the hall that was last open if that has a kept attempt, and otherwise the first that's unfinished.
+- A kept attempt that can't be read, or that breaks the game's rules, is dropped, and its hall starts afresh.
+- If the browser won't save, attempts last until the page is closed or reloaded.
+- If two tabs play one hall, the later save wins.
 
 If the browser suspends the sound, your next key press or tap wakes it, unless it's muted. If the browser refuses, play goes on silently, and only the latest tune is heard when it does wake.
 
