@@ -25,6 +25,9 @@ pub table Heading | sign: Int {
   right           | 1
 }
 
+// The moves that can be taken back. Running isn't one.
+pub type Move = flip | grab | let_go(slot: Int)
+
 pub type Event =
   | flipped
   | took(Piece)
@@ -171,6 +174,39 @@ pub fn Game.let_go(edit self, slot: Int) -> Event {
   if edit @landing is some(landing) { landing.passengers.retain(other => other != dropped) }
   @loose.push(Loose { piece: dropped, body: @wren, ticks_out_of_reach: swapping_ticks })
   :let_go(dropped)
+}
+
+pub fn Game.allows(self, move: Move) -> Bool {
+  if move is :let_go(slot) { 0 <= slot < @arms.held.size } else { true }
+}
+
+pub fn Game.make(edit self, move: Move) -> Event {
+  require @allows(move)
+
+  match move {
+    :flip => @flip()
+    :grab => @grab()
+    :let_go(slot) => @let_go(slot)
+  }
+}
+
+pub fn Game.after(self, move: Move) -> Game {
+  require @allows(move)
+
+  var moved = copy self
+  _ = moved.make(move)
+  moved
+}
+
+// Whether everything is as it is in `other`, apart from the clock and the bumps.
+pub spec fn Game.stands_as(self, other: Game) -> Bool {
+  identical(self, Game { ..other, ticks: @ticks, bumps: @bumps })
+}
+
+pub fn Game.go_back_to(edit self, earlier: Game) {
+  claim @stands_as(earlier) and @ticks == old @ticks and @bumps == old @bumps
+
+  self = Game { ..earlier, ticks: @ticks, bumps: @bumps }
 }
 
 pub fn Game.tick(edit self, heading: Heading) -> List<Event> {

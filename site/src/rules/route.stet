@@ -2,7 +2,7 @@
 // follows one to show that its hall can be finished, and the page follows it to show the player
 // how.
 import ./body
-import ./game { Event, Game, Heading }
+import ./game { Event, Game, Heading, Move }
 import ./room { tile }
 
 const near_enough = 500
@@ -49,14 +49,14 @@ pub fn follow(edit steps: List<Step>, edit played: Game) -> List<Event> {
   var events = List<Event>()
   while not steps.is_empty() {
     if heading_for(steps[0], played) is some(heading) { return events + played.tick(heading) }
-    if finish(steps.remove(0), edit played) is some(event) { events.push(event) }
+    if move_for(steps.remove(0), played) is some(move) { events.push(played.make(move)) }
   }
 
   events + played.tick(:still)
 }
 
 // Which way she should run for now. It's none once the step is ready to finish.
-fn heading_for(step: Step, played: Game) -> Heading? {
+pub fn heading_for(step: Step, played: Game) -> Heading? {
   wren = played.wren
   match step {
     :flip | :let_go(_) => none
@@ -86,12 +86,12 @@ fn toward(goal: Int, x: Int) -> Heading {
   if goal - x > near_enough { :right } else if x - goal > near_enough { :left } else { :still }
 }
 
-fn finish(step: Step, edit played: Game) -> Event? {
+// The move that finishes this step, if it needs one.
+pub fn move_for(step: Step, played: Game) -> Move? {
   match step {
-    :flip => played.flip()
-    :fetch(_) => played.grab()
-    :let_go(label) =>
-      played.let_go(try played.arms.held.find_where(piece => piece.label() == label))
+    :flip => :flip
+    :fetch(_) => :grab
+    :let_go(label) => :let_go(try played.arms.held.find_where(piece => piece.label() == label))
     else => none
   }
 }
