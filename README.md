@@ -61,8 +61,8 @@ If the browser suspends the sound, your next key press or tap wakes it, unless i
 - Proved: the picture's rule for an open gate says shut exactly when that gate would stop her.
 - Only tested: that the picture is drawn by that rule, that Wren does get through the halls' open gates, by coasting too, that nothing starts inside a wall, and what the breezes do.
 
-**She's told to start again for just as long as she's shut in.** Walls and gates divide a hall into parts, and a piece that's in one of her part's gates counts as in her part. A way out is a window from either side, a trapdoor from above or a skylight from below. She can still move, the clock still runs, and no load goes back by itself.
-- Proved: the advice is "Nothing here opens a way out. Start the hall again." exactly when all of these hold. She isn't inside a gate. A pupil who isn't seated, or that pupil's desk, is outside her part. And no choice of up to three pieces in her part, held or loose, opens a way out, with her own weight either way.
+**She's told to undo or start again for just as long as she's shut in.** Walls and gates divide a hall into parts, and a piece that's in one of her part's gates counts as in her part. A way out is a window from either side, a trapdoor from above or a skylight from below. She can still move, the clock still runs, and no load goes back by itself.
+- Proved: the advice is "Nothing here opens a way out. Undo, or start the hall again." exactly when all of these hold. She isn't inside a gate. A pupil who isn't seated, or that pupil's desk, is outside her part. And no choice of up to three pieces in her part, held or loose, opens a way out, with her own weight either way.
 - Only tested: finding the parts, which one she or a desk is in, which gates are a part's and which of those lead out, and that a brief remark still shows. A slow model checks the whole rule with everything scattered at random, and Show me is never shut in.
 - Other dead ends go unnoticed. The rule doesn't ask whether she can reach or lift those pieces, whether a way out leads anywhere useful, or whether she has a load for a pupil who's in there with her.
 

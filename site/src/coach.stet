@@ -6,7 +6,7 @@ import ./rules/pieces { Piece }
 import ./rules/shut_in { is_shut_in }
 import ./wording { signed }
 
-const start_again = "Nothing here opens a way out. Start the hall again."
+const start_again = "Nothing here opens a way out. Undo, or start the hall again."
 
 // What to say about something that has just happened, if it needs any words.
 pub fn remark(event: Event) -> Text? {

@@ -34,7 +34,7 @@ test "weightless on the floor, she isn't told to leave it and come down again" {
   expect advice(played).starts_with("Weightless!")
 }
 
-const no_way_out = "Nothing here opens a way out. Start the hall again."
+const no_way_out = "Nothing here opens a way out. Undo, or start the hall again."
 
 // Follows the directions, and returns the advice after each tick.
 fn advice_along(edit played: Game, directions: Str) -> List<Text> {

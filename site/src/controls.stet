@@ -11,6 +11,7 @@ pub type Action =
   | grab
   | let_go_of_last
   | let_go(slot: Int)
+  | undo
   | toggle_pause
   | toggle_watching
   | restart
@@ -25,6 +26,7 @@ pub const commands: List<Command<Action>> = [
   Command { id: :let_go(0), label: "Let go of the first", keys: "1" },
   Command { id: :let_go(1), label: "Let go of the second", keys: "2" },
   Command { id: :let_go(2), label: "Let go of the third", keys: "3" },
+  Command { id: :undo, label: "Undo a move", keys: "u" },
   Command { id: :toggle_pause, label: "Pause", keys: "p" },
   // R by itself is too near E.
   Command { id: :restart, label: "Start the hall again", keys: "shift+r" },
@@ -59,12 +61,13 @@ pub fn key_up(event: KeyEvent) { session.stop_running(event.key.lower_ascii()) }
 
 pub fn perform(chosen: Action) {
   match chosen {
-    :flip => session.flip()
-    :pull_up => if session.played.arms.own > 0 { session.flip() }
-    :pull_down => if session.played.arms.own < 0 { session.flip() }
-    :grab => session.grab()
-    :let_go_of_last => session.let_go(session.played.arms.held.size - 1)
-    :let_go(slot) => session.let_go(slot)
+    :flip => session.make(:flip)
+    :pull_up => if session.played.arms.own > 0 { session.make(:flip) }
+    :pull_down => if session.played.arms.own < 0 { session.make(:flip) }
+    :grab => session.make(:grab)
+    :let_go_of_last => session.make(:let_go(session.played.arms.held.size - 1))
+    :let_go(slot) => session.make(:let_go(slot))
+    :undo => session.undo()
     :toggle_pause => if session.is_paused { session.resume() } else { session.pause() }
     :toggle_watching => if session.is_watching { session.stop_watching() } else { session.watch() }
     :restart => session.enter(session.lesson)

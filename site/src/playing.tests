@@ -44,6 +44,15 @@ pub fn rescue_ada(tab: BrowserTab) {
   run(tab, "right", 350ms)
 }
 
+pub fn words_in(tab: BrowserTab, selector: Str) -> Text { tab.texts(css(selector)).join(", ") }
+
+// From the start of the music room, this leaves her on the ceiling, holding Dev.
+pub fn take_dev(tab: BrowserTab) {
+  run(tab, "right", 350ms)
+  flip_for(tab, 2s)
+  tab.press("e")
+}
+
 pub fn finish_form_room(tab: BrowserTab) {
   rescue_ada(tab)
   run(tab, "right", 1s)

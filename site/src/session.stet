@@ -1,8 +1,9 @@
 // The game that's on the screen, and the clock that drives it.
 import storage
 import ./feedback
+import ./rules/attempt { Attempt }
 import ./rules/body { ticks_a_second }
-import ./rules/game { Event, Game, Heading }
+import ./rules/game { Event, Game, Heading, Move }
 import ./rules/report { Mark, Report }
 import ./rules/route { Step }
 import ./rules/school { Lesson }
@@ -19,11 +20,12 @@ live saved = storage.slot("report", Report {})
 pub live report = @saved.value
 
 pub var lesson: Lesson = @report.first_unfinished() else :form_room
-pub var played = Game(@lesson.hall())
+var own = Attempt(@lesson.hall())
 pub var phase = Phase.ready
 var is_result_due = false
 var demonstration: Demonstration? = none
 
+pub live played = @own.played
 pub live is_watching = @demonstration is not none
 pub live shows_result = @is_result_due and not @is_watching
 pub live shown: Game = @demonstration?.played else @played
@@ -35,6 +37,7 @@ pub live is_running = if @is_watching {
   @phase == :playing
 }
 
+pub live can_undo = @own.can_undo() and not @is_watching
 pub live mark = Mark.of(@lesson, @shown)
 live rescued = @played.register.map(rescue => rescue.pupil)
 live under_way: Lesson? = if @phase == :ready { none } else { @lesson }
@@ -45,7 +48,7 @@ var steering = Map<Text, Heading>()
 
 pub fn enter(chosen: Lesson) {
   @lesson = chosen
-  @played = Game(chosen.hall())
+  @own = Attempt(chosen.hall())
   @phase = :ready
   celebrate.stop()
   @is_result_due = false
@@ -84,16 +87,15 @@ pub fn stop_running(control: Str) { @steering.retain((held, _) => held != contro
 
 pub fn release_controls() { @steering = Map() }
 
-pub fn flip() {
-  if begin_move() { notice(@played.flip()) }
+pub fn make(move: Move) {
+  if @played.allows(move) and begin_move() { notice(@own.make(move)) }
 }
 
-pub fn grab() {
-  if begin_move() { notice(@played.grab()) }
-}
-
-pub fn let_go(slot: Int) {
-  if 0 <= slot < @played.arms.held.size and begin_move() { notice(@played.let_go(slot)) }
+pub fn undo() {
+  if not @can_undo { return }
+  @own.undo()
+  pause()
+  feedback.clear()
 }
 
 fn notice(event: Event) { feedback.react(event, @shown) }
@@ -126,7 +128,7 @@ fn tick() {
   events = if edit @demonstration is some(shown) {
     route.follow(edit shown.steps, edit shown.played)
   } else {
-    @played.tick(@steering.values().last() else :still)
+    @own.tick(@steering.values().last() else :still)
   }
 
   for event in events { notice(event) }

@@ -22,7 +22,10 @@ pub view Help(on.close) {
         </li>
         <li>"After a gentle landing, take each one to the desk with their name."</li>
         <li>
-          "Windows and hatches open to the pull that's written on them. Some only let you through one way, so start again if you're stuck."
+          "Windows and hatches open to the pull that's written on them. Some only let you through one way, so undo or start again if you're stuck."
+        </li>
+        <li>
+          "Undo goes back to just before your latest flip, take or let go, and pauses. If you're shut in, it goes back to before you were. The clock and the bumps don't go back."
         </li>
       </ul>
       <div>

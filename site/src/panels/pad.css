@@ -16,3 +16,8 @@ button:not(.primary):active { background: #66558a }
   button { flex: 1; min-width: 0; height: min(4.5rem, 14dvh); padding: 0; font-size: 1rem }
   .keys { display: none }
 }
+
+/* The whole row fits under the slate, even with the browser's own bars showing. */
+@media (max-width: 40rem) and (orientation: portrait) {
+  button { height: min(4.5rem, 10dvh) }
+}

@@ -74,3 +74,14 @@ test "the help stops the game, and the keys work again afterward" {
   flip_for(tab, 3s)
   expect position(tab) == (140.0, 488.0)
 }
+
+test "a phone shows Undo without scrolling, and a tap takes back one move" {
+  set_time_limit(2m)
+  (width, height) = each((390, 664), (360, 640), (740, 340))
+  tab = open_phone(width: width, height: height)
+  button = tab.bounding_box("Undo")
+  expect button.y > 0.0 and button.y + button.height <= F64(height) and button.width >= 44.0
+  for _ in 0..2 { tab.tap("Flip") }
+  tab.tap("Undo")
+  expect tab.texts(css(".pull")) == ["−4"]
+}
