@@ -8,7 +8,7 @@ pub const height = 4800
 // A fall settles at this speed for each unit of pull.
 pub const speed_per_pull = 100
 pub const running_speed = 300
-const breeze_speed = 110
+pub const breeze_speed = 110
 
 // Each tick, a speed closes one part in this many of the gap to the one that it's heading for.
 const falling_lag = 18

@@ -3,7 +3,7 @@ import ./arms { Arms, most_held, own_weight }
 import ./body { Body, follows_pull, keeps_clear, ticks_a_second }
 import ./hall { Hall, weighs_down }
 import ./loose { Loose, count_loose }
-import ./pieces { Piece, Pupil, Thing }
+import ./pieces { Piece, Pupil, Thing, are_the_same_pieces }
 
 part proofs/game
 
@@ -87,6 +87,32 @@ pub fn Game.new(take hall: Hall) -> Game {
   pupils = hall.pupils.map(it => Loose { piece: :pupil(it.pupil), body: it.body })
   things = hall.things.map(it => Loose { piece: :thing(it.thing), body: it.body })
   Game { wren: hall.start, loose: pupils + things, hall }
+}
+
+// Puts a kept game together again. It's none if that would break one of the claims on a Game.
+pub fn Game.restore(
+  hall: Hall,
+  wren: Body,
+  arms: Arms,
+  loose: [Loose],
+  landing: Landing?,
+  register: [Rescue],
+  bumps: Int,
+  ticks: Int,
+) -> Game? {
+  if landing is some(landed) {
+    if wren.footing != :floor or not landed.passengers.all(it => arms.held.has(it)) { return none }
+  }
+
+  found = loose.map(it => it.piece) + arms.held + register.map(it => Piece.pupil(it.pupil))
+  stock =
+    hall.pupils.map(it => Piece.pupil(it.pupil)) + hall.things.map(it => Piece.thing(it.thing))
+  if not are_the_same_pieces(found, stock) { return none }
+
+  at_large = loose.count(one => one.piece.is_pupil()) + arms.held.count(piece => piece.is_pupil())
+  if register.size + at_large != hall.pupils.size { return none }
+  if not loose.all(one => 0 <= one.ticks_out_of_reach <= dizzy_ticks) { return none }
+  Game { hall, wren, arms, loose, landing, register, bumps, ticks }
 }
 
 pub fn Game.is_won(self) -> Bool {

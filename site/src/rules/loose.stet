@@ -5,7 +5,7 @@ import ./room { Room }
 
 const reach = 1300
 const elbow_room = 2500
-const shuffling_speed = 60
+pub const shuffling_speed = 60
 
 // A piece that has just left her arms can't be taken for `ticks_out_of_reach`. That lets her swap
 // it for its neighbor, which would otherwise never be the nearer one.

@@ -32,7 +32,7 @@ pub fn Part.is_left_by(self, gate: Gate) -> Bool {
   })
 }
 
-fn is_on(upper: Area, lower: Area) -> Bool {
+pub fn is_on(upper: Area, lower: Area) -> Bool {
   upper.bottom == lower.top and upper.shares_columns(lower)
 }
 

@@ -65,5 +65,21 @@ pub fn Piece.label(self) -> Text {
   }
 }
 
+// Whether they have the same number of each piece, in any order.
+pub fn are_the_same_pieces(found: [Piece], wanted: [Piece]) -> Bool {
+  claim result == every piece: Piece { found.count_of(piece) == wanted.count_of(piece) }
+
+  var missing: List<Piece> = wanted
+  for index, one in found {
+    invariant every piece: Piece {
+      found[..index].count_of(piece) + missing.count_of(piece) == wanted.count_of(piece)
+    }
+
+    _ = missing.remove(missing.find(one) else return false)
+  }
+
+  missing.is_empty()
+}
+
 // Nobody comes down without help.
 claim every pupil: Pupil { pupil.weight < 0 }

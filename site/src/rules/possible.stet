@@ -1,0 +1,73 @@
+// Whether a game that has been read back could have been played. What's saved may have been
+// damaged, or changed by hand, so no number is used before it has been checked.
+import ./body { Body }
+import ./game { Game }
+import ./loose
+import ./parts
+import ./room { Area, Room }
+
+// No three pieces make a pull of more than 40.
+const fastest_fall = 40 * body.speed_per_pull
+const fastest_run = body.running_speed + body.breeze_speed
+
+// No hall is this wide, and no clock has run this long. Sums that stay near it can't overflow.
+const far_too_much = 1_000_000_000_000
+
+// Whether running and waiting, with no move, could have turned `earlier` into `later`.
+pub fn can_follow(earlier: Game, later: Game) -> Bool {
+  // Nobody joins the register who wasn't in her arms, and neither the clock nor the bumps go back.
+  claim if result {
+    every rescue in later.register {
+      earlier.register.has(rescue) or earlier.arms.held.has(:pupil(rescue.pupil))
+    }
+  }
+
+  claim if result {
+    earlier.ticks <= later.ticks and earlier.bumps <= later.bumps
+  }
+
+  // Only a pupil leaves her arms by itself, either for a desk or in a bump.
+  still_held = earlier.arms.held.filter(piece => not piece.is_pupil() or later.arms.held.has(piece))
+  was_bumped = later.loose.size > earlier.loose.size
+
+  earlier.ticks <= later.ticks < far_too_much
+    and earlier.bumps + (if was_bumped { 1 } else { 0 }) <= later.bumps <= later.ticks
+    and later.arms.own == earlier.arms.own
+    and later.arms.held == still_held
+    and earlier.register.all(rescue => later.register.has(rescue))
+    and later.register.all(
+      rescue => earlier.register.has(rescue) or earlier.arms.held.has(:pupil(rescue.pupil))
+    )
+    and is_all_in_place(earlier, later)
+}
+
+// Most pieces lie still from one move to the next, and those aren't looked at again.
+fn is_all_in_place(earlier: Game, later: Game) -> Bool {
+  room = later.hall.room
+  fastest_shuffle = fastest_run + later.loose.size * loose.shuffling_speed
+  for index, one in later.loose {
+    if earlier.loose.get(index)?.body == one.body { continue }
+    if not can_be_in(room, one.body, fastest_shuffle) { return false }
+  }
+
+  can_be_in(room, later.wren, fastest_run)
+    and (later.wren.footing != :floor or is_on_something(room, later.wren.area()))
+}
+
+fn can_be_in(room: Room, placed: Body, fastest_sideways: Int) -> Bool {
+  if not (0 <= placed.x < far_too_much and 0 <= placed.y < far_too_much) { return false }
+  area = placed.area()
+  is_indoors =
+    room.parts.any(it => it.overlaps(area)) or room.gates.any(gate => gate.area.overlaps(area))
+
+  is_indoors
+    and not room.walls.any(wall => wall.overlaps(area))
+    and -fastest_sideways <= placed.speed_x <= fastest_sideways
+    and -fastest_fall <= placed.speed_y <= fastest_fall
+}
+
+// Any gate will do, since a move may have opened it under her feet since the last tick.
+fn is_on_something(room: Room, area: Area) -> Bool {
+  room.walls.any(wall => parts.is_on(area, wall))
+    or room.gates.any(gate => parts.is_on(area, gate.area))
+}
