@@ -1,9 +1,13 @@
 // The player's own game, with the moves that she can take back.
+import json
 import ./game { Event, Game, Heading, Move }
 import ./hall { Hall }
+import ./possible { can_follow }
 import ./shut_in { is_shut_in }
+import ./snapshot { Snapshot }
 
-pub data Turn { before: Game, move: Move }
+// `line` is how it's saved. That's written once, so that saving a long attempt is still quick.
+pub data Turn { before: Game, move: Move, line: Text }
 
 pub type Attempt { pub readonly played: Game, pub readonly turns: List<Turn> = [] }
   // Undo can't take her to another hall.
@@ -23,12 +27,14 @@ pub fn Attempt.make(edit self, move: Move) -> Event {
   claim if @played == old @played {
     @turns == old @turns
   } else {
-    @turns == old @turns + [Turn { before: old @played, move }]
+    @turns.size == old @turns.size + 1
+      and @turns[..old @turns.size] == old @turns
+      and @turns.last()?.before == old @played
   }
 
-  before = copy @played
+  turn = Turn { before: @played, move, line: @line_for(move) }
   event = @played.make(move)
-  if event is not :nothing_in_reach | :hands_full { @turns.push(Turn { before, move }) }
+  if event is not :nothing_in_reach | :hands_full { @turns.push(turn) }
   event
 }
 
@@ -72,4 +78,38 @@ pub fn Attempt.undo(edit self) {
 
   @played.go_back_to(@turns[index].before)
   @turns.truncate(index)
+}
+
+// The game as it is now, written against the moment before the latest move.
+fn Attempt.line_for(self, move: Move?) -> Text {
+  json.encode(Snapshot.of(@played, @turns.last()?.before.loose else [], move))
+}
+
+// There's a line for the moment before each move, and a last one for the present.
+pub fn Attempt.to_text(self) -> Text {
+  var text = ""
+  for turn in @turns { text.add("{turn.line}\n") }
+  text + @line_for(none)
+}
+
+// It's none if the text can't be read, if it breaks the game's rules, or if the hall is won.
+pub fn Attempt.from_text(text: Str, hall: Hall) -> Attempt? {
+  claim if result is some(kept) { kept.played.hall == hall and not kept.played.is_won() }
+
+  var turns = List<Turn>(), earlier = Game(hall)
+  lines = text.lines()
+  for index, line in lines {
+    snapshot = try json.try_decode<Snapshot>(line)
+    game = try snapshot.game(hall, turns.last()?.before.loose else [])
+    if not can_follow(earlier, game) or game.is_won() { return none }
+    if index == lines.size - 1 and snapshot.move is none { return Attempt { played: game, turns } }
+
+    move = try snapshot.move
+    if not game.allows(move) { return none }
+    earlier = game.after(move)
+    if earlier.arms == game.arms { return none }
+    turns.push(Turn { before: game, move, line })
+  }
+
+  none
 }

@@ -108,3 +108,71 @@ test "however she plays, Undo agrees with a pile of the moments before her moves
     }
   }
 }
+
+test "however she plays, what's kept reads back exactly, unless she has won" (
+  presses: List<Press>,
+) {
+  set_time_limit(2m)
+  for lesson in Lesson.all {
+    steps = lesson.route()
+    var attempt = Attempt(lesson.hall())
+    follow(edit attempt, steps[..Sim.below(steps.size + 1)])
+    for press in presses { act_on(edit attempt, press) }
+    kept = Attempt.from_text(attempt.to_text(), lesson.hall())
+    expect kept == if attempt.played.is_won() { none } else { some(attempt) }
+  }
+}
+
+const with_bo = attempt_after(:form_room, "flip, take Ada, flip, settle, run 8, flip, take Bo")
+
+fn reads_in_form_room(text: Str) -> Bool {
+  Attempt.from_text(text, Lesson.form_room.hall()) is not none
+}
+
+test "what's kept of one hall is no attempt at another" {
+  for lesson in Lesson.all {
+    expect (Attempt.from_text(with_bo.to_text(), lesson.hall()) is none) == (lesson != :form_room)
+  }
+}
+
+test "an attempt that's cut short, or has a line missing or doubled, isn't read" {
+  text = with_bo.to_text()
+  for size in 0..text.size { expect not reads_in_form_room(text[..size]) }
+
+  lines = text.lines()
+  expect reads_in_form_room(lines.join("\n"))
+  for index in 0..lines.size {
+    expect not reads_in_form_room((lines[..index] + lines[index + 1..]).join("\n"))
+    expect not reads_in_form_room((lines[..=index] + lines[index..]).join("\n"))
+  }
+}
+
+test "an attempt that has been changed to break a rule isn't read" {
+  (was, forged) = each(
+    (`"landing_speed":200`, `"landing_speed":251`),
+    (`{"pupil":"ada","landing`, `{"pupil":"cleo","landing`),
+    (`"held":[`, `"held":[{"thing":"cat"},{"thing":"cat"},{"thing":"cat"},`),
+    (`"loose":[0`, `"loose":[-1`),
+    (`"move":"grab"`, `"move":{"let_go":2}`),
+    (`"move":"flip"`, `"move":"grab"`),
+    (`"ticks":`, `"ticks":-`),
+  )
+
+  text = with_bo.to_text()
+  expect text.contains(was) and not reads_in_form_room(text.replace(was, forged))
+}
+
+test "whatever number is changed, an attempt is dropped or can be played" (at: u16, number: Int) {
+  text = with_bo.to_text()
+  digits = ascii_set("0123456789")
+  from = at % text.size
+  start = from + (text.bytes[from..].find_in(digits) else return)
+  damaged = "{text[..start]}{number}{text[text.bytes.skip(start, digits)..]}"
+  var attempt = Attempt.from_text(damaged, Lesson.form_room.hall()) else return
+  loop {
+    run(edit attempt, :right, 5)
+    expect reads_in_form_room(attempt.to_text())
+    if not attempt.can_undo() { break }
+    attempt.undo()
+  }
+}

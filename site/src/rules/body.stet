@@ -1,4 +1,5 @@
 // How anything moves, whether it's Wren, a classmate or an anvil. Speeds are distances per tick.
+import json { Json }
 import ./room { Area, Room }
 
 pub const ticks_a_second = 60
@@ -18,6 +19,7 @@ pub type Footing = floor | ceiling | air
 
 // `x` and `y` are the top left corner.
 pub data Body { x: Int, y: Int, speed_x: Int = 0, speed_y: Int = 0, footing: Footing = :air }
+pub Body is Json { omits_defaults = true }
 
 pub fn Body.area(self) -> Area {
   Area { left: @x, top: @y, right: @x + width, bottom: @y + height }

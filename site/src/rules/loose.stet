@@ -1,4 +1,5 @@
 // The pupils and things that nobody is holding, each of which follows its own weight.
+import json { Json }
 import ./body { Body, follows_pull, keeps_clear }
 import ./pieces { Piece }
 import ./room { Room }
@@ -10,6 +11,7 @@ pub const shuffling_speed = 60
 // A piece that has just left her arms can't be taken for `ticks_out_of_reach`. That lets her swap
 // it for its neighbor, which would otherwise never be the nearer one.
 pub data Loose { piece: Piece, body: Body, ticks_out_of_reach: Int = 0, is_dizzy: Bool = false }
+pub Loose is Json { omits_defaults = true }
 
 pub spec fn count_loose(all: [Loose], piece: Piece) -> Int { all.count(one => one.piece == piece) }
 
