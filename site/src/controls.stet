@@ -70,7 +70,7 @@ pub fn perform(chosen: Action) {
     :undo => session.undo()
     :toggle_pause => if session.is_paused { session.resume() } else { session.pause() }
     :toggle_watching => if session.is_watching { session.stop_watching() } else { session.watch() }
-    :restart => session.enter(session.lesson)
+    :restart => session.start_again()
     :enter(lesson) => session.enter(lesson)
   }
 

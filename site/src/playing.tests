@@ -46,6 +46,12 @@ pub fn rescue_ada(tab: BrowserTab) {
 
 pub fn words_in(tab: BrowserTab, selector: Str) -> Text { tab.texts(css(selector)).join(", ") }
 
+// Where Wren is, and all that the caption and the slate say.
+pub fn standing(tab: BrowserTab) -> Text {
+  (x, y) = position(tab)
+  "{x} {y}, {words_in(tab, ".desk.taken, .caption > *, .term span, .speedometer p")}"
+}
+
 // From the start of the music room, this leaves her on the ceiling, holding Dev.
 pub fn take_dev(tab: BrowserTab) {
   run(tab, "right", 350ms)

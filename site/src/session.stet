@@ -7,6 +7,7 @@ import ./rules/game { Event, Game, Heading, Move }
 import ./rules/report { Mark, Report }
 import ./rules/route { Step }
 import ./rules/school { Lesson }
+import ./shelf
 
 const tick_ms = 1000.0 / F64(ticks_a_second)
 const longest_frame_ms = 100.0
@@ -19,9 +20,9 @@ pub type Demonstration { played: Game, steps: List<Step>, is_paused: Bool = fals
 live saved = storage.slot("report", Report {})
 pub live report = @saved.value
 
-pub var lesson: Lesson = @report.first_unfinished() else :form_room
-var own = Attempt(@lesson.hall())
-pub var phase = Phase.ready
+pub var lesson: Lesson = shelf.left_off_in() else @report.first_unfinished() else :form_room
+var own = shelf.attempt_at(@lesson) else Attempt(@lesson.hall())
+pub var phase: Phase = if shelf.has_attempt_at(@lesson) { :paused } else { :ready }
 var is_result_due = false
 var demonstration: Demonstration? = none
 
@@ -47,18 +48,36 @@ pub live present = @report.present(@under_way, @rescued)
 var steering = Map<Text, Heading>()
 
 pub fn enter(chosen: Lesson) {
-  @lesson = chosen
-  @own = Attempt(chosen.hall())
-  @phase = :ready
-  celebrate.stop()
-  @is_result_due = false
-  @demonstration = none
-  feedback.clear()
-  release_controls()
+  pause()
+  stop_watching()
+  if chosen != @lesson or @phase != :paused { set_stage(chosen) }
 }
 
+pub fn start_again() {
+  pause()
+  stop_watching()
+  shelf.forget(@lesson)
+  set_stage(@lesson)
+}
+
+fn set_stage(chosen: Lesson) {
+  kept = shelf.open(chosen)
+  @lesson = chosen
+  @phase = if kept is none { :ready } else { :paused }
+  @own = kept else Attempt(chosen.hall())
+  celebrate.stop()
+  @is_result_due = false
+}
+
+fn keep() { shelf.keep(@lesson, @own) }
+
+// An attempt that was paused already isn't saved again, which could undo another tab's play.
 pub fn pause() {
-  if @phase == :playing { @phase = :paused }
+  if @phase == :playing {
+    @phase = :paused
+    keep()
+  }
+
   if edit @demonstration is some(shown) and not shown.played.is_won() { shown.is_paused = true }
   release_controls()
 }
@@ -75,6 +94,7 @@ pub fn resume() {
 // Any move starts the clock. This returns false if the player can't move just now.
 fn begin_move() -> Bool {
   if @phase == :won or @is_watching { return false }
+  if @phase == :ready { keep() }
   @phase = :playing
   true
 }
@@ -88,13 +108,17 @@ pub fn stop_running(control: Str) { @steering.retain((held, _) => held != contro
 pub fn release_controls() { @steering = Map() }
 
 pub fn make(move: Move) {
-  if @played.allows(move) and begin_move() { notice(@own.make(move)) }
+  if not (@played.allows(move) and begin_move()) { return }
+  event = @own.make(move)
+  keep()
+  notice(event)
 }
 
 pub fn undo() {
   if not @can_undo { return }
-  @own.undo()
   pause()
+  @own.undo()
+  keep()
   feedback.clear()
 }
 
@@ -106,6 +130,9 @@ action celebrate() {
 
   @phase = :won
   (finished, attempt) = (@lesson, @played)
+
+  // This goes first, since it makes room for the stars if the browser is short of it.
+  shelf.forget(finished)
   @saved.change(it => it.record(finished, attempt))
   await sleep(1500ms)
   @is_result_due = true
@@ -132,7 +159,12 @@ fn tick() {
   }
 
   for event in events { notice(event) }
-  if @phase == :playing and @played.is_won() { celebrate() }
+  if @phase != :playing { return }
+  if @played.is_won() {
+    celebrate()
+  } else if @played.ticks % ticks_a_second == 0 or events.any(it => it is :seated(_) | :bumped(_)) {
+    keep()
+  }
 }
 
 task keep_time {

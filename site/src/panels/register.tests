@@ -159,14 +159,14 @@ test "whatever she does, a finished hall is only unticked while she's replaying 
   set_time_limit(2m)
   tab = open_with_finished(Lesson.all.filter(lesson => finished.has(lesson)))
   first = Lesson.all.first_where(lesson => not finished.has(lesson)) else Lesson.form_room
-  var current = first, has_moved = false
+  var current = first, under_way = Set<Lesson>()
 
   // No time passes, so nobody is rescued.
   for doing in doings {
     match doing {
       :visit => {
         tab.reload()
-        current = first
+        if not under_way.has(current) { current = first }
       }
       :open(lesson) => {
         tab.click(css(".entry-{lesson.name}"))
@@ -182,8 +182,10 @@ test "whatever she does, a finished hall is only unticked while she's replaying 
       :move(key) => tab.press(key.name)
     }
 
-    if doing is :visit | :open(_) | :start_again { has_moved = false }
-    if doing is :move(_) { has_moved = true }
+    if doing is :start_again { _ = under_way.swap_remove(current) }
+    if doing is :move(_) { _ = under_way.add(current) }
+    has_moved = under_way.has(current)
+    expect tab.texts(css(".caption h2")) == ["{current.number()}. {current.title}"]
     ticked = Lesson.all.filter(it => finished.has(it) and not (it == current and has_moved))
     names = ticked.flat_map(lesson => lesson.pupils().map(pupil => "{pupil.label}"))
     expect tab.texts(css(".name.present")) == names

@@ -23,7 +23,11 @@ pub type Snapshot {
   register: List<Rescue> = [],
   pub readonly move: Move? = none,
 }
-pub Snapshot is Json { is_saved = true; omits_defaults = true }
+
+pub Snapshot is Json {
+  is_saved = true
+  omits_defaults = true
+}
 
 // `before` is what was loose in the snapshot before.
 pub fn Snapshot.of(game: Game, before: [Loose], move: Move?) -> Snapshot {
