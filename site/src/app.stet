@@ -12,6 +12,7 @@ import ./panels/result { ResultCard }
 import ./panels/slate { Slate }
 import ./rules/body { ticks_a_second }
 import ./session
+import ./shelf
 import ./sound
 import ./wording { clock }
 
@@ -31,7 +32,7 @@ view Page() {
       <Slate arms={session.shown.arms} speed={session.shown.wren.speed_y}/>
       <Pad can_take={session.shown.in_reach() is not none and not session.shown.arms.is_full()}/>
     </main>
-    <Register current={session.lesson} present={session.present} report={session.report}/>
+    <Register current={session.lesson} present={session.present} report={session.report} kept={shelf.half_played}/>
     if session.shows_result {
       <ResultCard
         mark={session.mark}

@@ -40,9 +40,8 @@ pub live is_running = if @is_watching {
 
 pub live can_undo = @own.can_undo() and not @is_watching
 pub live mark = Mark.of(@lesson, @shown)
-live rescued = @played.register.map(rescue => rescue.pupil)
-live under_way: Lesson? = if @phase == :ready { none } else { @lesson }
-pub live present = @report.present(@under_way, @rescued)
+live rescued = @played.seated()
+pub live present = @report.present(@lesson, @phase != :ready, @rescued, shelf.half_played)
 
 // Each key or button that's being held, and the way that it runs. The latest one wins.
 var steering = Map<Text, Heading>()

@@ -39,6 +39,7 @@ button[aria-current="true"] { background: #ffd45e70 }
 .names { grid-column: 2 / -1; display: flex; flex-wrap: wrap; gap: 0 0.5rem }
 .name { display: flex; align-items: center; font: italic 0.95rem/1.25 var(--font-heading); color: #6f6678 }
 .name.present { color: #1c6e44; font-weight: 700 }
+.half-played { align-self: center; margin-left: auto; font-size: 0.72rem; color: #a82f42 }
 .tick { display: flex; animation: tick 0.5s cubic-bezier(0.3, 1.6, 0.6, 1) }
 
 @keyframes tick { from { scale: 4; opacity: 0 } }

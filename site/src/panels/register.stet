@@ -2,10 +2,10 @@
 import icons { Icon }
 import ../controls { perform }
 import ../rules/pieces { Pupil }
-import ../rules/report { Report }
+import ../rules/report { HalfPlayed, Report }
 import ../rules/school { Lesson }
 
-pub view Register(current: Lesson, present: List<Pupil>, report: Report) {
+pub view Register(current: Lesson, present: List<Pupil>, report: Report, kept: List<HalfPlayed>) {
   <nav class="register" aria-label="Halls">
     <header>
       <h2>"Register"</h2>
@@ -22,6 +22,9 @@ pub view Register(current: Lesson, present: List<Pupil>, report: Report) {
         <Stars count={report.stars_for(lesson)}/>
         <span class="names">
           for pupil in lesson.pupils() { <Name pupil={pupil} is_present={present.has(pupil)}/> }
+          if kept.any(half => half.lesson == lesson) {
+            <small class="half-played">"half played"</small>
+          }
         </span>
       </button>
     }

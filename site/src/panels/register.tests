@@ -1,6 +1,8 @@
 import json
-import test_tabs { BrowserTab, css, role, wait }
-import ../playing { finish_form_room, flip_for, open_muted, rescue_ada, run, take_ada }
+import test_tabs { BrowserTab, css, open_tab, role, wait }
+import ../playing {
+  finish_form_room, flip_for, open_muted, rescue_ada, run, standing, take_ada, words_in,
+}
 import ../rules/report { Mark }
 
 with test_tabs
@@ -140,6 +142,72 @@ test "from her first move in a finished hall, only this attempt's rescues count"
   expect tab.texts(css(".attendance, .name.present")) == ["1 of 26 present", "Ada"]
 }
 
+fn half_played(tab: BrowserTab) -> List<Lesson> {
+  Lesson.all.filter(it => words_in(tab, ".entry-{it.name} .half-played") == "half played")
+}
+
+test "a hall that's left half played keeps its rescues, until they're undone" {
+  tab = open_muted()
+  rescue_ada(tab)
+  run(tab, "right", 1s)
+  flip_for(tab, 2s)
+  tab.press("e")
+  left_at = standing(tab)
+  tab.click(css(".entry-library"))
+  expect attendance(tab) == "1 of 26 present" and half_played(tab) == [:form_room]
+
+  tab.press("space")
+  tab.reload()
+  expect words_in(tab, ".pull, .caption h2, .banner") == "−4, 3. The Library, Paused Carry on"
+  expect attendance(tab) == "1 of 26 present" and half_played(tab) == [:form_room, :library]
+
+  tab.click(css(".entry-form_room"))
+  expect standing(tab) == left_at
+  expect words_in(tab, ".pull, .banner, .name.present") == "−7, Paused Carry on, Ada"
+  for present in [1, 1, 0] {
+    tab.press("u")
+    expect attendance(tab) == "{present} of 26 present"
+  }
+
+  tab.click("Start again")
+  tab.reload()
+  expect words_in(tab, ".pull, .caption > *, .banner")
+    == "+4, 1. The Form Room, 0 bumps, 0:00 / 0:45"
+  expect half_played(tab) == [:library]
+}
+
+test "a finished hall that's half played is only unticked while it's open" {
+  tab = open_with_finished(Lesson.all)
+  for key in ["space", "u", "space"] {
+    tab.press(key)
+    expect attendance(tab) == "23 of 26 present"
+  }
+
+  tab.click(css(".entry-form_room"))
+  expect words_in(tab, ".pull, .banner, .attendance") == "−4, Paused Carry on, 23 of 26 present"
+  tab.click(css(".entry-observatory"))
+  expect attendance(tab) == "26 of 26 present"
+  tab.click(css(".entry-form_room"))
+  expect attendance(tab) == "23 of 26 present"
+  tab.click("Start again")
+  expect attendance(tab) == "26 of 26 present"
+}
+
+test "another tab's register follows a rescue, its Undo and a win" {
+  set_time_limit(2m)
+  tab = open_muted()
+  other = open_tab("/")
+  other.click(css(".entry-library"))
+  rescue_ada(tab)
+  expect attendance(other) == "1 of 26 present" and half_played(other) == [:form_room]
+  tab.press("u")
+  expect attendance(other) == "0 of 26 present" and half_played(other) == [:form_room]
+  tab.click("Start again")
+  finish_form_room(tab)
+  expect attendance(other) == "3 of 26 present"
+  expect half_played(tab).is_empty() and half_played(other).is_empty()
+}
+
 type Doing = visit | open(Lesson) | start_again | look_away(Detour) | idle(IdleKey) | move(MoveKey)
 type Doings = List<Doing> where it.size <= 8
 
@@ -149,7 +217,7 @@ table Detour | away: Str | back: Str {
 }
 
 // Before her first move, none of these does anything.
-type IdleKey = p | q | down
+type IdleKey = p | q | down | u
 type MoveKey = space | up | e | left
 
 test "whatever she does, a finished hall is only unticked while she's replaying it" (
@@ -190,5 +258,6 @@ test "whatever she does, a finished hall is only unticked while she's replaying 
     names = ticked.flat_map(lesson => lesson.pupils().map(pupil => "{pupil.label}"))
     expect tab.texts(css(".name.present")) == names
     expect attendance(tab) == "{names.size} of 26 present"
+    expect half_played(tab) == Lesson.all.filter(lesson => under_way.has(lesson))
   }
 }

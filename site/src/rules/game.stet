@@ -150,6 +150,12 @@ pub fn Game.has_rescued(self, pupil: Pupil) -> Bool {
   @register.any(rescue => rescue.pupil == pupil)
 }
 
+pub fn Game.seated(self) -> List<Pupil> {
+  claim every pupil: Pupil { result.has(pupil) == @has_rescued(pupil) }
+
+  @register.map(rescue => rescue.pupil)
+}
+
 pub fn Game.has_landed(self, piece: Piece) -> Bool {
   @landing is some(landing) and landing.passengers.has(piece)
 }

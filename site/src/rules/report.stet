@@ -70,18 +70,35 @@ pub fn Report.first_unfinished(self) -> Lesson? {
   Lesson.all.first_where(lesson => @mark_for(lesson) is none)
 }
 
-// Who is ticked on the school's register. While an attempt at a hall is `under_way`, its pupils
-// count only once that attempt has `rescued` them.
-pub fn Report.present(self, under_way: Lesson?, rescued: [Pupil]) -> List<Pupil> {
+// A hall that has a kept attempt, and who's seated in that.
+pub data HalfPlayed { lesson: Lesson, seated: List<Pupil> }
+
+// Who is ticked on the school's register. While an attempt at the `open` hall is under way, its
+// pupils count only once that attempt has `rescued` them. Any other hall counts all its pupils if
+// it has been finished, and otherwise those seated in its kept attempt.
+pub fn Report.present(
+  self,
+  open: Lesson,
+  is_under_way: Bool,
+  rescued: [Pupil],
+  kept: [HalfPlayed],
+) -> List<Pupil> {
   claim every pupil: Pupil {
     result.has(pupil)
-      == (rescued.has(pupil) or any other: Lesson {
-        under_way != other and @has_finished(other) and other.has(pupil)
-      })
+      == (rescued.has(pupil)
+        or (any other: Lesson {
+          (other != open or not is_under_way) and @has_finished(other) and other.has(pupil)
+        })
+        or any half in kept {
+          half.lesson != open and not @has_finished(half.lesson) and half.seated.has(pupil)
+        })
   }
 
+  finished = @marks.filter(mark => mark.lesson != open or not is_under_way)
+  unfinished = kept.filter(half => half.lesson != open and @mark_for(half.lesson) is none)
   Pupil.all.filter(
     pupil => rescued.has(pupil)
-      or @marks.any(mark => under_way != mark.lesson and mark.lesson.has(pupil))
+      or finished.any(mark => mark.lesson.has(pupil))
+      or unfinished.any(half => half.seated.has(pupil))
   )
 }

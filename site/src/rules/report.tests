@@ -32,7 +32,19 @@ test "an attempt that isn't won finishes nothing" {
 
 test "a finished hall's pupils are present, except while it's played again" {
   report = Report { marks: [Mark { lesson: :cloister, ticks: 60, bumps: 0 }] }
-  expect report.present(:library, [:hugo]) == [:hugo, :jun, :kofi]
-  expect report.present(:cloister, []) == []
-  expect report.present(none, []) == [:jun, :kofi]
+  expect report.present(:library, true, [:hugo], []) == [:hugo, :jun, :kofi]
+  expect report.present(:cloister, true, [], []) == []
+  expect report.present(:cloister, false, [], []) == [:jun, :kofi]
+}
+
+test "a kept attempt's pupils are present, unless its hall is the open one" {
+  report = Report { marks: [Mark { lesson: :cloister, ticks: 60, bumps: 0 }] }
+  kept = [
+    HalfPlayed { lesson: :form_room, seated: [:bo] },
+    HalfPlayed { lesson: :cloister, seated: [:kofi] },
+  ]
+
+  expect report.present(:library, false, [], kept) == [:bo, :jun, :kofi]
+  expect report.present(:form_room, true, [:ada], kept) == [:ada, :jun, :kofi]
+  expect report.present(:cloister, true, [:kofi], kept) == [:bo, :kofi]
 }
