@@ -5,6 +5,7 @@ import ./rules/attempt { Attempt }
 import ./rules/pieces { Pupil }
 import ./rules/report { HalfPlayed }
 import ./rules/school { Lesson }
+import ./rules/transcript { Page, Transcript }
 
 const prefix = "attempt/"
 const last_open_key = "last-open"
@@ -12,7 +13,7 @@ const last_open_key = "last-open"
 // `stored` is what the storage held when this tab last looked. If it holds something else now,
 // another tab has saved since.
 data Place { stored: Text?, kept: Kept? = none }
-data Kept { text: Text, seated: List<Pupil> }
+data Kept { transcript: Transcript, seated: List<Pupil> }
 
 var places = Map.of(Lesson.all, lesson => (lesson, read_place(lesson)))
 live other_tabs = storage.watch(prefix, on.outside_change: catch_up())
@@ -20,15 +21,30 @@ live other_tabs = storage.watch(prefix, on.outside_change: catch_up())
 pub live half_played =
   Lesson.all.filter_map(lesson => HalfPlayed { lesson, seated: try @places[lesson].kept?.seated })
 
+// This key holds a line with the names of the attempt's pages, and then the rest of its transcript.
 fn key_for(lesson: Lesson) -> Text { "{prefix}{lesson.name}" }
+
+fn page_key(lesson: Lesson, name: Str) -> Text { "{key_for(lesson)}/{name}" }
 
 fn stored_for(lesson: Lesson) -> Text? { Storage.get(:local, key_for(lesson)) }
 
 // What can't be read is ignored, and her next move in that hall writes over it.
 fn read_place(lesson: Lesson) -> Place {
-  text = stored_for(lesson) else return Place { stored: none }
-  attempt = Attempt.from_text(text, lesson.hall()) else return Place { stored: text }
-  Place { stored: text, kept: Kept { text, seated: attempt.played.seated() } }
+  stored = stored_for(lesson) else return Place { stored: none }
+  Place { kept: read_kept(lesson, stored), stored }
+}
+
+fn read_kept(lesson: Lesson, stored: Str) -> Kept? {
+  (names, rest) = stored.cut('\n')
+  var transcript = Transcript { rest: try rest }
+  for name in names.words() {
+    page = Page(try Storage.get(:local, page_key(lesson, name)))
+    if page.name != name { return none }
+    transcript.pages.push(page)
+  }
+
+  attempt = try Attempt.read(transcript, lesson.hall())
+  Kept { transcript, seated: attempt.played.seated() }
 }
 
 fn catch_up() {
@@ -40,26 +56,46 @@ fn catch_up() {
 pub fn has_attempt_at(lesson: Lesson) -> Bool { @places[lesson].kept is not none }
 
 pub fn attempt_at(lesson: Lesson) -> Attempt? {
-  Attempt.from_text(try @places[lesson].kept?.text, lesson.hall())
+  Attempt.read(try @places[lesson].kept?.transcript, lesson.hall())
 }
 
 pub fn keep(lesson: Lesson, attempt: Attempt) {
-  text = attempt.to_text()
+  transcript = attempt.transcript()
 
   // An older save mustn't come back in this one's place, since it may lack a move or a bump.
-  is_saved = Storage.set(:local, key_for(lesson), text)
-  if not is_saved { _ = Storage.set(:local, key_for(lesson), none) }
-  @places[lesson] = Place {
-    stored: if is_saved { text } else { stored_for(lesson) },
-    kept: Kept { text, seated: attempt.played.seated() },
-  }
-
+  if not write(lesson, transcript) { erase(lesson) }
+  kept = Kept { transcript, seated: attempt.played.seated() }
+  @places[lesson] = Place { stored: stored_for(lesson), kept }
   note_open(lesson)
 }
 
 pub fn forget(lesson: Lesson) {
-  _ = Storage.set(:local, key_for(lesson), none)
+  erase(lesson)
   @places[lesson] = Place { stored: stored_for(lesson) }
+}
+
+// The pages go first, so that another tab never reads the name of one that isn't there yet.
+fn write(lesson: Lesson, transcript: Transcript) -> Bool {
+  var unused = stored_page_keys(lesson)
+  for page in transcript.pages {
+    key = page_key(lesson, page.name)
+    if not unused.swap_remove(key) and not Storage.set(:local, key, page.text) { return false }
+  }
+
+  names = transcript.pages.map(page => page.name).join(" ")
+  if not Storage.set(:local, key_for(lesson), "{names}\n{transcript.rest}") { return false }
+  for key in unused { _ = Storage.set(:local, key, none) }
+  true
+}
+
+fn erase(lesson: Lesson) {
+  _ = Storage.set(:local, key_for(lesson), none)
+  for key in stored_page_keys(lesson) { _ = Storage.set(:local, key, none) }
+}
+
+fn stored_page_keys(lesson: Lesson) -> Set<Text> {
+  start = page_key(lesson, "")
+  Set.of(Storage.keys(:local).filter(key => key.starts_with(start)))
 }
 
 // A tab that has been frozen may have missed another's saves, so this looks again.

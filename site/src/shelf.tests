@@ -224,3 +224,76 @@ test "a tab that missed another's save still finds it when the hall is opened" {
   tab.click(css(".entry-form_room"))
   expect is_afresh(tab)
 }
+
+fn keys_of_attempts(tab: BrowserTab) -> List<Text> {
+  tab.stored_keys(:local).filter(key => key.starts_with("attempt/"))
+}
+
+fn flip_times(tab: BrowserTab, count: Int) {
+  for _ in 0..count { tab.press("space") }
+}
+
+test "a long attempt is dropped if any piece of it is spoiled or missing" {
+  tab = open_muted()
+  flip_times(tab, 51)
+  tab.press("p")
+  tab.store(:local, keys_of_attempts(tab)[each(0, 1)], each(some("the cat ate it"), none))
+  tab.reload()
+  expect is_afresh(tab)
+  tab.press("space")
+  expect keys_of_attempts(tab) == ["attempt/form_room"]
+}
+
+test "nothing of a long attempt is left once it's started again, or can't be saved" {
+  tab = open_muted()
+  flip_times(tab, 51)
+  expect keys_of_attempts(tab).size == 2
+  if each(false, true) { tab.click("Start again") } else { tab.set_storage_full(true) }
+  tab.press("u")
+  expect keys_of_attempts(tab).is_empty()
+}
+
+test "two tabs' long attempts at one hall are never mixed" {
+  set_time_limit(2m)
+  one = open_muted()
+  other = open_tab("/")
+  run(other, "right", 500ms)
+  flip_times(other, 51)
+  flip_times(one, 52)
+  other.press("p")
+  one.press("p")
+  last = each(one, other)
+  last.press("u")
+  left_at = standing(last)
+  last.reload()
+  expect standing(last) == left_at
+  for _ in 0..51 { last.press("u") }
+  expect last.is_disabled("Undo") and (position(last).0 == 140.0) == (last == one)
+}
+
+test "ten minutes and 500 flips come back, and 500 Undos take back every one" {
+  set_time_limit(3m)
+  tab = open_muted()
+  tab.set_frame_rate(10)
+  tab.click(css(".entry-observatory"))
+  var before_flips = List<Text>()
+  for count in 0..500 {
+    if count % 7 == 0 { tab.key_down("right") }
+    if count % 7 == 1 { tab.key_up("right") }
+    if count % 7 == 3 { tab.key_down("left") }
+    if count % 7 == 4 { tab.key_up("left") }
+    before_flips.push("{position(tab)} {words_in(tab, ".pull")}")
+    flip_for(tab, 1210ms)
+  }
+
+  tab.press("p")
+  left_at = standing(tab)
+  tab.reload()
+  expect standing(tab) == left_at and words_in(tab, "[role=timer]") == "10:05 / 1:50"
+  for before in reverse before_flips {
+    tab.press("u")
+    expect "{position(tab)} {words_in(tab, ".pull")}" == before
+  }
+
+  expect tab.is_disabled("Undo") and words_in(tab, "[role=timer]") == "10:05 / 1:50"
+}

@@ -2,14 +2,20 @@
 import json
 import ./game { Event, Game, Heading, Move }
 import ./hall { Hall }
+import ./loose { Loose }
 import ./possible { can_follow }
 import ./shut_in { is_shut_in }
 import ./snapshot { Snapshot }
+import ./transcript { Page, Transcript, turns_a_page }
 
-// `line` is how it's saved. That's written once, so that saving a long attempt is still quick.
-pub data Turn { before: Game, move: Move, line: Text }
+pub data Turn { before: Game, move: Move }
 
-pub type Attempt { pub readonly played: Game, pub readonly turns: List<Turn> = [] }
+// `pages` are the older turns, as they're saved.
+pub type Attempt {
+  pub readonly played: Game,
+  pub readonly turns: List<Turn> = [],
+  pages: List<Page> = [],
+}
   // Undo can't take her to another hall.
   claim every turn in @turns { turn.before.hall == @played.hall }
 
@@ -27,14 +33,14 @@ pub fn Attempt.make(edit self, move: Move) -> Event {
   claim if @played == old @played {
     @turns == old @turns
   } else {
-    @turns.size == old @turns.size + 1
-      and @turns[..old @turns.size] == old @turns
-      and @turns.last()?.before == old @played
+    @turns == old @turns + [Turn { before: old @played, move }]
   }
 
-  turn = Turn { before: @played, move, line: @line_for(move) }
+  before = copy @played
   event = @played.make(move)
-  if event is not :nothing_in_reach | :hands_full { @turns.push(turn) }
+  if event is :nothing_in_reach | :hands_full { return event }
+  @turns.push(Turn { before, move })
+  if @turns.size % turns_a_page == 0 { @pages.push(Page(@lines_from(@turns.size - turns_a_page))) }
   event
 }
 
@@ -78,37 +84,45 @@ pub fn Attempt.undo(edit self) {
 
   @played.go_back_to(@turns[index].before)
   @turns.truncate(index)
+  @pages.truncate(index / turns_a_page)
 }
 
-// The game as it is now, written against the moment before the latest move.
-fn Attempt.line_for(self, move: Move?) -> Text {
-  json.encode(Snapshot.of(@played, @turns.last()?.before.loose else [], move))
-}
-
-// There's a line for the moment before each move, and a last one for the present.
-pub fn Attempt.to_text(self) -> Text {
+fn Attempt.lines_from(self, first: Int) -> Text {
   var text = ""
-  for turn in @turns { text.add("{turn.line}\n") }
-  text + @line_for(none)
+  for index in first..@turns.size {
+    turn = @turns[index]
+    text.add("{json.encode(Snapshot.of(turn.before, loose_before(@turns[..index]), turn.move))}\n")
+  }
+
+  text
 }
 
-// It's none if the text can't be read, if it breaks the game's rules, or if the hall is won.
-pub fn Attempt.from_text(text: Str, hall: Hall) -> Attempt? {
-  claim if result is some(kept) { kept.played.hall == hall and not kept.played.is_won() }
+fn loose_before(turns: [Turn]) -> [Loose] { turns.last()?.before.loose else [] }
+
+pub fn Attempt.transcript(self) -> Transcript {
+  present = json.encode(Snapshot.of(@played, loose_before(@turns), none))
+  Transcript { pages: @pages, rest: @lines_from(@pages.size * turns_a_page) + present }
+}
+
+// It's none if the transcript can't be read, if it breaks the game's rules, or if the hall is won.
+pub fn Attempt.read(kept: Transcript, hall: Hall) -> Attempt? {
+  claim if result is some(attempt) { attempt.played.hall == hall and not attempt.played.is_won() }
 
   var turns = List<Turn>(), earlier = Game(hall)
-  lines = text.lines()
+  lines = try kept.lines()
   for index, line in lines {
     snapshot = try json.try_decode<Snapshot>(line)
-    game = try snapshot.game(hall, turns.last()?.before.loose else [])
+    game = try snapshot.game(hall, loose_before(turns))
     if not can_follow(earlier, game) or game.is_won() { return none }
-    if index == lines.size - 1 and snapshot.move is none { return Attempt { played: game, turns } }
+    if index == lines.size - 1 and snapshot.move is none {
+      return Attempt { played: game, turns, pages: kept.pages }
+    }
 
     move = try snapshot.move
     if not game.allows(move) { return none }
     earlier = game.after(move)
     if earlier.arms == game.arms { return none }
-    turns.push(Turn { before: game, move, line })
+    turns.push(Turn { before: game, move })
   }
 
   none

@@ -118,25 +118,42 @@ test "however she plays, what's kept reads back exactly, unless she has won" (
     var attempt = Attempt(lesson.hall())
     follow(edit attempt, steps[..Sim.below(steps.size + 1)])
     for press in presses { act_on(edit attempt, press) }
-    kept = Attempt.from_text(attempt.to_text(), lesson.hall())
+    kept = Attempt.read(attempt.transcript(), lesson.hall())
     expect kept == if attempt.played.is_won() { none } else { some(attempt) }
   }
+}
+
+test "it reads back exactly as a page fills, is undone, and fills again differently" {
+  hall = Lesson.form_room.hall()
+  var attempt = Attempt(hall)
+  for (press, times) in [(Press.flip, 101), (:undo, 52), (:flip, 3)] {
+    for _ in 0..times {
+      run(edit attempt, :right, 1)
+      act_on(edit attempt, press)
+      kept = attempt.transcript()
+      expect Attempt.read(kept, hall) == attempt and kept.pages.size == attempt.turns.size / 50
+    }
+  }
+
+  kept = attempt.transcript()
+  expect Attempt.read(Transcript { rest: kept.pages[0].text + kept.rest }, hall) is none
+  expect Attempt.read(Transcript { rest: kept.rest }, hall) is none
 }
 
 const with_bo = attempt_after(:form_room, "flip, take Ada, flip, settle, run 8, flip, take Bo")
 
 fn reads_in_form_room(text: Str) -> Bool {
-  Attempt.from_text(text, Lesson.form_room.hall()) is not none
+  Attempt.read(Transcript { rest: text }, Lesson.form_room.hall()) is not none
 }
 
 test "what's kept of one hall is no attempt at another" {
   for lesson in Lesson.all {
-    expect (Attempt.from_text(with_bo.to_text(), lesson.hall()) is none) == (lesson != :form_room)
+    expect (Attempt.read(with_bo.transcript(), lesson.hall()) is none) == (lesson != :form_room)
   }
 }
 
 test "an attempt that's cut short, or has a line missing or doubled, isn't read" {
-  text = with_bo.to_text()
+  text = with_bo.transcript().rest
   for size in 0..text.size { expect not reads_in_form_room(text[..size]) }
 
   lines = text.lines()
@@ -158,20 +175,20 @@ test "an attempt that has been changed to break a rule isn't read" {
     (`"ticks":`, `"ticks":-`),
   )
 
-  text = with_bo.to_text()
+  text = with_bo.transcript().rest
   expect text.contains(was) and not reads_in_form_room(text.replace(was, forged))
 }
 
 test "whatever number is changed, an attempt is dropped or can be played" (at: u16, number: Int) {
-  text = with_bo.to_text()
+  text = with_bo.transcript().rest
   digits = ascii_set("0123456789")
   from = at % text.size
   start = from + (text.bytes[from..].find_in(digits) else return)
   damaged = "{text[..start]}{number}{text[text.bytes.skip(start, digits)..]}"
-  var attempt = Attempt.from_text(damaged, Lesson.form_room.hall()) else return
+  var attempt = Attempt.read(Transcript { rest: damaged }, Lesson.form_room.hall()) else return
   loop {
     run(edit attempt, :right, 5)
-    expect reads_in_form_room(attempt.to_text())
+    expect reads_in_form_room(attempt.transcript().rest)
     if not attempt.can_undo() { break }
     attempt.undo()
   }
