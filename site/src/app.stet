@@ -32,7 +32,12 @@ view Page() {
       <Slate arms={session.shown.arms} speed={session.shown.wren.speed_y}/>
       <Pad can_take={session.shown.in_reach() is not none and not session.shown.arms.is_full()}/>
     </main>
-    <Register current={session.lesson} present={session.present} report={session.report} kept={shelf.half_played}/>
+    <Register
+      current={session.lesson}
+      present={session.present}
+      report={session.report}
+      kept={shelf.half_played}
+    />
     if session.shows_result {
       <ResultCard
         mark={session.mark}

@@ -126,6 +126,19 @@ test "a trapdoor parts for the flour that she lets go in it, and shuts behind it
   expect tab.count(css(".gate.ajar")) == 0
 }
 
+test "only the halls with no real window have a painted one" {
+  tab = open_muted()
+  for hall in ["cloister", "belfry", "laboratory", "observatory"] {
+    tab.click(css(".entry-{hall}"))
+    expect tab.count(css(".gate.glazed")) > 0 and tab.count(css(".sky")) == 0
+  }
+
+  for hall in ["form_room", "music_room", "gymnasium"] {
+    tab.click(css(".entry-{hall}"))
+    expect tab.count(css(".gate.glazed")) == 0 and tab.count(css(".sky")) == 1
+  }
+}
+
 test "clicking about at random breaks nothing" {
   set_time_limit(2m)
   open_tab("/").run_random_steps(25)

@@ -15,10 +15,10 @@
 .hall-kitchen { --wall: #f5d5b0; --panel: #d6a582 }
 .hall-belfry { --wall: #d9cde8; --panel: #b1a1c9 }
 .hall-laboratory { --wall: #c3e5da; --panel: #92c2b5 }
-.hall-observatory { --wall: #9097cc; --panel: #7a7fb5; --sky: #1d2060 }
+.hall-observatory { --wall: #9097cc; --panel: #7a7fb5 }
 
 .paneling { fill: var(--panel) }
-.sky { fill: var(--sky, #6cbcf0) }
+.sky { fill: #6cbcf0 }
 .cog { animation: tumble 60s linear infinite }
 
 .blackboard rect { fill: #3d6158; stroke: #b8844f; stroke-width: 6 }
@@ -47,6 +47,16 @@
 
 .tag text { font-size: 14px }
 .plaque text { font-size: 15px }
+
+/* On a phone 390 pixels wide, type of size 24 comes out just over 9 pixels high. A tag grows less
+   than its type does, so that two of them still fit a tile apart. */
+@media (max-width: 40rem) and (orientation: portrait), (max-height: 30rem) and (orientation: landscape) {
+  :is(.tag, .plaque) text { font-size: 24px; translate: 0 3.5px }
+  .tag > :not(text) { scale: 1.15 1.35 }
+  .tag:is(.wide, .level) > :not(text) { scale: 1.55 1.35 }
+  .plaque rect { scale: 1.1 1.25 }
+  .plaque.wide rect { scale: 1.35 1.25 }
+}
 
 .gate .gap { fill: #fff; opacity: 0.2 }
 .gate .leaf { fill: #b87a45; stroke: #5c3a24; stroke-width: 3; transition: scale 0.25s }

@@ -145,6 +145,7 @@ table board_in(lesson: Lesson) -> Board {
   }
 }
 
+// A hall that has real windows has no painted ones, which would be taken for them.
 fn furnishings(lesson: Lesson) -> List<(Prop, Int, Int)> {
   match lesson {
     :form_room => [
@@ -155,7 +156,7 @@ fn furnishings(lesson: Lesson) -> List<(Prop, Int, Int)> {
       (:bookcase(5), 120, 294), (:bookcase(5), 720, 294), (:bookcase(5), 850, 294),
       (:portrait, 280, 90), (:clock, 550, 110),
     ]
-    :cloister => [(:window, 560, 250), (:window, 690, 250), (:portrait, 840, 300)]
+    :cloister => [(:ivy, 560, 250), (:sundial, 690, 280), (:portrait, 840, 300)]
     :gymnasium => [
       (:wall_bars, 770, 240), (:wall_bars, 860, 240), (:rings, 310, 40), (:window, 130, 70),
       (:clock, 660, 90),
@@ -164,15 +165,15 @@ fn furnishings(lesson: Lesson) -> List<(Prop, Int, Int)> {
       (:pans, 420, 64), (:jars, 720, 80), (:hearth, 460, 370), (:jars, 250, 310), (:clock, 100, 70),
     ]
     :belfry => [
-      (:cog, 700, 120), (:cog, 796, 160), (:window, 660, 240), (:clock, 250, 65),
+      (:cog, 700, 120), (:cog, 796, 160), (:bats, 660, 270), (:clock, 250, 65),
       (:portrait, 840, 290),
     ]
     :laboratory => [
-      (:jars, 140, 220), (:jars, 140, 310), (:window, 620, 190), (:portrait, 840, 270),
+      (:jars, 140, 220), (:jars, 140, 310), (:molecule, 620, 210), (:portrait, 840, 270),
       (:clock, 380, 90),
     ]
     :observatory => [
-      (:planet, 620, 160), (:telescope, 750, 340), (:window, 245, 260), (:planet, 440, 70),
+      (:planet, 620, 160), (:telescope, 750, 340), (:constellation, 235, 285), (:planet, 440, 70),
     ]
   }
 }

@@ -57,7 +57,7 @@ view Plaque(latch: Latch) {
     :skylight(wanted) => ("≤", wanted)
   }
 
-  <g class="plaque {direction(pull)}">
+  <g class="plaque {direction(pull)}" class.wide={pull.abs() >= 10}>
     <rect x="-29" y="-13" width="58" height="26" rx="8"/>
     <text y="5">"{relation} {signed(pull)}"</text>
   </g>

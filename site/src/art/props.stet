@@ -16,6 +16,11 @@ pub type Prop =
   | cog
   | planet
   | telescope
+  | ivy
+  | sundial
+  | bats
+  | molecule
+  | constellation
 
 const spines: List<Literal> = ["#b5534e", "#4f7fa8", "#d9a441", "#5c8f6a", "#86659f"]
 
@@ -108,6 +113,45 @@ pub view Furnishing(prop: Prop) {
         fill="#e8b23c"
         transform="rotate(-30 0 60)"
       />
+    }
+    :ivy => {
+      <path d="M0 0{"q14 24 0 48t0 48".repeat(2)}" fill="none" stroke="#5c8f6a" stroke-width="3"/>
+      for leaf in 0..11 {
+        <path
+          d="M0 0q10 -16 30 -6q-12 18 -30 6Z"
+          fill="#5c8f6a"
+          transform="translate(0 {leaf * 17 + 4}) scale({1 - leaf % 2 * 2} 1)"
+        />
+      }
+    }
+    :sundial => {
+      <circle cy="46" r="40" fill="none" stroke="#d9a441" stroke-width="14" stroke-dasharray="4 11.7"/>
+      <circle cy="46" r="30" fill="#f0d28a"/>
+      <path d="M0 30l16 38l-16 -8Z" fill="#8a5633"/>
+    }
+    :bats => for bat, (x, y) in [(-30, 20), (34, 56), (-14, 100)] key bat {
+      <path
+        d="M{x} {y}l4 -7l2 8q12 -14 28 -2q-9 1 -10 10q-7 -5 -12 3q-7 -3 -12 7q-5 -10 -12 -7q-5 -8 -12 -3q-1 -9 -10 -10q16 -12 28 2l2 -8Z"
+        fill="#5d5078"
+      />
+    }
+    :molecule => {
+      <path d="M-40 14L0 44L42 22M0 44V94L-38 120M0 94l40 28" fill="none" stroke="#5d6078" stroke-width="4"/>
+      for atom, (x, y) in [(0, 44), (0, 94), (-40, 14), (42, 22), (-38, 120), (40, 122)] key atom {
+        <circle cx={x} cy={y} r={if x == 0 { 15 } else { 10 }} fill={spines[atom % spines.size]}/>
+      }
+    }
+    :constellation => {
+      plough = [(-50, 0), (-22, 14), (-10, 40), (4, 68), (48, 108), (18, 126), (-8, 98)]
+      <path
+        d="M{plough.map(((x, y)) => "{x} {y}").join("L")}L4 68"
+        fill="none"
+        stroke="#fff8ea"
+        stroke-width="1.5"
+      />
+      for star, (x, y) in plough key star {
+        <path d="M{x} {y - 9}q1 8 9 9q-8 1 -9 9q-1 -8 -9 -9q8 -1 9 -9Z" fill="#fff8ea"/>
+      }
     }
   }
 }

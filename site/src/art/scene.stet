@@ -125,7 +125,7 @@ view Player(played: Game) {
 
 // A tag points the way that its weight pulls.
 view Tag(weight: Int) {
-  <g class="tag {direction(weight)}">
+  <g class="tag {direction(weight)}" class.wide={weight.abs() >= 10}>
     if weight == 0 {
       <circle r="13"/>
     } else {
