@@ -113,6 +113,8 @@ main {
   .camera { flex: none; width: 100%; transition: width 0.2s linear, translate 0.2s linear }
   .camera.following { --pan-start: 31.25%; --pan-limit: -37.5%; width: 160% }
   .banner { justify-content: center; width: 100%; padding: 0; border-radius: 0; font-size: 0.85rem }
+  /* With the whole hall in view, there's room for it between the hall and the caption. */
+  .camera:not(.following) ~ .banner { bottom: calc(100% / 14) }
   .banner button { height: 1.7rem; min-height: 0; padding-block: 0 }
   .caption { gap: 0.7rem; font-size: 0.72rem }
   .coach { min-height: 2.4rem; font-size: 1rem }
@@ -124,7 +126,8 @@ main {
   .school > header { order: 1 }
   .stage { order: -2; justify-self: center; width: min(100%, 72dvh * 24 / 14) }
   .pad { order: -1 }
-  .banner { gap: 0.5rem; padding-block: 0; font-size: 0.75rem }
+  /* It covers the hall's name, and leaves the clock and the bumps. */
+  .banner { left: 0; translate: none; gap: 0.5rem; padding-block: 0; border-top-left-radius: 0; font-size: 0.75rem }
   .banner button { height: 1.5rem; min-height: 0; padding-block: 0; font-size: inherit }
   .caption { font-size: 0.7rem }
 }

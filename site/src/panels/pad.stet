@@ -8,7 +8,7 @@ import ../session
 pub view Pad(can_take: Bool) {
   // Preventing the mousedown keeps the focus off the buttons, so that Space still flips.
   <div class="pad" on.mousedown.prevent={} on.contextmenu.prevent={}>
-    <MoveButton label="Undo" move={:undo} disabled={not session.can_undo}/>
+    <MoveButton label="Undo" move={:undo} class="undo" disabled={not session.can_undo}/>
     <RunButton heading={:left}><Icon name={icons.arrow_left}/></RunButton>
     <RunButton heading={:right}><Icon name={icons.arrow_right}/></RunButton>
     <MoveButton label="Let go" move={:let_go_of_last}/>

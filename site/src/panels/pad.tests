@@ -85,3 +85,14 @@ test "a phone shows Undo without scrolling, and a tap takes back one move" {
   tab.tap("Undo")
   expect tab.texts(css(".pull")) == ["−4"]
 }
+
+test "a phone's Paused banner leaves the clock and the bumps in sight" {
+  set_time_limit(2m)
+  (width, height) = each((390, 800), (740, 340))
+  tab = open_phone(width: width, height: height)
+  tab.tap(each("Flip", "Show me"))
+  tab.press("p")
+  banner = tab.bounding_box(css(".banner"))
+  expect tab.bounding_boxes(css(".bumps, [role=timer]")).map(it => it.overlaps(banner))
+    == [false, false]
+}
