@@ -169,6 +169,16 @@ test "if the browser won't save, attempts last until a reload, and no older save
   expect is_afresh(tab)
 }
 
+test "a hall can be won while the browser won't save" {
+  set_time_limit(2m)
+  tab = open_muted()
+  tab.set_storage_full(true)
+  finish_form_room(tab)
+  wait(2s)
+  tab.click("Next: The Music Room")
+  expect words_in(tab, ".attendance, .half-played") == "3 of 26 present"
+}
+
 test "once the browser saves again, the whole attempt is kept" {
   tab = open_muted()
   tab.set_storage_full(true)

@@ -1,5 +1,5 @@
 import test_tabs { BrowserTab, css, open_blank_tab, wait }
-import ../playing { flip_for, open_muted, position, run }
+import ../playing { finish_form_room, flip_for, open_muted, position, run }
 
 with test_tabs
 
@@ -95,4 +95,15 @@ test "a phone's Paused banner leaves the clock and the bumps in sight" {
   banner = tab.bounding_box(css(".banner"))
   expect tab.bounding_boxes(css(".bumps, [role=timer]")).map(it => it.overlaps(banner))
     == [false, false]
+}
+
+test "a Show me that's paused in a won hall leaves the clock in sight too" {
+  set_time_limit(2m)
+  tab = open_phone()
+  tab.set_frame_rate(20)
+  finish_form_room(tab)
+  expect tab.count(css(".desk.taken")) == 3
+  tab.tap("Show me")
+  tab.tap("Pause")
+  expect not tab.bounding_box(css("[role=timer]")).overlaps(tab.bounding_box(css(".banner")))
 }
