@@ -125,7 +125,14 @@ pub view Furnishing(prop: Prop) {
       }
     }
     :sundial => {
-      <circle cy="46" r="40" fill="none" stroke="#d9a441" stroke-width="14" stroke-dasharray="4 11.7"/>
+      <circle
+        cy="46"
+        r="40"
+        fill="none"
+        stroke="#d9a441"
+        stroke-width="14"
+        stroke-dasharray="4 11.7"
+      />
       <circle cy="46" r="30" fill="#f0d28a"/>
       <path d="M0 30l16 38l-16 -8Z" fill="#8a5633"/>
     }
@@ -136,7 +143,12 @@ pub view Furnishing(prop: Prop) {
       />
     }
     :molecule => {
-      <path d="M-40 14L0 44L42 22M0 44V94L-38 120M0 94l40 28" fill="none" stroke="#5d6078" stroke-width="4"/>
+      <path
+        d="M-40 14L0 44L42 22M0 44V94L-38 120M0 94l40 28"
+        fill="none"
+        stroke="#5d6078"
+        stroke-width="4"
+      />
       for atom, (x, y) in [(0, 44), (0, 94), (-40, 14), (42, 22), (-38, 120), (40, 122)] key atom {
         <circle cx={x} cy={y} r={if x == 0 { 15 } else { 10 }} fill={spines[atom % spines.size]}/>
       }

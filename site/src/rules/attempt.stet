@@ -3,6 +3,7 @@ import json
 import ./game { Event, Game, Heading, Move }
 import ./hall { Hall }
 import ./loose { Loose }
+import ./pieces { Pupil }
 import ./possible { can_follow }
 import ./shut_in { is_shut_in }
 import ./snapshot { Snapshot }
@@ -47,6 +48,7 @@ pub fn Attempt.make(edit self, move: Move) -> Event {
 pub fn Attempt.tick(edit self, heading: Heading) -> List<Event> {
   // Running isn't a move to take back.
   claim @turns == old @turns
+  claim @played.ticks == old @played.ticks + 1 and @played.bumps >= old @played.bumps
 
   @played.tick(heading)
 }
@@ -104,13 +106,29 @@ pub fn Attempt.transcript(self) -> Transcript {
   Transcript { pages: @pages, rest: @lines_from(@pages.size * turns_a_page) + present }
 }
 
+spec fn has_held(turns: [Turn], pupil: Pupil) -> Bool {
+  any turn in turns {
+    turn.before.allows(turn.move) and turn.before.after(turn.move).arms.held.has(:pupil(pupil))
+  }
+}
+
 // It's none if the transcript can't be read, if it breaks the game's rules, or if the hall is won.
 pub fn Attempt.read(kept: Transcript, hall: Hall) -> Attempt? {
   claim if result is some(attempt) { attempt.played.hall == hall and not attempt.played.is_won() }
 
+  // Whatever was saved, nobody is seated whom she never held.
+  claim if result is some(attempt) {
+    every rescue in attempt.played.register { has_held(attempt.turns, rescue.pupil) }
+  }
+
   var turns = List<Turn>(), earlier = Game(hall)
   lines = try kept.lines()
   for index, line in lines {
+    invariant every rescue in earlier.register { has_held(turns, rescue.pupil) }
+    invariant every pupil: Pupil {
+      if earlier.arms.held.has(:pupil(pupil)) { has_held(turns, pupil) }
+    }
+
     snapshot = try json.try_decode<Snapshot>(line)
     game = try snapshot.game(hall, loose_before(turns))
     if not can_follow(earlier, game) or game.is_won() { return none }

@@ -100,6 +100,13 @@ pub fn Game.restore(
   bumps: Int,
   ticks: Int,
 ) -> Game? {
+  claim if result is some(game) {
+    (game.hall, game.wren, game.arms, game.landing) == (hall, wren, arms, landing)
+      and game.loose == loose
+      and game.register == register
+      and (game.bumps, game.ticks) == (bumps, ticks)
+  }
+
   if landing is some(landed) {
     if wren.footing != :floor or not landed.passengers.all(it => arms.held.has(it)) { return none }
   }
@@ -243,6 +250,7 @@ pub fn Game.go_back_to(edit self, earlier: Game) {
 
 pub fn Game.tick(edit self, heading: Heading) -> List<Event> {
   claim @hall == old @hall and @arms.own == old @arms.own
+  claim @ticks == old @ticks + 1 and @bumps >= old @bumps
 
   // Nobody is struck off the register.
   claim every rescue in old @register { @register.has(rescue) }

@@ -48,7 +48,25 @@ fn whereabouts(one: Loose, before: [Loose]) -> Whereabouts {
   if before.find(one) is some(index) { :as_before(index) } else { :moved(one) }
 }
 
+spec fn Snapshot.is_of(self, game: Game, before: [Loose]) -> Bool {
+  (@ticks, @bumps, @wren, @landing) == (game.ticks, game.bumps, game.wren, game.landing)
+    and @is_flipped == (game.arms.own < 0)
+    and @held == game.arms.held
+    and @register == game.register
+    and @loose.size == game.loose.size
+    and every index, saved in @loose { saved.stands_for(game.loose[index], before) }
+}
+
+spec fn Whereabouts.stands_for(self, one: Loose, before: [Loose]) -> Bool {
+  match self {
+    :as_before(index) => before.get(index) == one
+    :moved(other) => other == one
+  }
+}
+
 pub fn Snapshot.game(self, hall: Hall, before: [Loose]) -> Game? {
+  claim if result is some(game) { game.hall == hall and @is_of(game, before) }
+
   var arms = Arms(), loose = List<Loose>()
   if @is_flipped { arms.flip() }
   for piece in @held {
@@ -64,4 +82,9 @@ pub fn Snapshot.game(self, hall: Hall, before: [Loose]) -> Game? {
   }
 
   Game.restore(hall, @wren, arms, loose, @landing, @register, @bumps, @ticks)
+}
+
+// A snapshot never comes back as anything but the game that it was taken of.
+pub proof fn comes_back_exactly(game: Game, before: [Loose], move: Move?) {
+  claim if Snapshot.of(game, before, move).game(game.hall, before) is some(back) { back == game }
 }

@@ -1,6 +1,6 @@
 // An attempt as it's saved, with a line for the moment before each move and one for the present.
-// The older lines are in full pages, each of which is written once. So a save takes no longer as the
-// attempt grows.
+// The older lines are in full pages, each of which is written once. So a save takes no longer as
+// the attempt grows.
 import fnv
 
 pub const turns_a_page = 50
