@@ -20,7 +20,7 @@ It's a game in HTML and SVG, written in Stet. Stet's pages are experimental, and
 | P | Pause |
 | Shift R | Start the hall again |
 
-A touch screen has buttons under the hall, and a tap on anything in the sum lets it go. Plus pulls down, and minus pulls up. A fall speeds up until it matches the pull, and a landing at 2.5 or less is gentle. A harder one shakes her classmates loose. Windows and hatches open to the pull that's written on them. Some are meant to work only one way, so it's possible to get stuck and have to undo, or start the hall again. The advice says so while she's shut in, by the rule below. Other dead ends go unnoticed.
+A touch screen has buttons under the hall, Undo among them, and a tap on anything in the sum lets it go. Plus pulls down, and minus pulls up. A fall speeds up until it matches the pull, and a landing at 2.5 or less is gentle. A harder one shakes her classmates loose. Windows and hatches open to the pull that's written on them. Some are meant to work only one way, so it's possible to get stuck and have to undo, or start the hall again. The advice says so while she's shut in, by the rule below. Other dead ends go unnoticed.
 
 The register opens any hall, and **Show me** plays a way through it without disturbing your own attempt. P, its Pause button, Help and leaving the window all pause it, and only P or Carry on resumes it. A hall has a star for finishing, one for no bumps and one for beating the bell, and they can come from different attempts. When you open a finished hall afresh, its pupils go back on the ceiling, but stay on the register until the move that starts the clock. Then they're off it until you rescue them, start again or leave.
 
@@ -30,8 +30,9 @@ The register opens any hall, and **Show me** plays a way through it without dist
 - The browser keeps your stars and these attempts. A reload in mid-play may lose up to a second, but never a move, a rescue or a bump. Show me is never kept.
 - A new visit opens the hall that was last open if that has a kept attempt, and otherwise the first that's unfinished.
 - A kept attempt that can't be read, or that breaks the game's rules, is dropped, and its hall starts afresh.
-- If the browser won't save, attempts last until the page is closed or reloaded.
-- If two tabs play one hall, the later save wins.
+- If the browser won't save, attempts last until the page is closed or reloaded. That hall's older save is removed, since it may lack a move or a bump. A browser has room for some 25,000 moves in all.
+- If two tabs play one hall, each goes on with its own attempt, and the later save wins. A paused tab saves nothing until she plays or undoes.
+- A click on the open hall's line pauses her attempt, and ends Show me.
 
 If the browser suspends the sound, your next key press or tap wakes it, unless it's muted. If the browser refuses, play goes on silently, and only the latest tune is heard when it does wake.
 
@@ -48,12 +49,12 @@ If the browser suspends the sound, your next key press or tap wakes it, unless i
 - Only tested: that a hall has what's drawn on its plan, that it has a wall all the way around, and that its route beats the bell without a bump.
 
 **A pupil counts as rescued only after a gentle landing.**
-- Proved: whoever joins an attempt's register was in her arms when she came down at 2.5 or less, on a wall or a shut gate. She hasn't left the floor since, and is at that pupil's own desk. A harder landing rescues nobody, and nobody is struck off during an attempt.
+- Proved: whoever joins an attempt's register was in her arms when she came down at 2.5 or less, on a wall or a shut gate. She hasn't left the floor since, and is at that pupil's own desk. A harder landing rescues nobody, and only Undo strikes anybody off during an attempt.
 - Proved: she lands in the tick that her feet touch a wall or a shut gate. She only leaves the floor by rising from it or by having none under her, and not by becoming weightless.
 - Proved: a gentle landing counts for every pupil in her arms, until she leaves the floor or lets them go. At their desk they're then seated, one to a tick.
 - Proved: everyone on an attempt's register belongs to that hall, and is on it once. The hall is won exactly when all of its pupils are on it, and only a won attempt is recorded as finishing a hall.
-- Proved: the school's register has just this attempt's rescues and the pupils of the finished halls, apart from a hall whose attempt is under way.
-- Only tested: that the page gives those rules the player's own attempt and lesson, and shows their answers, and that an attempt is under way from her first move. A saved report is taken on trust.
+- Proved: the school's register has just this attempt's rescues, the pupils of the finished halls, and those seated in the other halls' kept attempts. A finished hall is left out while it's open with an attempt under way.
+- Only tested: that the page gives those rules the player's own attempt, her lesson and the kept attempts, and shows their answers, and that an attempt is under way from her first move. A saved report is taken on trust.
 
 **Walls and shut gates are in the way.** A gate answers to her pull, and not to the way that she's moving, so coasting down through a skylight after a last-moment flip is a fair trick.
 - Proved: neither Wren nor a loose piece ever enters or jumps a wall, or a gate that's shut to it, from any side or at any speed. A gate answers to Wren's whole pull, and to a loose piece's own weight. Whatever is already inside a gate when it shuts may go on through.
@@ -66,16 +67,24 @@ If the browser suspends the sound, your next key press or tap wakes it, unless i
 - Only tested: finding the parts, which one she or a desk is in, which gates are a part's and which of those lead out, and that a brief remark still shows. A slow model checks the whole rule with everything scattered at random, and Show me is never shut in.
 - Other dead ends go unnoticed. The rule doesn't ask whether she can reach or lift those pieces, whether a way out leads anywhere useful, or whether she has a load for a pupil who's in there with her.
 
+**Undoing or coming back only puts a hall as it really was,** apart from the clock and the bumps.
+- Proved: a flip, take or let go remembers the hall just as it was, if it changed anything, and running remembers nothing. Undo puts back the latest such moment, or if she's shut in, the latest when she wasn't, or the first if there's none. It forgets that move and the later ones, leaves the clock and the bumps alone, and does nothing once the hall is won.
+- Proved: a saved moment never comes back as anything but the game that it was taken of. Writing a whole attempt as text, and reading it back, is only tested.
+- Proved: whatever was saved, an attempt that's read back belongs to its hall, isn't won, and seats nobody whom she didn't hold after one of its moves. Like any game, its pull is the sum, and no piece is lost or doubled.
+- Only tested: that a real attempt is never dropped, and that one is dropped if something is in a wall or too fast, or a moment can't follow the one before. It isn't played through again, so a careful forger could still move a piece, or seat a pupil whom she's holding.
+- Only tested: when the page saves, which hall it opens, two tabs, a browser that won't save, and that none of this touches the stars. test/long.mjs times a move and the page's opening with nine long attempts.
+
 It's also proved that a gentle fall stays gentle under a pull of 1 or 2, and that recording an attempt takes no star away and changes no other hall's. The proofs are about calls that return, and don't rule out a panic. They take the weights, the three holds and the limit of 2.5 from the code, so only tests would notice if the limit changed.
 
-The controls, the rest of the advice, what earns a star and saving are only tested. So is Show me: that it pauses, and that watching, pausing or leaving it never changes your own attempt or stars. Other tests play all nine halls at random, against a list of each hall's contents and a referee that keeps its own register. The sounds are played in tests, but nothing checks how they sound. test/sound.mjs has Chromium suspend the sound, and checks that it wakes. Nobody has tried that on Safari.
+The controls, the rest of the advice, what earns a star and saving are only tested. So is Show me: that it pauses, and that watching, pausing or leaving it never changes your own attempt or stars. Other tests play all nine halls at random, against a list of each hall's contents and a referee that keeps its own register. The sounds are played in tests, but nothing checks how they sound. test/sound.mjs has Chromium suspend the sound, and checks that it wakes. Nobody has tried that on Safari. test/phone.mjs measures the weights and the gates' signs on a phone.
 
 ## The code
 
 | In site/src | |
 |-|-|
-| rules/ | The game, in whole numbers, with no vars or views. The three rules are in arms.stet, hall.stet and game.stet, and the halls' plans and routes are in halls.stet. solution.stet checks the routes, parts.stet and shut_in.stet tell when she's shut in, and proofs/ has the lemmas |
+| rules/ | The game, in whole numbers, with no vars or views. The three rules are in arms.stet, hall.stet and game.stet, and the halls' plans and routes are in halls.stet. solution.stet checks the routes, parts.stet and shut_in.stet tell when she's shut in, and proofs/ has the lemmas. attempt.stet has Undo, snapshot.stet and transcript.stet say how an attempt is saved, and possible.stet checks one that's read back |
 | session.stet, controls.stet | The game that's being played, its clock and its keys |
+| shelf.stet | Each hall's kept attempt, in the browser's storage |
 | feedback.stet, coach.stet, sound.stet | What the page says and plays in answer |
 | art/ | The SVG drawings |
 | panels/ | The slate, the register, the buttons and the dialogs |
