@@ -52,7 +52,7 @@ test "Q lets go of the latest, and a number or a click lets go of just that one"
 
 test "shut in, she's told so between remarks, and plays on until she starts again" {
   set_time_limit(2m)
-  no_way_out = "Nothing here opens a way out. Start the hall again."
+  no_way_out = "Nothing here opens a way out. Undo, or start the hall again."
   tab = open_muted()
   tab.set_frame_rate(20)
   tab.click(css(".entry-kitchen"))
