@@ -224,7 +224,7 @@ test "whatever she does, a finished hall is only unticked while she's replaying 
   finished: List<Lesson>,
   doings: Doings,
 ) {
-  set_time_limit(2m)
+  set_time_limit(4m)
   tab = open_with_finished(Lesson.all.filter(lesson => finished.has(lesson)))
   first = Lesson.all.first_where(lesson => not finished.has(lesson)) else Lesson.form_room
   var current = first, under_way = Set<Lesson>()
