@@ -114,7 +114,9 @@ spec fn has_held(turns: [Turn], pupil: Pupil) -> Bool {
 
 // It's none if the transcript can't be read, if it breaks the game's rules, or if the hall is won.
 pub fn Attempt.read(kept: Transcript, hall: Hall) -> Attempt? {
-  claim if result is some(attempt) { attempt.played.hall == hall and not attempt.played.is_won() }
+  claim if result is some(attempt) {
+    attempt.played.hall.value == hall and not attempt.played.is_won()
+  }
 
   // Whatever was saved, nobody is seated whom she never held.
   claim if result is some(attempt) {
@@ -130,7 +132,7 @@ pub fn Attempt.read(kept: Transcript, hall: Hall) -> Attempt? {
     }
 
     snapshot = try json.try_decode<Snapshot>(line)
-    game = try snapshot.game(hall, loose_before(turns))
+    game = try snapshot.game(earlier.hall, loose_before(turns))
     if not can_follow(earlier, game) or game.is_won() { return none }
     if index == lines.size - 1 and snapshot.move is none {
       return Attempt { played: game, turns, pages: kept.pages }

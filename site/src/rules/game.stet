@@ -39,7 +39,7 @@ pub type Event =
   | seated(Pupil)
 
 pub type Game {
-  pub readonly hall: Hall,
+  pub readonly hall: Frozen<Hall>,  // An attempt's moments all share it.
   pub readonly wren: Body,
   pub readonly arms: Arms = Arms(),
   pub readonly loose: List<Loose>,
@@ -71,7 +71,7 @@ spec fn count_seated(register: [Rescue], piece: Piece) -> Int {
 }
 
 pub fn Game.new(take hall: Hall) -> Game {
-  claim result.hall == old hall and result.wren == old hall.start
+  claim result.hall.value == old hall and result.wren == old hall.start
   claim result.arms.held.is_empty() and result.arms.pull == own_weight
   claim result.register.is_empty() and result.landing is none
 
@@ -86,12 +86,12 @@ pub fn Game.new(take hall: Hall) -> Game {
 
   pupils = hall.pupils.map(it => Loose { piece: :pupil(it.pupil), body: it.body })
   things = hall.things.map(it => Loose { piece: :thing(it.thing), body: it.body })
-  Game { wren: hall.start, loose: pupils + things, hall }
+  Game { wren: hall.start, loose: pupils + things, hall: Frozen.of(hall) }
 }
 
 // Puts a kept game together again. It's none if that would break one of the claims on a Game.
 pub fn Game.restore(
-  hall: Hall,
+  hall: Frozen<Hall>,
   wren: Body,
   arms: Arms,
   loose: [Loose],

@@ -270,7 +270,7 @@ fn anywhere_in(hall: Hall, edit dice: random.Rng) -> Body {
 // A game in which she's anywhere, and each piece is seated, in her arms or anywhere too. Playing at
 // random would seldom get so much of a hall to the wrong side of its gates.
 pub fn scattered(hall: Hall, edit dice: random.Rng) -> Game {
-  var game = Game { hall, wren: anywhere_in(hall, edit dice), loose: [] }
+  var game = Game { hall: Frozen.of(hall), wren: anywhere_in(hall, edit dice), loose: [] }
   if dice.below(2) == 0 { game.arms.flip() }
   for one in Game(hall).loose {
     if one.piece is :pupil(pupil) and dice.below(2) == 0 {

@@ -45,7 +45,7 @@ fn passes_with_bo(forge: fn(edit Forgery)) -> Bool {
 }
 
 fn after_last_move(attempt: Attempt) -> Game {
-  turn = attempt.turns.last() else return Game(attempt.played.hall)
+  turn = attempt.turns.last() else return Game(attempt.played.hall.value)
   turn.before.after(turn.move)
 }
 

@@ -64,7 +64,7 @@ spec fn Whereabouts.stands_for(self, one: Loose, before: [Loose]) -> Bool {
   }
 }
 
-pub fn Snapshot.game(self, hall: Hall, before: [Loose]) -> Game? {
+pub fn Snapshot.game(self, hall: Frozen<Hall>, before: [Loose]) -> Game? {
   claim if result is some(game) { game.hall == hall and @is_of(game, before) }
 
   var arms = Arms(), loose = List<Loose>()
