@@ -30,7 +30,7 @@ The register opens any hall, and **Show me** plays a way through it without dist
 - The browser keeps your stars and these attempts. A reload in mid-play may lose up to a second, but never a move, a rescue or a bump. Show me is never kept.
 - A new visit opens the hall that was last open if that has a kept attempt, and otherwise the first that's unfinished.
 - A kept attempt that can't be read, or that breaks the game's rules, is dropped, and its hall starts afresh.
-- If the browser won't save, attempts last until the page is closed or reloaded. That hall's older save is removed, since it may lack a move or a bump. A browser has room for some 25,000 moves in all.
+- If the browser won't save, attempts last until the page is closed or reloaded. That hall's older save is removed, since it may lack a move or a bump. A browser has room for tens of thousands of moves in all.
 - If two tabs play one hall, each goes on with its own attempt, and the later save wins. A paused tab saves nothing until she plays or undoes.
 - A click on the open hall's line pauses her attempt, and ends Show me.
 

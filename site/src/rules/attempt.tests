@@ -179,6 +179,19 @@ test "an attempt that has been changed to break a rule isn't read" {
   expect text.contains(was) and not reads_in_form_room(text.replace(was, forged))
 }
 
+const five_centuries = 1_000_000_000_000
+
+test "a clock that's forged to just short of five centuries plays on, and is dropped past that" {
+  text = with_bo.transcript().rest
+  (before, last) = text.cut_last('\n')
+  forged = (last else "").replace("{with_bo.played.ticks},", "{five_centuries - 30},")
+  var attempt = Attempt.read(Transcript { rest: "{before}\n{forged}" }, Lesson.form_room.hall())
+    else panic("it was dropped")
+  run(edit attempt, :right, 30)
+  expect attempt.played.ticks == five_centuries
+  expect not reads_in_form_room(attempt.transcript().rest)
+}
+
 test "whatever number is changed, an attempt is dropped or can be played" (at: u16, number: Int) {
   text = with_bo.transcript().rest
   digits = ascii_set("0123456789")
@@ -188,7 +201,7 @@ test "whatever number is changed, an attempt is dropped or can be played" (at: u
   var attempt = Attempt.read(Transcript { rest: damaged }, Lesson.form_room.hall()) else return
   loop {
     run(edit attempt, :right, 5)
-    expect reads_in_form_room(attempt.transcript().rest)
+    expect reads_in_form_room(attempt.transcript().rest) == (attempt.played.ticks < five_centuries)
     if not attempt.can_undo() { break }
     attempt.undo()
   }
