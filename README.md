@@ -22,6 +22,10 @@ It's a game in HTML and SVG, written in Stet. Stet's pages are experimental, and
 
 A touch screen has buttons under the hall, Undo among them, and a tap on anything in the sum lets it go. Plus pulls down, and minus pulls up. A fall speeds up until it matches the pull, and a landing at 2.5 or less is gentle. A harder one shakes her classmates loose. Windows and hatches open to the pull that's written on them. Some are meant to work only one way, so it's possible to get stuck and have to undo, or start the hall again. The advice says so while she's shut in, by the rule below. Other dead ends go unnoticed.
 
+**A classmate can take the last step.** After a gentle landing, Wren seats a pupil by walking onto their desk, or by letting go of them while she stands level with it and no more than two tiles from touching it, on either side. They sit down at once, and it's a rescue like any other, which one Undo takes back unless it won the hall. While letting go would seat somebody, the advice names the first such pupil in her arms, unless she's shut in. Two of the rules below come first, and where they do, the pupil floats up as they would anywhere else:
+- The pupil must have landed gently in her arms. One whom she took while standing there, or let go and took again, still needs a landing.
+- No wall may be in the way, nor a gate that's shut to the pupil's own weight. So Tariq can't sit down through the Laboratory's last wall, though his desk is only a tile beyond it.
+
 The register opens any hall, and **Show me** plays a way through it without disturbing your own attempt. P, its Pause button, Help and leaving the window all pause it, and only P or Carry on resumes it. A hall has a star for finishing, one for no bumps and one for beating the bell, and they can come from different attempts. When you open a finished hall afresh, its pupils go back on the ceiling, but stay on the register until the move that starts the clock. Then they're off it until you rescue them, start again or leave.
 
 **Undo** puts the hall back to just before the latest flip, take or let go, and pauses. Everything goes back but the clock and the bumps. Each press goes back one more move, as far as the first, and there's no redo. While she's shut in, one press goes back to the latest of those moments when she wasn't. It does nothing during Show me, or once the hall is won.
@@ -29,6 +33,7 @@ The register opens any hall, and **Show me** plays a way through it without dist
 **Each hall keeps its own attempt,** from the move that starts its clock until it's won or started again, and the register calls it "half played". However the hall is opened, that attempt comes back paused, with its clock, bumps and moves to undo. A hall that isn't open counts all its pupils if it has been finished, and otherwise those seated in its kept attempt.
 - The browser keeps your stars and these attempts. A reload in mid-play may lose up to a second, but never a move, a rescue or a bump. Show me is never kept.
 - A new visit opens the hall that was last open if that has a kept attempt, and otherwise the first that's unfinished.
+- An attempt that was kept before classmates could take the last step comes back as it was played, so a pupil who floated up then isn't seated now.
 - A kept attempt that can't be read, or that breaks the game's rules, is dropped, and its hall starts afresh.
 - If the browser won't save, attempts last until the page is closed or reloaded. That hall's older save is removed, since it may lack a move or a bump. A browser has room for tens of thousands of moves in all.
 - If two tabs play one hall, each goes on with its own attempt, and the later save wins. A paused tab saves nothing until she plays or undoes.
