@@ -179,6 +179,27 @@ test "an attempt that has been changed to break a rule isn't read" {
   expect text.contains(was) and not reads_in_form_room(text.replace(was, forged))
 }
 
+// This was saved before letting go could seat anybody. Wren lets go of Ada a tile from her desk,
+// and flips as Ada floats up.
+const kept_before_the_last_step = `
+  {"ticks":0,"wren":{"x":9450,"y":34200,"footing":"floor"},"loose":[{"piece":{"pupil":"ada"},"body":{"x":18450,"y":3000,"footing":"ceiling"}},{"piece":{"pupil":"bo"},"body":{"x":42450,"y":3000,"footing":"ceiling"}},{"piece":{"pupil":"cleo"},"body":{"x":63450,"y":18000,"footing":"ceiling"}},{"piece":{"thing":"apple"},"body":{"x":63450,"y":34200,"footing":"floor"}}],"move":"flip"}
+  {"ticks":79,"wren":{"x":18780,"y":8883,"speed_y":-400},"is_flipped":true,"loose":[0,1,2,3],"move":"grab"}
+  {"ticks":79,"wren":{"x":18780,"y":8883,"speed_y":-400},"is_flipped":true,"held":[{"pupil":"ada"}],"loose":[1,2,3],"move":"flip"}
+  {"ticks":254,"wren":{"x":18780,"y":34200,"footing":"floor"},"held":[{"pupil":"ada"}],"loose":[0,1,2],"landing":{"speed":200,"passengers":[{"pupil":"ada"}]},"move":{"let_go":0}}
+  {"ticks":284,"wren":{"x":18780,"y":34200,"footing":"floor"},"loose":[0,1,2,{"piece":{"pupil":"ada"},"body":{"x":18780,"y":30850,"speed_y":-170}}],"landing":{"speed":200,"passengers":[]},"move":"flip"}
+  {"ticks":294,"wren":{"x":18780,"y":33144,"speed_y":-177},"is_flipped":true,"loose":[0,1,2,{"piece":{"pupil":"ada"},"body":{"x":18780,"y":29050,"speed_y":-186}}]}
+  `
+
+test "an older attempt comes back as it was played, with a pupil let go beside their desk" {
+  hall = Lesson.form_room.hall()
+  kept = Transcript { rest: kept_before_the_last_step }
+  var attempt = Attempt.read(kept, hall) else panic("it was dropped")
+  expect attempt.transcript() == kept and attempt.played.register.is_empty()
+  for _ in 0..2 { attempt.undo() }
+  expect attempt.played.has_landed(:pupil(:ada))
+  expect Attempt.read(attempt.transcript(), hall) == attempt
+}
+
 const five_centuries = 1_000_000_000_000
 
 test "a clock that's forged to just short of five centuries plays on, and is dropped past that" {
