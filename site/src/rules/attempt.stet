@@ -133,7 +133,8 @@ pub fn Attempt.read(kept: Transcript, hall: Hall) -> Attempt? {
 
     snapshot = try json.try_decode<Snapshot>(line)
     game = try snapshot.game(earlier.hall, loose_before(turns))
-    if not can_follow(earlier, game) or game.is_won() { return none }
+    if not (can_follow(earlier, game) or follows_setting_loose(turns, game)) { return none }
+    if game.is_won() { return none }
     if index == lines.size - 1 and snapshot.move is none {
       return Attempt { played: game, turns, pages: kept.pages }
     }
@@ -146,4 +147,14 @@ pub fn Attempt.read(kept: Transcript, hall: Hall) -> Attempt? {
   }
 
   none
+}
+
+// Letting go used to seat nobody, even beside their desk, and an attempt may have been kept since
+// then. So the latest turn may have only set a pupil loose, where it would seat them now.
+fn follows_setting_loose(turns: [Turn], later: Game) -> Bool {
+  turn = turns.last() else return false
+  :let_go(slot) = turn.move else return false
+  var earlier = copy turn.before
+  _ = earlier.set_loose(slot)
+  can_follow(earlier, later)
 }

@@ -35,12 +35,22 @@ test "neither running nor a press that changes nothing is a move to take back" {
 }
 
 test "a gentle landing comes back with the pupil who was let go" {
-  var attempt = attempt_after(:form_room, "flip, take Ada, flip, settle, drop Ada")
+  var attempt = attempt_after(:form_room, "flip, take Ada, flip, settle, run 4, drop Ada")
   run(edit attempt, :still, 200)
+  expect attempt.played.register.is_empty()
   attempt.undo()
   expect attempt.played.has_landed(:pupil(:ada))
-  run(edit attempt, :right, 40)
+  run(edit attempt, :right, 60)
   expect attempt.played.has_rescued(:ada)
+}
+
+test "a let go that seats a pupil is kept, and one Undo takes it back" {
+  var attempt = attempt_after(:form_room, "flip, take Ada, flip, settle")
+  before = copy attempt
+  expect attempt.make(:let_go(0)) == :seated(:ada)
+  expect Attempt.read(attempt.transcript(), Lesson.form_room.hall()) == attempt
+  attempt.undo()
+  expect attempt == before
 }
 
 test "a won hall can't be undone" {

@@ -94,6 +94,13 @@ pub spec fn follows_pull(from: Body, to: Body, room: Room, pull: Int) -> Bool {
   }
 }
 
+// Whether something with this pull could go straight across from here to `x`.
+pub fn Body.can_cross_to(self, x: Int, room: Room, pull: Int) -> Bool {
+  here = @area()
+  way = Area { ..here, left: min(@x, x), right: max(@x, x) + width }
+  not room.obstacles(here, pull).any(solid => solid.overlaps(way) and not solid.overlaps(here))
+}
+
 // Moves it on by one tick, in which it tries to go sideways at the speed `run`.
 pub fn Body.advance(edit self, room: Room, pull: Int, run: Int) {
   // Nothing ever gets into a wall, or into a gate that's shut to it.

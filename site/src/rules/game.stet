@@ -1,9 +1,10 @@
 // One attempt at one hall: what Wren can do, and when a pupil counts as rescued.
 import ./arms { Arms, most_held, own_weight }
 import ./body { Body, follows_pull, keeps_clear, ticks_a_second }
-import ./hall { Hall, weighs_down }
+import ./hall { Desk, Hall, weighs_down }
 import ./loose { Loose, count_loose }
 import ./pieces { Piece, Pupil, Thing, are_the_same_pieces }
+import ./room { tile }
 
 part proofs/game
 
@@ -11,6 +12,9 @@ part proofs/game
 pub const gentle_speed = 250
 const swapping_ticks = 25
 const dizzy_ticks = 120
+
+// How far a pupil who's let go will walk to their desk.
+const last_step = 2 * tile
 
 // It's 0 if she drifts onto a ledge that's level with her feet.
 pub type GentleSpeed = Int where 0 <= it <= gentle_speed
@@ -197,7 +201,33 @@ pub fn Game.grab(edit self) -> Event {
   :took(piece)
 }
 
+// Whether this pupil would sit down if she let go of them.
+pub fn Game.would_sit_down(self, pupil: Pupil) -> Bool {
+  @has_landed(:pupil(pupil))
+    and @hall.desks.any(desk => desk.owner == pupil and @is_a_step_from(desk))
+}
+
+// The pupil takes that step alone, so a gate on the way answers to their own weight.
+fn Game.is_a_step_from(self, desk: Desk) -> Bool {
+  touching = @wren.x.clamp(desk.area.left - body.width, desk.area.right)
+  @wren.area().bottom == desk.area.bottom
+    and (touching - @wren.x).abs() <= last_step
+    and @wren.can_cross_to(touching, @hall.room, desk.owner.weight)
+}
+
 pub fn Game.let_go(edit self, slot: Int) -> Event {
+  require 0 <= slot < @arms.held.size
+
+  if @arms.held[slot] is :pupil(pupil) and @would_sit_down(pupil) {
+    @seat(pupil)
+    return :seated(pupil)
+  }
+
+  :let_go(@set_loose(slot))
+}
+
+// What letting go does when it seats nobody.
+pub fn Game.set_loose(edit self, slot: Int) -> Piece {
   require 0 <= slot < @arms.held.size
   claim @hall == old @hall and @wren == old @wren and @arms.own == old @arms.own
 
@@ -212,7 +242,7 @@ pub fn Game.let_go(edit self, slot: Int) -> Event {
   dropped = @arms.remove(slot)
   if edit @landing is some(landing) { landing.passengers.retain(other => other != dropped) }
   @loose.push(Loose { piece: dropped, body: @wren, ticks_out_of_reach: swapping_ticks })
-  :let_go(dropped)
+  dropped
 }
 
 pub fn Game.allows(self, move: Move) -> Bool {
@@ -399,12 +429,18 @@ fn Game.shake_pupils_loose(edit self) {
 
 // Sets down a pupil who has landed gently, if she's standing at their own desk.
 fn Game.seat_pupil(edit self) -> Pupil? {
-  landing_speed = try @landing?.speed
   desk = try @hall.desks.first_where(
     it => it.area.overlaps(@wren.area()) and @has_landed(:pupil(it.owner))
   )
-  seated = @arms.remove(try @arms.held.find(:pupil(desk.owner)))
-  if edit @landing is some(landing) { landing.passengers.retain(other => other != seated) }
-  @register.push(Rescue { pupil: desk.owner, landing_speed })
+  @seat(desk.owner)
   desk.owner
+}
+
+fn Game.seat(edit self, pupil: Pupil) {
+  proved require @has_landed(:pupil(pupil))
+
+  seated = @arms.remove(@arms.held.find(:pupil(pupil)) else panic("a passenger is in her arms"))
+  edit landing = @landing else panic("they have landed")
+  landing.passengers.retain(other => other != seated)
+  @register.push(Rescue { pupil, landing_speed: landing.speed })
 }

@@ -1,6 +1,7 @@
 import random
 import ./plan { read_hall }
 import ./room
+import ./school { Lesson }
 
 // Whatever is named in `overhead` is right above Wren, and the desks are off to her right.
 fn game_under(overhead: Str) -> Game {
@@ -178,6 +179,94 @@ test "weightless, she has to leave the floor to land, and drifting back onto a l
   expect game.run(:left, 30).is_empty() and game.wren.footing == :floor
   expect game.run(:right, 40).is_empty() and game.wren.footing == :air
   expect game.run(:left, 60) == [:landed(0), :seated(:greta)]
+}
+
+// She stands at `x` on top of this row, and has come down gently with these pupils.
+fn landed_with(pupils: [Pupil], hall: Hall, x: Int, row: Int) -> Game {
+  var game = Game(hall)
+  game.wren = Body { x, y: row * tile - body.height, footing: :floor }
+  for pupil in pupils {
+    game.loose.retain(one => one.piece != :pupil(pupil))
+    game.arms.add(:pupil(pupil))
+  }
+
+  _ = game.touch_down(200)
+  game
+}
+
+// Ada's desk is from 24,000 to 27,000, and Wren is 2,100 wide.
+test "a pupil who's let go sits down from two tiles away, on either side, and from no farther" {
+  (x, sits) = each((15_899, false), (15_900, true), (24_000, true), (33_000, true), (33_001, false))
+  var game = landed_with([:ada], Lesson.form_room.hall(), x, 13)
+  expect game.let_go(0) == if sits { Event.seated(:ada) } else { Event.let_go(:pupil(:ada)) }
+  expect game.register == if sits { [Rescue { pupil: :ada, landing_speed: 200 }] } else { [] }
+  expect game.wren.x == x and game.arms.pull == 4
+}
+
+test "letting go of one pupil beside another's desk seats neither" {
+  var game = landed_with([:ada, :bo], Lesson.form_room.hall(), 20_000, 13)
+  expect game.let_go(1) == :let_go(:pupil(:bo)) and game.register.is_empty()
+  expect game.let_go(0) == :seated(:ada) and game.seated() == [:ada]
+}
+
+test "she has to be level with the desk, and not on a step above or below it" {
+  hall = read_hall("""
+    ########
+    #A.....#
+    #......#
+    #......#
+    #..a.###
+    #@####1#
+    ########
+    """)
+  (x, row, sits) = each((3000, 6, false), (12_500, 5, true), (15_000, 4, false))
+  var game = landed_with([:ada], hall, x, row)
+  expect (game.let_go(0) == :seated(:ada)) == sits
+}
+
+test "just off the floor beside the desk, a pupil who's let go floats up" {
+  var game = landed_with([:ada], Lesson.form_room.hall(), 20_000, 13)
+  _ = game.flip()
+  _ = game.tick(:still)
+  expect game.let_go(0) == :let_go(:pupil(:ada))
+}
+
+test "a pupil who's taken beside their desk doesn't sit down until they've landed" {
+  var game = Game(read_hall("""
+    #######
+    #A....#
+    #.....#
+    #@.a.1#
+    #######
+    """))
+  expect game.grab() == :took(:pupil(:ada))
+  var too_soon = copy game
+  expect too_soon.let_go(0) == :let_go(:pupil(:ada))
+  _ = game.flip()
+  _ = game.run(:still, 5)
+  _ = game.flip()
+  expect game.run(:still, 90) is [:landed(_)] and game.let_go(0) == :seated(:ada)
+}
+
+test "Tariq doesn't sit down through the laboratory's wall, a tile from his desk" {
+  var game = landed_with([:tariq], Lesson.laboratory.hall(), 18 * tile - body.width, 13)
+  expect game.let_go(0) == :let_go(:pupil(:tariq))
+
+  game = landed_with([:tariq], Lesson.laboratory.hall(), 22 * tile, 13)
+  expect game.let_go(0) == :seated(:tariq)
+}
+
+test "a gate on the way to the desk answers to the pupil's own weight" {
+  plan = """
+    ######
+    #A|..#
+    #.|..#
+    #@|a1#
+    ######
+    """
+  (wanted, x, sits) = each((-2, 3000, true), (2, 3000, false), (2, 4000, true))
+  var game = landed_with([:ada], read_hall(plan, latches: [('|', :window(wanted))]), x, 4)
+  expect (game.let_go(0) == :seated(:ada)) == sits
 }
 
 // Some of these falls end exactly on the floor, without being cut short by it.

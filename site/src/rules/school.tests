@@ -17,6 +17,15 @@ test "each hall can be finished before the bell, without a bump" {
   expect played.is_won() and played.bumps == 0
 }
 
+test "no route seats anybody by letting go, so Show me walks to each desk" {
+  lesson = Lesson.all[each(0..9)]
+  var played = Game(lesson.hall())
+  for step in lesson.route() {
+    while route.heading_for(step, played) is some(heading) { _ = played.tick(heading) }
+    if route.move_for(step, played) is some(move) { expect played.make(move) is not :seated(_) }
+  }
+}
+
 test "every pupil of the class is stranded in just one hall" {
   expect Lesson.all.flat_map(lesson => lesson.pupils()) == Pupil.all
 }

@@ -3,7 +3,7 @@
 import sim
 import ./game { Game, Heading }
 import ./pieces { Piece, Pupil }
-import ./room { Area }
+import ./room { Area, tile }
 import ./route
 import ./school { Lesson }
 
@@ -89,7 +89,32 @@ fn Referee.watch(edit self, before: Game, move: Move, after: Game) {
     }
   }
 
+  if move is :let_go(_) {
+    for desk in after.hall.desks {
+      piece = Piece.pupil(desk.owner)
+      if @landed.has(piece) and not after.arms.held.has(piece) and can_walk_to(desk.area, before) {
+        @seated.push(desk.owner)
+      }
+    }
+  }
+
   @landed.retain(piece => after.arms.held.has(piece))
+}
+
+// Whether a pupil who sets off from Wren touches the desk within two tiles, before anything stops
+// them. None of the school's gates is that near a desk.
+fn can_walk_to(desk: Area, game: Game) -> Bool {
+  for step in [-1, 1] {
+    var walker = game.wren.area()
+    for _ in 0..=2 * tile {
+      if walker.bottom != desk.bottom { break }
+      if game.hall.room.walls.any(wall => wall.overlaps(walker)) { break }
+      if walker.right >= desk.left and walker.left <= desk.right { return true }
+      walker = Area { ..walker, left: walker.left + step, right: walker.right + step }
+    }
+  }
+
+  false
 }
 
 test "however she plays a hall, its register agrees with a referee's" (inputs: List<Input>) {
