@@ -109,7 +109,7 @@ pub fn release_controls() { @steering = Map() }
 pub fn make(move: Move) {
   if not (@played.allows(move) and begin_move()) { return }
   event = @own.make(move)
-  keep()
+  if @played.is_won() { celebrate() } else { keep() }
   notice(event)
 }
 
