@@ -26,6 +26,10 @@ pub fn advice(played: Game) -> Text {
   if is_shut_in(played) { return start_again }
 
   pupils = played.arms.held.filter(piece => piece.is_pupil())
+  if pupils.first_where(it => it is :pupil(pupil) and played.would_sit_down(pupil)) is some(ready) {
+    return "Let go of {ready.label()}, and they'll sit down."
+  }
+
   if pupils.first_where(piece => played.has_landed(piece)) is some(landed) {
     return "That was gentle. Now take {landed.label()} to their desk."
   }

@@ -1,5 +1,5 @@
 import random
-import ./rules/game { scattered }
+import ./rules/game { landed_with, scattered }
 import ./rules/plan { read_hall }
 import ./rules/room { Area, Gate, tile }
 import ./rules/route
@@ -34,7 +34,27 @@ test "weightless on the floor, she isn't told to leave it and come down again" {
   expect advice(played).starts_with("Weightless!")
 }
 
+test "she's told to let go of the first pupil in her arms who would sit down" {
+  (x, words) = each(
+    (9000, "That was gentle. Now take Bo to their desk."),
+    (20_000, "Let go of Ada, and they'll sit down."),
+    (30_000, "Let go of Bo, and they'll sit down."),
+  )
+
+  expect advice(landed_with([:bo, :ada], Lesson.form_room.hall(), x, 13)) == words
+}
+
+test "she isn't told to let go of Tariq with the laboratory's wall before his desk" {
+  played = landed_with([:tariq, :uma], Lesson.laboratory.hall(), 51_900, 13)
+  expect advice(played) == "That was gentle. Now take Tariq to their desk."
+}
+
 const no_way_out = "Nothing here opens a way out. Undo, or start the hall again."
+
+test "being shut in comes before letting go, though the pupil would still sit down" {
+  var played = landed_with([:uma], Lesson.laboratory.hall(), 19 * tile, 13)
+  expect advice(played) == no_way_out and played.let_go(0) == :seated(:uma)
+}
 
 // Follows the directions, and returns the advice after each tick.
 fn advice_along(edit played: Game, directions: Str) -> List<Text> {

@@ -21,6 +21,7 @@ test "each way of letting go seats Ada a tile from her desk, and Wren stays wher
   tab = come_down_with_ada()
   landed_at = position(tab)
   expect words_in(tab, ".pull, .attendance") == "+2, 0 of 26 present"
+  expect words_in(tab, ".coach") == "Let go of Ada, and they'll sit down."
   way = each("q", "1", "Let go", "Let go of Ada, −2")
   if way.size == 1 { tab.press(way) } else { tab.click(way) }
   expect words_in(tab, ".coach, .attendance") == "Ada is safely down., 1 of 26 present"
@@ -114,6 +115,7 @@ test "between two desks, each press seats just the pupil who's let go" {
   run(tab, "left", 600ms)
   flip_for(tab, 4s)
   expect 390.0 < position(tab).0 < 410.0 and words_in(tab, ".pull") == "+2"
+  expect words_in(tab, ".coach") == "Let go of Dev, and they'll sit down."
 
   tab.press("q")
   wait(1s)
@@ -150,4 +152,10 @@ test "letting go of the last pupil wins the hall at once" {
   tab.reload()
   expect tab.name_of(css(".entry-form_room .stars")) == "3 stars"
   expect words_in(tab, ".attendance, .half-played") == "3 of 26 present"
+}
+
+test "Help mentions the last step" {
+  tab = open_muted()
+  tab.click("Help")
+  expect tab.has_text(css("dialog"), "within two tiles of it and let go, and they'll sit down.")
 }

@@ -20,7 +20,9 @@ pub view Help(on.close) {
         <li>
           "A fall speeds up until it matches your pull. Land at {speed(gentle_speed)} or less, or your classmates bounce away. The ring around you is red while you're too fast."
         </li>
-        <li>"After a gentle landing, take each one to the desk with their name."</li>
+        <li>
+          "After a gentle landing, take each one to the desk with their name. Or stand within two tiles of it and let go, and they'll sit down."
+        </li>
         <li>
           "Windows and hatches open to the pull that's written on them. Some only let you through one way, so undo or start again if you're stuck."
         </li>

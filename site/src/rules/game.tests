@@ -182,7 +182,7 @@ test "weightless, she has to leave the floor to land, and drifting back onto a l
 }
 
 // She stands at `x` on top of this row, and has come down gently with these pupils.
-fn landed_with(pupils: [Pupil], hall: Hall, x: Int, row: Int) -> Game {
+pub fn landed_with(pupils: [Pupil], hall: Hall, x: Int, row: Int) -> Game {
   var game = Game(hall)
   game.wren = Body { x, y: row * tile - body.height, footing: :floor }
   for pupil in pupils {
