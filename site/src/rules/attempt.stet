@@ -112,6 +112,10 @@ spec fn has_held(turns: [Turn], pupil: Pupil) -> Bool {
   }
 }
 
+spec fn has_or_had(game: Game, pupil: Pupil) -> Bool {
+  game.arms.held.has(:pupil(pupil)) or game.has_rescued(pupil)
+}
+
 // It's none if the transcript can't be read, if it breaks the game's rules, or if the hall is won.
 pub fn Attempt.read(kept: Transcript, hall: Hall) -> Attempt? {
   claim if result is some(attempt) {
@@ -126,15 +130,23 @@ pub fn Attempt.read(kept: Transcript, hall: Hall) -> Attempt? {
   var turns = List<Turn>(), earlier = Game(hall)
   lines = try kept.lines()
   for index, line in lines {
-    invariant every rescue in earlier.register { has_held(turns, rescue.pupil) }
+    invariant earlier.hall.value == hall
     invariant every pupil: Pupil {
-      if earlier.arms.held.has(:pupil(pupil)) { has_held(turns, pupil) }
+      if has_or_had(earlier, pupil) { has_held(turns, pupil) }
+    }
+
+    invariant every pupil: Pupil {
+      if turns.last() is some(turn) and has_or_had(turn.before, pupil) { has_held(turns, pupil) }
     }
 
     snapshot = try json.try_decode<Snapshot>(line)
     game = try snapshot.game(earlier.hall, loose_before(turns))
     if not (can_follow(earlier, game) or follows_setting_loose(turns, game)) { return none }
     if game.is_won() { return none }
+    prove every pupil: Pupil {
+      if has_or_had(game, pupil) { has_held(turns, pupil) }
+    }
+
     if index == lines.size - 1 and snapshot.move is none {
       return Attempt { played: game, turns, pages: kept.pages }
     }
@@ -152,6 +164,12 @@ pub fn Attempt.read(kept: Transcript, hall: Hall) -> Attempt? {
 // Letting go used to seat nobody, even beside their desk, and an attempt may have been kept since
 // then. So the latest turn may have only set a pupil loose, where it would seat them now.
 fn follows_setting_loose(turns: [Turn], later: Game) -> Bool {
+  claim if result {
+    turns.last() is some(latest) and every pupil: Pupil {
+      if has_or_had(later, pupil) { has_or_had(latest.before, pupil) }
+    }
+  }
+
   turn = turns.last() else return false
   :let_go(slot) = turn.move else return false
   var earlier = copy turn.before

@@ -96,6 +96,8 @@ pub spec fn follows_pull(from: Body, to: Body, room: Room, pull: Int) -> Bool {
 
 // Whether something with this pull could go straight across from here to `x`.
 pub fn Body.can_cross_to(self, x: Int, room: Room, pull: Int) -> Bool {
+  claim result == keeps_clear(self, Body { ..self, x }, room, pull)
+
   here = @area()
   way = Area { ..here, left: min(@x, x), right: max(@x, x) + width }
   not room.obstacles(here, pull).any(solid => solid.overlaps(way) and not solid.overlaps(here))

@@ -203,6 +203,8 @@ pub fn Game.grab(edit self) -> Event {
 
 // Whether this pupil would sit down if she let go of them.
 pub fn Game.would_sit_down(self, pupil: Pupil) -> Bool {
+  claim result == (@has_landed(:pupil(pupil)) and @is_beside_desk_of(pupil))
+
   @has_landed(:pupil(pupil))
     and @hall.desks.any(desk => desk.owner == pupil and @is_a_step_from(desk))
 }
@@ -217,6 +219,36 @@ fn Game.is_a_step_from(self, desk: Desk) -> Bool {
 
 pub fn Game.let_go(edit self, slot: Int) -> Event {
   require 0 <= slot < @arms.held.size
+  spec piece = (old @arms.held)[slot]
+  claim @hall == old @hall and @wren == old @wren and @arms.own == old @arms.own
+  claim @ticks == old @ticks and @bumps == old @bumps
+
+  // Just that piece leaves her arms, and the rest keep their landing.
+  claim @arms.held == (old @arms.held).without(slot) and @landing?.speed == old @landing?.speed
+  claim every other: Piece {
+    @has_landed(other) == ((old self).has_landed(other) and other != piece)
+  }
+
+  // A pupil who can take the last step sits down, and anything else is left where she is.
+  claim if piece is :pupil(pupil) and (old self).would_sit_down(pupil) {
+    result == :seated(pupil) and @has_rescued(pupil) and @loose == old @loose
+  } else {
+    result == :let_go(piece)
+      and @register == old @register
+      and @loose.last()?.body == @wren
+      and @loose[..@loose.size - 1] == old @loose
+  }
+
+  // Nobody is struck off the register. Nobody joins it but the one who's let go, and then only
+  // after a gentle landing in her arms, on the floor by their own desk.
+  claim every rescue in old @register { @register.has(rescue) }
+  claim every rescue in @register {
+    (old @register).has(rescue)
+      or (piece == :pupil(rescue.pupil)
+        and @wren.footing == :floor
+        and comes_down(old self, piece, rescue.landing_speed)
+        and @is_beside_desk_of(rescue.pupil))
+  }
 
   if @arms.held[slot] is :pupil(pupil) and @would_sit_down(pupil) {
     @seat(pupil)
@@ -261,6 +293,11 @@ pub fn Game.make(edit self, move: Move) -> Event {
 
 pub fn Game.after(self, move: Move) -> Game {
   require @allows(move)
+
+  // A move can only seat someone who was in her arms.
+  claim every rescue in result.register {
+    @register.has(rescue) or @arms.held.has(:pupil(rescue.pupil))
+  }
 
   var moved = copy self
   _ = moved.make(move)
@@ -383,6 +420,19 @@ spec fn is_coming_down_gently(game: Game, pupil: Pupil) -> Bool {
 
 spec fn Game.is_at_desk_of(self, pupil: Pupil) -> Bool {
   any desk in @hall.desks { desk.owner == pupil and @wren.is_in(desk.area) }
+}
+
+// She's level with their desk, and they could touch it by going two tiles or less, without entering
+// a wall or a gate that's shut to them.
+spec fn Game.is_beside_desk_of(self, pupil: Pupil) -> Bool {
+  any desk in @hall.desks {
+    desk.owner == pupil and desk.area.bottom == @wren.y + body.height and any there: Body {
+      there.y == @wren.y
+        and (there.x - @wren.x).abs() <= 2 * tile
+        and desk.area.left - body.width <= there.x <= desk.area.right
+        and keeps_clear(@wren, there, @hall.room, pupil.weight)
+    }
+  }
 }
 
 // If she has just come down on a floor, this returns how fast.

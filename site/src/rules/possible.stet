@@ -23,6 +23,10 @@ pub fn can_follow(earlier: Game, later: Game) -> Bool {
   }
 
   claim if result {
+    every piece in later.arms.held { earlier.arms.held.has(piece) }
+  }
+
+  claim if result {
     earlier.ticks <= later.ticks and earlier.bumps <= later.bumps
   }
 
