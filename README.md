@@ -15,7 +15,7 @@ It's a game in HTML and SVG, written in Stet. Stet's pages are experimental, and
 | ← → or A D | Run, or steer in the air |
 | Space, or ↑ ↓ | Flip Wren's own weight between +4 and −4 |
 | E | Take a classmate or a thing. She can hold three |
-| Q, or 1 2 3 | Let go of the latest, or of that one |
+| Q, or 1 2 3 | Let go of the latest, or of that one. Beside their desk, a classmate sits down |
 | U | Undo the latest flip, take or let go |
 | P | Pause |
 | Shift R | Start the hall again |
@@ -49,14 +49,16 @@ If the browser suspends the sound, your next key press or tap wakes it, unless i
 
 **Each hall contains a load that can bring its heaviest pupil down.**
 - Proved: a hall can be made if, and only if, nobody is in it twice and each of its pupils has a load there. A load is one or more things that fit in her arms along with the pupil, and make her pull positive. A positive pull starts her falling.
-- Proved: a game starts with every piece of its hall, in its place. However it's played, each piece is loose, held or seated, and none is lost or doubled. So each pupil always has a load among what's loose and what she holds. Whatever leaves her arms can be taken again within two seconds, if she's next to it.
+- Proved: a game starts with every piece of its hall, in its place. However it's played, each piece is loose, held or seated, and none is lost or doubled. So each pupil always has a load among what's loose and what she holds. Whatever leaves her arms, unless it's for a desk, can be taken again within two seconds, if she's next to it.
 - Checked at every build, and not proved: that she can reach a load and use it, for each pupil who needs one. A hall only gets into the school with a route, which is played in a real game and has to seat every pupil while her pull with them is positive. So the build stops if such a pupil's only load is walled off, or is an anvil that she can't lift. It also stops if a change to the physics breaks a route. Where Wren's own weight is enough, as in the first two halls, nothing checks that the load can be reached. And it only covers the start of a hall, since she can leave a load where she can't get back to it.
 - Only tested: that a hall has what's drawn on its plan, that it has a wall all the way around, and that its route beats the bell without a bump.
 
 **A pupil counts as rescued only after a gentle landing.**
-- Proved: whoever joins an attempt's register was in her arms when she came down at 2.5 or less, on a wall or a shut gate. She hasn't left the floor since, and is at that pupil's own desk. A harder landing rescues nobody, and only Undo strikes anybody off during an attempt.
+- Proved: whoever joins an attempt's register was in her arms when she came down at 2.5 or less, on a wall or a shut gate. She hasn't left the floor since, and is at that pupil's own desk, or lets go of them beside it. A harder landing rescues nobody, and only Undo strikes anybody off during an attempt.
 - Proved: she lands in the tick that her feet touch a wall or a shut gate. She only leaves the floor by rising from it or by having none under her, and not by becoming weightless.
 - Proved: a gentle landing counts for every pupil in her arms, until she leaves the floor or lets them go. At their desk they're then seated, one to a tick.
+- Proved: letting go seats a pupil exactly when they've had that landing, she's level with their own desk, and they could touch it by going two tiles or less, without entering a wall or a gate that's shut to their weight. It seats nobody else, and she stays where she is with whatever else she holds. The size of a tile is taken from the code.
+- Only tested: that such a rescue is shown, kept and can win the hall like any other, the advice to let go, and that no route of Show me uses it.
 - Proved: everyone on an attempt's register belongs to that hall, and is on it once. The hall is won exactly when all of its pupils are on it, and only a won attempt is recorded as finishing a hall.
 - Proved: the school's register has just this attempt's rescues, the pupils of the finished halls, and those seated in the other halls' kept attempts. A finished hall is left out while it's open with an attempt under way.
 - Only tested: that the page gives those rules the player's own attempt, her lesson and the kept attempts, and shows their answers, and that an attempt is under way from her first move. A saved report is taken on trust.
@@ -76,7 +78,7 @@ If the browser suspends the sound, your next key press or tap wakes it, unless i
 - Proved: a flip, take or let go remembers the hall just as it was, if it changed anything, and running remembers nothing. Undo puts back the latest such moment, or if she's shut in, the latest when she wasn't, or the first if there's none. It forgets that move and the later ones, leaves the clock and the bumps alone, and does nothing once the hall is won.
 - Proved: a saved moment never comes back as anything but the game that it was taken of. Writing a whole attempt as text, and reading it back, is only tested.
 - Proved: whatever was saved, an attempt that's read back belongs to its hall, isn't won, and seats nobody whom she didn't hold after one of its moves. Like any game, its pull is the sum, and no piece is lost or doubled.
-- Only tested: that a real attempt is never dropped, and that one is dropped if something is in a wall or too fast, or a moment can't follow the one before. It isn't played through again, so a careful forger could still move a piece, or seat a pupil whom she's holding.
+- Only tested: that a real attempt is never dropped, even one from before the last step, and that one is dropped if something is in a wall or too fast, or a moment can't follow the one before. It isn't played through again, so a careful forger could still move a piece, or seat a pupil whom she's holding.
 - Only tested: when the page saves, which hall it opens, two tabs, a browser that won't save, and that none of this touches the stars. test/long.mjs times a move and the page's opening with nine long attempts.
 
 It's also proved that a gentle fall stays gentle under a pull of 1 or 2, and that recording an attempt takes no star away and changes no other hall's. The proofs are about calls that return, and don't rule out a panic. They take the weights, the three holds and the limit of 2.5 from the code, so only tests would notice if the limit changed.
