@@ -43,47 +43,50 @@ If the browser suspends the sound, your next key press or tap wakes it, unless i
 
 ## The rules that it keeps
 
+The proofs are about the game's rules, and not the page. It's only tested that the page plays your attempt by those rules, gives them the right hall and saves, and shows their answers. A tick is a sixtieth of a second, and a piece is a pupil or a thing.
+
 **Her pull is the exact sum of the weights that she holds, including her own.** A flip reverses only her own weight.
-- Proved: the sum always holds, and it's that pull which moves her up or down. In the air, her speed gets nearer to it at each tick, and never passes it. A loose piece follows its own weight in the same way. A flip changes only her own weight, and taking or letting go moves just the one piece.
-- Only tested: how quickly her speed changes, that she takes the nearest piece in reach, and that the slate and the tag over her head show the sum.
+- Proved: the sum always holds, and it's that pull which moves her up or down. In the air, her speed gets nearer to her pull at each tick, and never passes it. A loose piece follows its own weight in the same way. A flip changes only her own weight, and taking or letting go moves just the one piece.
+- Only tested: running, how quickly her speed changes, that she takes the nearest piece in reach, and that the slate and the tag over her head show the sum.
 
 **Each hall contains a load that can bring its heaviest pupil down.**
 - Proved: a hall can be made if, and only if, nobody is in it twice and each of its pupils has a load there. A load is one or more things that fit in her arms along with the pupil, and make her pull positive. A positive pull starts her falling.
-- Proved: a game starts with every piece of its hall, in its place. However it's played, each piece is loose, held or seated, and none is lost or doubled. So each pupil always has a load among what's loose and what she holds. Whatever leaves her arms, unless it's for a desk, can be taken again within two seconds, if she's next to it.
+- Proved: a game starts with every piece of its hall, in its place. However it's played, each piece is loose, held or seated, and none is lost or doubled. So each pupil always has a load among what's loose and what she holds. A piece that comes loose from her arms is ready to be taken again within two seconds.
 - Checked at every build, and not proved: that she can reach a load and use it, for each pupil who needs one. A hall only gets into the school with a route, which is played in a real game and has to seat every pupil while her pull with them is positive. So the build stops if such a pupil's only load is walled off, or is an anvil that she can't lift. It also stops if a change to the physics breaks a route. Where Wren's own weight is enough, as in the first two halls, nothing checks that the load can be reached. And it only covers the start of a hall, since she can leave a load where she can't get back to it.
 - Only tested: that a hall has what's drawn on its plan, that it has a wall all the way around, and that its route beats the bell without a bump.
 
 **A pupil counts as rescued only after a gentle landing.**
-- Proved: whoever joins an attempt's register was in her arms when she came down at 2.5 or less, on a wall or a shut gate. She hasn't left the floor since, and is at that pupil's own desk, or lets go of them beside it. A harder landing rescues nobody, and only Undo strikes anybody off during an attempt.
+- Proved: whoever is rescued in play was in her arms when she landed at 2.5 or less. She hasn't left the floor since, and she's at that pupil's own desk, or lets go of them beside it. A harder landing rescues nobody, and only Undo takes a rescue back. Rescues that are read from a save have a weaker check, under the last rule.
 - Proved: she lands in the tick that her feet touch a wall or a shut gate. She only leaves the floor by rising from it or by having none under her, and not by becoming weightless.
 - Proved: a gentle landing counts for every pupil in her arms, until she leaves the floor or lets them go. At their desk they're then seated, one to a tick.
 - Proved: letting go seats a pupil exactly when they've had that landing, she's level with their own desk, and they could touch it by going two tiles or less, without entering a wall or a gate that's shut to their weight. It seats nobody else, and she stays where she is with whatever else she holds. The size of a tile is taken from the code.
-- Only tested: that such a rescue is shown, kept and can win the hall like any other, the advice to let go, and that no route of Show me uses it.
+- Only tested: that a rescue by letting go is shown, kept and can win the hall like any other, the advice to let go, and that Show me never seats anybody that way.
+- Only tested: that a hard landing with a pupil counts as a bump and shakes them loose, and that nothing else counts as one.
 - Proved: everyone on an attempt's register belongs to that hall, and is on it once. The hall is won exactly when all of its pupils are on it, and only a won attempt is recorded as finishing a hall.
 - Proved: the school's register has just this attempt's rescues, the pupils of the finished halls, and those seated in the other halls' kept attempts. A finished hall is left out while it's open with an attempt under way.
-- Only tested: that the page gives those rules the player's own attempt, her lesson and the kept attempts, and shows their answers, and that an attempt is under way from her first move. A saved report is taken on trust.
+- Only tested: that an attempt is under way from her first move. The saved stars, and so which halls are finished, are taken on trust.
 
 **Walls and shut gates are in the way.** A gate answers to her pull, and not to the way that she's moving, so coasting down through a skylight after a last-moment flip is a fair trick.
 - Proved: neither Wren nor a loose piece ever enters or jumps a wall, or a gate that's shut to it, from any side or at any speed. A gate answers to Wren's whole pull, and to a loose piece's own weight. Whatever is already inside a gate when it shuts may go on through.
-- Proved: a move is only cut short by a wall or a shut gate of the room that it's made in.
-- Proved: the picture's rule for an open gate says shut exactly when that gate would stop her.
-- Only tested: that the picture is drawn by that rule, that Wren does get through the halls' open gates, by coasting too, that nothing starts inside a wall, and what the breezes do.
+- Proved: only a wall or a shut gate stops a rise or a fall.
+- Proved: a gate is marked as shut exactly when it would stop her.
+- Only tested: that a gate is drawn as it's marked, that nothing else stops her running, that she does get through the halls' open gates, by coasting too, that nothing starts inside a wall, and what the breezes do.
 
 **She's told to undo or start again for just as long as she's shut in.** Walls and gates divide a hall into parts, and a piece that's in one of her part's gates counts as in her part. A way out is a window from either side, a trapdoor from above or a skylight from below. She can still move, the clock still runs, and no load goes back by itself.
 - Proved: the advice is "Nothing here opens a way out. Undo, or start the hall again." exactly when all of these hold. She isn't inside a gate. A pupil who isn't seated, or that pupil's desk, is outside her part. And no choice of up to three pieces in her part, held or loose, opens a way out, with her own weight either way.
-- Only tested: finding the parts, which one she or a desk is in, which gates are a part's and which of those lead out, and that a brief remark still shows. A slow model checks the whole rule with everything scattered at random, and Show me is never shut in.
+- Only tested: finding the parts, which one she or a desk is in, which gates are a part's and which of those lead out, and that a remark, such as "Bump!", briefly takes the advice's place. A slow model checks the whole rule with everything scattered at random, and Show me is never shut in.
 - Other dead ends go unnoticed. The rule doesn't ask whether she can reach or lift those pieces, whether a way out leads anywhere useful, or whether she has a load for a pupil who's in there with her.
 
 **Undoing or coming back only puts a hall as it really was,** apart from the clock and the bumps.
-- Proved: a flip, take or let go remembers the hall just as it was, if it changed anything, and running remembers nothing. Undo puts back the latest such moment, or if she's shut in, the latest when she wasn't, or the first if there's none. It forgets that move and the later ones, leaves the clock and the bumps alone, and does nothing once the hall is won.
-- Proved: a saved moment never comes back as anything but the game that it was taken of. Writing a whole attempt as text, and reading it back, is only tested.
-- Proved: whatever was saved, an attempt that's read back belongs to its hall, isn't won, and seats nobody whom she didn't hold after one of its moves. Like any game, its pull is the sum, and no piece is lost or doubled.
-- Only tested: that a real attempt is never dropped, even one from before the last step, and that one is dropped if something is in a wall or too fast, or a moment can't follow the one before. It isn't played through again, so a careful forger could still move a piece, or seat a pupil whom she's holding.
+- Proved: a flip, take or let go remembers the hall just as it was, if it changed anything, and running remembers nothing. Undo puts back the latest such moment. If she's shut in, it puts back the latest when she wasn't, or failing that the first. It forgets that move and the later ones, leaves the clock and the bumps alone, and does nothing once the hall is won.
+- Proved: the record that's made of one moment gives back exactly that moment, or is refused. Writing those records as text, and reading them back into an attempt, is only tested.
+- Proved: whatever was saved, an attempt that's read back belongs to its hall, isn't won, and seats nobody who isn't in her arms after one of its saved moves. Like any game, its pull is the sum, and no piece is lost or doubled.
+- Only tested: that a real attempt is never dropped, even one from before the last step, and that one is dropped if something is in a wall or too fast, or a moment can't follow the one before. A save isn't played through again, so someone who edits one could move a piece, lower the clock or the bumps, or seat a pupil who never landed.
 - Only tested: when the page saves, which hall it opens, two tabs, a browser that won't save, and that none of this touches the stars. test/long.mjs times a move and the page's opening with nine long attempts.
 
 It's also proved that a gentle fall stays gentle under a pull of 1 or 2, and that recording an attempt takes no star away and changes no other hall's. The proofs are about calls that return, and don't rule out a panic. They take the weights, the three holds and the limit of 2.5 from the code, so only tests would notice if the limit changed.
 
-The controls, the rest of the advice, what earns a star and saving are only tested. So is Show me: that it pauses, and that watching, pausing or leaving it never changes your own attempt or stars. Other tests play all nine halls at random, against a list of each hall's contents and a referee that keeps its own register. The sounds are played in tests, but nothing checks how they sound. test/sound.mjs has Chromium suspend the sound, and checks that it wakes. Nobody has tried that on Safari. test/phone.mjs measures the weights and the gates' signs on a phone.
+The controls, the rest of the advice, what earns a star, keeping a better result and saving are only tested. So is Show me: that it pauses, and that watching, pausing or leaving it never changes your own attempt or stars. Other tests play all nine halls at random, against a list of each hall's contents and a referee that keeps its own register. The sounds are played in tests, but nothing checks how they sound. test/sound.mjs has Chromium suspend the sound, and checks that it wakes. Nobody has tried that on Safari. test/phone.mjs measures the weights and the gates' signs on a phone.
 
 ## The code
 
