@@ -30,3 +30,28 @@ README.md allows each of these, and I saw each one.
 4. **"Nothing here opens a way out" can be said of a hall that can still be won.** In the Kitchen's loft with only Priya and the dictionary, a last-moment flip coasts Wren and Priya down through the skylight, and wins. The flip has to come within about two ticks. Undo there takes back every move since she went up, with no redo.
 5. **Two cases don't seat a pupil, though the ticket's words would:** one who was taken again on the floor, and Tariq from behind the Laboratory's last wall. Both follow older rules, which seems right.
 6. **An edited save can seat a pupil who never landed, and wind the clock back.** I seated Ada from the ceiling that way. It only cheats whoever edits it.
+
+## 2027-01-08, again, of 01f9fb2
+
+I found no new bug. The code is as it was, so the two above are still open. I looked where that review didn't, on the built page in headless Chromium:
+
+- **Older saves.** Stars and Mute from 649e065 and 577fd36 still open. So did 72 attempts played in 56a8cea, in which a pupil was let go beside their desk 79 times. Each came back as it was left, agreed with the old build through 3,468 Undos in all, and outlasted more play and a reload.
+- **The sound,** measured at its output. It never passed a quarter of full volume, even with a key mashed. Mute holds after a reload and in another tab, the first key or tap is heard, and play goes on with no sound at all.
+- **Dead ends,** by a search of which piece is in which part of the five halls with gates. It found unnoticed ones in all but the Cloister. It leaves out reach and momentum, so I played two of them, below.
+- **Long attempts.** With a generated save of 30,000 moves, the page opens in just over two seconds, and a move takes about 17 ms.
+- **Keys and screens:** Caps Lock, modifiers, other layouts, the focus after each dialog, double clicks, and 17 window sizes from 320 × 568 up.
+
+I didn't try a real phone, another browser or a screen reader, and nobody has listened to the sound.
+
+### For the owner to decide
+
+README.md rules none of these out, and I saw each one.
+
+1. **A hall can be lost with no warning, while the advice leads her on.**
+   - In the Laboratory, take Tariq, the flour and Uma through the first window. Leave Tariq and the flour, and pass the second with Uma at +1. Pass the third with Uma, the dumbbell and the cloud, and seat her. Nothing left makes +1, so Tariq can't be reached. But the cloud and the cat still open the third window, so she isn't shut in, and is told "Flip, and you'll fall up toward your classmates."
+   - In the Kitchen, carry the cauldron, the cat and the flour down, and nobody else. The advice is the same, but only a trick at a gate could now get all three pupils down, since a trip up carries +3 at most and a trip down takes at least that. If she goes up and is shut in, Undo brings her back to this same dead end.
+2. **Tab and then Space erases the attempt.** Tab is next to Q and 1, and it puts the focus on Start again, while play goes on. With Ada and Bo seated, press Tab in place of Q, and then Space to flip: it's 0 of 26, and neither Undo nor a reload brings them back. Should Start again ask first, or be something that Undo takes back?
+3. **The advice says "Just right" when a bump is coming.** In the Kitchen, drop through the trapdoor with Otto and the cauldron, and let the cauldron go halfway down, as the blackboard suggests. Falling at 6.1, she's told "Just right. Float down to the floor." She lands at 3.8, with a bump that Undo doesn't wipe. Should the advice mind her speed?
+4. **On a short phone, some controls are off the screen.** At 375 × 553, all six buttons are below the edge until she scrolls, though an earlier ticket asked for an Undo "which a phone shows without scrolling". On its side at 844 × 340, the sum is below the edge, and scrolling to it hides the hall's ceiling. The sum is a phone's only way to let go of an earlier piece.
+5. **With a Russian layout, the letter keys do nothing.** I tried D, Q, U and Shift R. Help still names them, and she has to use the mouse or change her layout.
+6. **A double click acts on whatever has moved under it.** On Effie in the sum, it lets go of Finn too. On the Belfry's line at 390 × 750, the second tap lands among the buttons, and sets the kept attempt running.
