@@ -19,13 +19,15 @@ function findChromium() {
 
 function serveFile(request, response) {
   const path = new URL(request.url, "http://site").pathname;
+  if (path === "/elsewhere") return response.writeHead(200, { "content-type": "text/html" }).end("Another page");
   const file = join(SITE, path === "/" ? "index.html" : path);
   if (!existsSync(file)) return response.writeHead(404).end();
   response.writeHead(200, { "content-type": types[extname(file)] ?? "application/octet-stream" });
   response.end(readFileSync(file));
 }
 
-// Calls `steps` with the site's address, and a function that sends the tab a DevTools command.
+// Calls `steps` with the site's address, a function that sends the tab a DevTools command, and one
+// that opens another tab and returns the same for it.
 export async function withChromium(steps) {
   const server = createServer(serveFile).listen(0, "127.0.0.1");
   await once(server, "listening");
@@ -55,11 +57,14 @@ export async function withChromium(steps) {
     return result;
   }
 
-  try {
+  async function openTab() {
     const { targetId } = await send("Target.createTarget", { url: "about:blank" });
     const { sessionId } = await send("Target.attachToTarget", { targetId, flatten: true });
-    const address = `http://127.0.0.1:${server.address().port}/`;
-    await steps(address, (method, params) => send(method, params, sessionId));
+    return (method, params) => send(method, params, sessionId);
+  }
+
+  try {
+    await steps(`http://127.0.0.1:${server.address().port}/`, await openTab(), openTab);
   } finally {
     await send("Browser.close").catch(() => browser.kill());
     await exited;
