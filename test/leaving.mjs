@@ -4,6 +4,11 @@ import assert from "node:assert/strict";
 import { withChromium } from "./support/chromium.mjs";
 import { playerIn } from "./support/player.mjs";
 
+const isAway = "location.pathname === '/elsewhere'";
+
+// It has to be the very page that she left, and not a new one.
+const isBack = "window.isTheSamePage && !document.hidden";
+
 await withChromium(async (address, send, openTab) => {
   const her = await playerIn(send, address);
 
@@ -13,10 +18,8 @@ await withChromium(async (address, send, openTab) => {
     await her.until(arrival);
   }
 
-  const back = () => goBy(-1, "location.pathname === '/elsewhere'");
-
-  // It has to be the very page that she left, and not a new one.
-  const forward = () => goBy(1, "window.isTheSamePage && !document.hidden");
+  const back = () => goBy(-1, isAway);
+  const forward = () => goBy(1, isBack);
   const isPaused = async () => (await her.words(".banner")).startsWith("Paused");
 
   // Each test comes to the game from another page, with nothing kept.
@@ -94,4 +97,76 @@ await withChromium(async (address, send, openTab) => {
     await her.visit();
     assert.equal(await her.words(".desk.taken, .attendance"), "Ada, 1 of 26 present");
   });
+
+  // Browsers differ in what they tell a page that's left, so each sign has to be enough by itself.
+  const signs = (away, again) => [() => her.read(away), () => her.read(again)];
+  const hidden = (is) => `
+    Object.defineProperty(document, "hidden", { value: ${is}, configurable: true });
+    Object.defineProperty(document, "visibilityState", { value: "${is ? "hidden" : "visible"}", configurable: true });
+    document.dispatchEvent(new Event("visibilitychange", { bubbles: true }))`;
+
+  let sendToFrontTab;
+  const waysToLeave = {
+    "Back": [back, forward],
+    "another address": [() => her.visit("elsewhere"), () => goBy(-1, isBack)],
+    "another tab": [
+      async () => {
+        sendToFrontTab = await openTab();
+        await her.until("document.hidden");
+      },
+      async () => {
+        await sendToFrontTab("Page.close");
+        await send("Page.bringToFront");
+        await her.until(isBack);
+      },
+    ],
+    "blur alone": signs("dispatchEvent(new Event('blur'))", "dispatchEvent(new Event('focus'))"),
+    "visibilitychange alone": signs(hidden(true), hidden(false)),
+    "pagehide alone": signs(
+      "dispatchEvent(new PageTransitionEvent('pagehide', { persisted: true }))",
+      "dispatchEvent(new PageTransitionEvent('pageshow', { persisted: true }))",
+    ),
+  };
+
+  const doings = {
+    "in midair": () => her.press(" "),
+    "with → held": () => her.keyDown("ArrowRight"),
+    "with a finger on →": () => her.read(`document.querySelector("[aria-label='Run right']")
+      .dispatchEvent(new PointerEvent("pointerdown", { pointerId: 1, bubbles: true }))`),
+    "during Show me": () => her.press(" ").then(() => her.click("Show me")),
+  };
+
+  const kept = () => her.read("JSON.stringify(Object.entries(localStorage).sort())");
+  for (const [way, [leave, comeBack]] of Object.entries(waysToLeave)) {
+    for (const [doing, begin] of Object.entries(doings)) {
+      await test(`left by ${way} ${doing}, nothing moves or is saved until she plays`, async () => {
+        await begin();
+        await her.wait(300);
+        const leftAt = await her.place();
+        await leave();
+
+        // This stands for whatever another tab does to her save meanwhile.
+        await her.read("localStorage.removeItem('attempt/form_room')");
+        const keptMeanwhile = await kept();
+        await comeBack();
+
+        // Alt and → is Forward, so that key may still be repeating as she arrives.
+        await her.keyDown("ArrowRight", { autoRepeat: true });
+        await her.wait(2000);
+        assert.equal(await her.place(), leftAt);
+        assert.ok(await isPaused());
+        await leave();
+        await comeBack();
+        assert.equal(await kept(), keptMeanwhile);
+        if (doing === "during Show me") return;
+
+        // No key is held, so she coasts to a stop.
+        await her.click("Carry on");
+        await her.wait(2000);
+        const across = (place) => parseFloat(place.slice("translate(".length));
+        assert.ok(across(await her.place()) - across(leftAt) < 20, "she ran on");
+        assert.notEqual(await kept(), keptMeanwhile);
+      });
+    }
+  }
 });
