@@ -36,6 +36,7 @@ The register opens any hall, and **Show me** plays a way through it without dist
 - An attempt that was kept before classmates could take the last step comes back as it was played, so a pupil who floated up then isn't seated now.
 - A kept attempt that can't be read, or that breaks the game's rules, is dropped, and its hall starts afresh.
 - If the browser won't save, attempts last until the page is closed or reloaded. That hall's older save is removed, since it may lack a move or a bump. A browser has room for tens of thousands of moves in all.
+- However she leaves the page, even by the browser's Back, her attempt and Show me come back paused, with no key held. A key that's still repeating doesn't end a pause.
 - If two tabs play one hall, each goes on with its own attempt, and the later save wins. A paused tab saves nothing until she plays or undoes.
 - A click on the open hall's line pauses her attempt, and ends Show me.
 
@@ -82,7 +83,7 @@ The proofs are about the game's rules, and not the page. It's only tested that t
 - Proved: the record that's made of one moment gives back exactly that moment, or is refused. Writing those records as text, and reading them back into an attempt, is only tested.
 - Proved: whatever was saved, an attempt that's read back belongs to its hall, isn't won, and seats nobody who isn't in her arms after one of its saved moves. Like any game, its pull is the sum, and no piece is lost or doubled.
 - Only tested: that a real attempt is never dropped, even one from before the last step, and that one is dropped if something is in a wall or too fast, or a moment can't follow the one before. A save isn't played through again, so someone who edits one could move a piece, lower the clock or the bumps, or seat a pupil who never landed.
-- Only tested: when the page saves, which hall it opens, two tabs, a browser that won't save, and that none of this touches the stars. test/long.mjs times a move and the page's opening with nine long attempts.
+- Only tested: when the page saves, which hall it opens, two tabs, a browser that won't save, and that none of this touches the stars. test/leaving.mjs leaves the page in six ways, and checks that nothing then moves or is saved until she plays. test/long.mjs times a move and the page's opening with nine long attempts.
 
 It's also proved that a gentle fall stays gentle under a pull of 1 or 2, and that recording an attempt takes no star away and changes no other hall's. The proofs are about calls that return, and don't rule out a panic. They take the weights, the three holds and the limit of 2.5 from the code, so only tests would notice if the limit changed.
 

@@ -50,6 +50,9 @@ pub fn key_down(event: KeyEvent) {
   key = event.key.lower_ascii()
   if heading_of(key) != :still and not (event.ctrl or event.alt or event.meta) {
     event.prevent_default()
+
+    // A key that was down before the pause, such as the → of Alt and →, doesn't end it.
+    if event.repeat and session.is_paused { return }
     session.start_running(key, heading_of(key))
     return_focus()
   } else if @listener.press(event, commands) is some(chosen) and not event.repeat {

@@ -1,4 +1,5 @@
 // The game that's on the screen, and the clock that drives it.
+import browser
 import storage
 import ./feedback
 import ./rules/attempt { Attempt }
@@ -186,8 +187,10 @@ task keep_time {
 // A key that's let go in another window is never reported, and nobody should fall while you're
 // away.
 task pause_when_left {
-  loop {
-    await Window.wait_for(["blur"])
-    pause()
-  }
+  // Back, or switching apps on a phone, may send no blur. These are listeners because the page can
+  // be frozen straight afterward, and a save that waited until she came back could undo another
+  // tab's.
+  window.on_blur(_ => pause())
+  window.on_pagehide(_ => pause())
+  document.on_visibilitychange(_ => pause())
 }
