@@ -59,13 +59,17 @@ pub fn take_dev(tab: BrowserTab) {
   tab.press("e")
 }
 
-pub fn finish_form_room(tab: BrowserTab) {
+pub fn seat_ada_and_bo(tab: BrowserTab) {
   rescue_ada(tab)
   run(tab, "right", 1s)
   flip_for(tab, 2s)
   tab.press("e")
   flip_for(tab, 6s)
   run(tab, "left", 350ms)
+}
+
+pub fn finish_form_room(tab: BrowserTab) {
+  seat_ada_and_bo(tab)
   run(tab, "right", 1500ms)
   flip_for(tab, 2s)
   tab.press("e")

@@ -1,0 +1,67 @@
+import test_tabs { BrowserTab, css, wait }
+import ./playing { flip_for, open_muted, seat_ada_and_bo, standing, words_in }
+
+with test_tabs
+
+fn is_asking(tab: BrowserTab) -> Bool { tab.is_visible("Start this hall again?") }
+
+fn is_fresh(tab: BrowserTab) -> Bool {
+  words_in(tab, ".pull, [role=timer], .banner, .attendance, .half-played, dialog")
+    == "+4, 0:00 / 0:45, 0 of 26 present"
+}
+
+test "a slip onto Start again asks first, and her next key keeps the attempt" {
+  set_time_limit(2m)
+  tab = open_muted()
+  seat_ada_and_bo(tab)
+  left_at = standing(tab)
+  tab.press("tab")
+  tab.press("space")
+  wait(2s)
+  expect is_asking(tab) and standing(tab) == left_at
+  expect words_in(tab, "dialog button") == "Keep my attempt, Start again"
+
+  tab.press(each("space", "enter", "escape"))
+  wait(2s)
+  expect not is_asking(tab) and standing(tab) == left_at and tab.is_focused(css(".school"))
+  expect words_in(tab, ".banner, .attendance") == "Paused Carry on, 2 of 26 present"
+  tab.reload()
+  expect standing(tab) == left_at and words_in(tab, ".attendance") == "2 of 26 present"
+  tab.press("u")
+  expect words_in(tab, ".name.present") == "Ada"
+}
+
+test "it starts again once she says so, and neither a fresh hall nor Shift R asks" {
+  set_time_limit(2m)
+  tab = open_muted()
+  seat_ada_and_bo(tab)
+  tab.click("Start again")
+  tab.click(css("dialog button", text: "Start again"))
+  expect is_fresh(tab)
+  tab.click("Start again")
+  expect is_fresh(tab)
+  flip_for(tab, 1s)
+  expect words_in(tab, ".pull, .half-played") == "−4, half played"
+  tab.press("shift+r")
+  expect is_fresh(tab)
+}
+
+test "during Show me, starting again only plays the demonstration from its start" {
+  set_time_limit(2m)
+  tab = open_muted()
+  seat_ada_and_bo(tab)
+  left_at = standing(tab)
+  tab.click("Show me")
+  at_its_start = standing(tab)
+  wait(3s)
+  if each(false, true) { tab.click("Start again") } else { tab.press("shift+r") }
+  expect standing(tab) == at_its_start and not is_asking(tab)
+  wait(1500ms)
+  expect words_in(tab, "[role=timer], .banner") == "0:01 / 0:45, Here's one way Pause My turn"
+
+  tab.click("My turn")
+  expect standing(tab) == left_at
+  expect words_in(tab, ".banner, .attendance") == "Paused Carry on, 2 of 26 present"
+  tab.reload()
+  expect standing(tab) == left_at and words_in(tab, ".attendance") == "2 of 26 present"
+}
