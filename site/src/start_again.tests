@@ -1,4 +1,5 @@
 import test_tabs { BrowserTab, css, wait }
+import ./controls
 import ./playing { flip_for, open_muted, seat_ada_and_bo, standing, words_in }
 
 with test_tabs
@@ -64,4 +65,52 @@ test "during Show me, starting again only plays the demonstration from its start
   expect words_in(tab, ".banner, .attendance") == "Paused Carry on, 2 of 26 present"
   tab.reload()
   expect standing(tab) == left_at and words_in(tab, ".attendance") == "2 of 26 present"
+}
+
+// This is more than the page has, so a control that's added later is tried too.
+const tab_stops = 24
+
+fn tab_along(tab: BrowserTab, stops: Int) {
+  for _ in 0..stops { tab.press("tab") }
+}
+
+// She's on the ceiling at 0:02, with one move to undo.
+fn open_half_played() -> BrowserTab {
+  tab = open_muted()
+  tab.set_frame_rate(10)
+  flip_for(tab, 2500ms)
+  tab
+}
+
+test "no control erases a half-played hall, even if its key is pressed twice" {
+  set_time_limit(3m)
+  tab = open_half_played()
+  tab_along(tab, each(1..=tab_stops))
+  key = each("space", "enter")
+  for _ in 0..2 { tab.press(key) }
+  tab.reload()
+  tab.click(css(".entry-form_room"))
+  expect words_in(tab, "[role=timer], .entry-form_room .half-played") == "0:02 / 0:45, half played"
+}
+
+test "no control or key changes her own attempt during Show me" {
+  set_time_limit(3m)
+  tab = open_half_played()
+  left_at = standing(tab)
+  tab.click("Show me")
+  kept = tab.stored(:local, "attempt/form_room")
+  wait(2s)
+  choice = each(0..tab_stops + controls.commands.size)
+  if choice < tab_stops {
+    tab_along(tab, choice + 1)
+    tab.press("enter")
+  } else {
+    tab.press(controls.commands[choice - tab_stops].keys)
+  }
+
+  wait(1s)
+  if tab.is_visible("Got it") { tab.click("Got it") }
+  tab.click(css(".entry-form_room"))
+  expect standing(tab) == left_at and tab.stored(:local, "attempt/form_room") == kept
+  expect tab.is_enabled("Undo")
 }
