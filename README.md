@@ -18,7 +18,7 @@ It's a game in HTML and SVG, written in Stet. Stet's pages are experimental, and
 | Q, or 1 2 3 | Let go of the latest, or of that one. Beside their desk, a classmate sits down |
 | U | Undo the latest flip, take or let go |
 | P | Pause |
-| Shift R | Start the hall again |
+| Shift R | Start the hall again, with no question |
 
 A touch screen has buttons under the hall, Undo among them, and a tap on anything in the sum lets it go. Plus pulls down, and minus pulls up. A fall speeds up until it matches the pull, and a landing at 2.5 or less is gentle. A harder one shakes her classmates loose. Windows and hatches open to the pull that's written on them. Some are meant to work only one way, so it's possible to get stuck and have to undo, or start the hall again. The advice says so while she's shut in, by the rule below. Other dead ends go unnoticed.
 
@@ -27,6 +27,8 @@ A touch screen has buttons under the hall, Undo among them, and a tap on anythin
 - No wall may be in the way, nor a gate that's shut to the pupil's own weight. So Tariq can't sit down through the Laboratory's last wall, though his desk is only a tile beyond it.
 
 The register opens any hall, and **Show me** plays a way through it without disturbing your own attempt. P, its Pause button, Help and leaving the window all pause it, and only P or Carry on resumes it. A hall has a star for finishing, one for no bumps and one for beating the bell, and they can come from different attempts. When you open a finished hall afresh, its pupils go back on the ceiling, but stay on the register until the move that starts the clock. Then they're off it until you rescue them, start again or leave.
+
+**Start again** can't be undone. So in a half-played hall, the button pauses and asks first. Space or Enter straight away, or Escape, keeps the attempt, paused. It also asks if only another tab has played the hall, since that attempt would be erased. In any other hall it acts at once, as Shift R always does. During Show me, both just play the demonstration from its start.
 
 **Undo** puts the hall back to just before the latest flip, take or let go, and pauses. Everything goes back but the clock and the bumps. Each press goes back one more move, as far as the first, and there's no redo. While she's shut in, one press goes back to the latest of those moments when she wasn't. It does nothing during Show me, or once the hall is won.
 
@@ -87,7 +89,7 @@ The proofs are about the game's rules, and not the page. It's only tested that t
 
 It's also proved that a gentle fall stays gentle under a pull of 1 or 2, and that recording an attempt takes no star away and changes no other hall's. The proofs are about calls that return, and don't rule out a panic. They take the weights, the three holds and the limit of 2.5 from the code, so only tests would notice if the limit changed.
 
-The controls, the rest of the advice, what earns a star, keeping a better result and saving are only tested. So is Show me: that it pauses, and that watching, pausing or leaving it never changes your own attempt or stars. Other tests play all nine halls at random, against a list of each hall's contents and a referee that keeps its own register. The sounds are played in tests, but nothing checks how they sound. test/sound.mjs has Chromium suspend the sound, and checks that it wakes. Nobody has tried that on Safari. test/phone.mjs measures the weights and the gates' signs on a phone.
+The controls, the rest of the advice, what earns a star, keeping a better result and saving are only tested. So is Show me: that it pauses, and that nothing you do during it changes your own attempt or stars. So is Start again's question, by a test that presses every control twice. Other tests play all nine halls at random, against a list of each hall's contents and a referee that keeps its own register. The sounds are played in tests, but nothing checks how they sound. test/sound.mjs has Chromium suspend the sound, and checks that it wakes. Nobody has tried that on Safari. test/phone.mjs measures the weights and the gates' signs on a phone.
 
 ## The code
 

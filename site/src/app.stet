@@ -1,5 +1,6 @@
 // Down from the Ceiling, a game about adding up weights while falling in both directions.
 import icons { Icon }
+import widgets/dialog
 import ./art/measures
 import ./art/scene { Scene }
 import ./coach
@@ -46,6 +47,7 @@ view Page() {
         on.close={session.close_result()}
       />
     }
+    <dialog.ConfirmDialog/>
   </div>
 }
 
@@ -68,7 +70,7 @@ view Toolbar() {
   }
 
   <div class="toolbar">
-    <button class="ghost" on.click={perform(:restart)}>
+    <button class="ghost" on.click={controls.ask_to_start_again()}>
       <Icon name={icons.rotate_ccw}/>"Start again"
     </button>
     <button class="ghost" disabled={session.is_watching} on.click={perform(:toggle_watching)}>

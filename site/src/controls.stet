@@ -1,4 +1,5 @@
 // What the keys and buttons do.
+import widgets/dialog
 import widgets/shortcuts { Command }
 import ./rules/game { Heading }
 import ./rules/school { Lesson }
@@ -80,6 +81,22 @@ pub fn perform(chosen: Action) {
   // On a phone, the register is far below the stage, and so is the toolbar if it's on its side.
   if chosen is :toggle_watching | :restart | :enter(_) { Window.scroll_to("school") }
   return_focus()
+}
+
+// The button asks first, since it's only a Tab away from the keys that she plays with.
+pub action ask_to_start_again() {
+  skip if running
+
+  if not session.has_attempt_to_lose() { return perform(:restart) }
+  session.pause()
+  is_sure = await dialog.confirm(
+    "Start this hall again?",
+    accept: "Start again",
+    decline: "Keep my attempt",
+    is_destructive: true,
+  )
+
+  if is_sure { perform(:restart) } else { return_focus() }
 }
 
 // If a button kept the focus, the next Space would press it again, and wouldn't flip her.

@@ -1,5 +1,7 @@
 import test_tabs { BrowserTab, css, wait }
-import ./playing { flip_for, open_muted, position, rescue_ada, run, take_ada, words_in }
+import ./playing {
+  flip_for, open_muted, position, rescue_ada, run, start_again, take_ada, words_in,
+}
 
 with test_tabs
 
@@ -62,7 +64,7 @@ test "at Bo's desk, or on the ceiling over her own, Ada isn't seated" {
   tab.press("q")
   expect has_floated_up(tab, "Ada")
 
-  tab.click("Start again")
+  start_again(tab)
   take_ada(tab)
   run(tab, "right", 350ms)
   expect 320.0 < position(tab).0 < 360.0 and position(tab).1 == 72.0

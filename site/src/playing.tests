@@ -17,6 +17,12 @@ pub fn run(tab: BrowserTab, key: Str, time: Duration) {
   wait(300ms)
 }
 
+// In a half-played hall, the button asks first.
+pub fn start_again(tab: BrowserTab) {
+  tab.click("Start again")
+  tab.click(css("dialog button", text: "Start again"))
+}
+
 pub fn flip_for(tab: BrowserTab, time: Duration) {
   tab.press("space")
   wait(time)

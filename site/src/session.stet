@@ -53,11 +53,19 @@ pub fn enter(chosen: Lesson) {
   if chosen != @lesson or @phase != :paused { set_stage(chosen) }
 }
 
+// During Show me, it's the demonstration that starts again.
 pub fn start_again() {
+  if @is_watching { return watch() }
   pause()
-  stop_watching()
+  feedback.clear()
   shelf.forget(@lesson)
   set_stage(@lesson)
+}
+
+// Whether starting again would erase an attempt, either this tab's or one that another has kept.
+pub fn has_attempt_to_lose() -> Bool {
+  shelf.catch_up()
+  not @is_watching and (@phase is :playing | :paused or shelf.has_attempt_at(@lesson))
 }
 
 fn set_stage(chosen: Lesson) {

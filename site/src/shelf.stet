@@ -47,7 +47,8 @@ fn read_kept(lesson: Lesson, stored: Str) -> Kept? {
   Kept { transcript, seated: attempt.played.seated() }
 }
 
-fn catch_up() {
+// A tab that has been frozen may have missed another's saves, so this looks again.
+pub fn catch_up() {
   for lesson in Lesson.all {
     if stored_for(lesson) != @places[lesson].stored { @places[lesson] = read_place(lesson) }
   }
@@ -98,7 +99,6 @@ fn stored_page_keys(lesson: Lesson) -> Set<Text> {
   Set.of(Storage.keys(:local).filter(key => key.starts_with(start)))
 }
 
-// A tab that has been frozen may have missed another's saves, so this looks again.
 pub fn open(lesson: Lesson) -> Attempt? {
   catch_up()
   note_open(lesson)

@@ -1,7 +1,7 @@
 import test_tabs { BrowserTab, becomes_true, css, open_tab, wait }
 import ./playing {
-  finish_form_room, flip_for, open_muted, position, rescue_ada, run, standing, take_ada, take_dev,
-  words_in,
+  finish_form_room, flip_for, open_muted, position, rescue_ada, run, standing, start_again,
+  take_ada, take_dev, words_in,
 }
 
 with test_tabs
@@ -65,7 +65,7 @@ test "Show me is never kept" {
   for _ in 0..2 { tab.press("u") }
   expect position(tab).1 == 488.0 and tab.is_disabled("Undo")
 
-  tab.click("Start again")
+  start_again(tab)
   tab.click("Show me")
   wait(2s)
   tab.reload()
@@ -258,7 +258,7 @@ test "nothing of a long attempt is left once it's started again, or can't be sav
   tab = open_muted()
   flip_times(tab, 51)
   expect keys_of_attempts(tab).size == 2
-  if each(false, true) { tab.click("Start again") } else { tab.set_storage_full(true) }
+  if each(false, true) { start_again(tab) } else { tab.set_storage_full(true) }
   tab.press("u")
   expect keys_of_attempts(tab).is_empty()
 }

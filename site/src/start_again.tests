@@ -1,6 +1,6 @@
-import test_tabs { BrowserTab, css, wait }
+import test_tabs { BrowserTab, css, open_tab, wait }
 import ./controls
-import ./playing { flip_for, open_muted, seat_ada_and_bo, standing, words_in }
+import ./playing { flip_for, open_muted, seat_ada_and_bo, standing, start_again, words_in }
 
 with test_tabs
 
@@ -36,8 +36,7 @@ test "it starts again once she says so, and neither a fresh hall nor Shift R ask
   set_time_limit(2m)
   tab = open_muted()
   seat_ada_and_bo(tab)
-  tab.click("Start again")
-  tab.click(css("dialog button", text: "Start again"))
+  start_again(tab)
   expect is_fresh(tab)
   tab.click("Start again")
   expect is_fresh(tab)
@@ -65,6 +64,25 @@ test "during Show me, starting again only plays the demonstration from its start
   expect words_in(tab, ".banner, .attendance") == "Paused Carry on, 2 of 26 present"
   tab.reload()
   expect standing(tab) == left_at and words_in(tab, ".attendance") == "2 of 26 present"
+}
+
+test "it asks before erasing an attempt that only another tab has played" {
+  tab = open_muted()
+  other = open_tab("/", browser: "another")
+  other.store(:local, "sound", "false")
+  other.press("space")
+  kept = other.stored(:local, "attempt/form_room")
+  tab.store(:local, "attempt/form_room", kept, is_heard: each(true, false))
+  tab.click("Start again")
+  tab.click("Keep my attempt")
+  expect kept is not none and tab.stored(:local, "attempt/form_room") == kept
+}
+
+test "it asks before erasing her attempt, even if another tab has dropped its save" {
+  tab = open_half_played()
+  tab.store(:local, "attempt/form_room", none)
+  tab.click("Start again")
+  expect is_asking(tab)
 }
 
 // This is more than the page has, so a control that's added later is tried too.

@@ -1,7 +1,8 @@
 import json
 import test_tabs { BrowserTab, css, open_tab, role, wait }
 import ../playing {
-  finish_form_room, flip_for, open_muted, rescue_ada, run, standing, take_ada, words_in,
+  finish_form_room, flip_for, open_muted, rescue_ada, run, standing, start_again, take_ada,
+  words_in,
 }
 import ../rules/report { Mark }
 
@@ -127,7 +128,7 @@ test "a finished school stays full until her first move, however a hall is opene
   expect attendance(tab) == "26 of 26 present"
   tab.press("space")
   expect attendance(tab) == "21 of 26 present"
-  tab.click("Start again")
+  start_again(tab)
   expect attendance(tab) == "26 of 26 present"
 }
 
@@ -169,7 +170,7 @@ test "a hall that's left half played keeps its rescues, until they're undone" {
     expect attendance(tab) == "{present} of 26 present"
   }
 
-  tab.click("Start again")
+  start_again(tab)
   tab.reload()
   expect words_in(tab, ".pull, .caption > *, .banner")
     == "+4, 1. The Form Room, 0 bumps, 0:00 / 0:45"
@@ -189,7 +190,7 @@ test "a finished hall that's half played is only unticked while it's open" {
   expect attendance(tab) == "26 of 26 present"
   tab.click(css(".entry-form_room"))
   expect attendance(tab) == "23 of 26 present"
-  tab.click("Start again")
+  start_again(tab)
   expect attendance(tab) == "26 of 26 present"
 }
 
@@ -202,7 +203,7 @@ test "another tab's register follows a rescue, its Undo and a win" {
   expect attendance(other) == "1 of 26 present" and half_played(other) == [:form_room]
   tab.press("u")
   expect attendance(other) == "0 of 26 present" and half_played(other) == [:form_room]
-  tab.click("Start again")
+  start_again(tab)
   finish_form_room(tab)
   expect attendance(other) == "3 of 26 present"
   expect half_played(tab).is_empty() and half_played(other).is_empty()
@@ -240,7 +241,11 @@ test "whatever she does, a finished hall is only unticked while she's replaying 
         tab.click(css(".entry-{lesson.name}"))
         current = lesson
       }
-      :start_again => tab.click("Start again")
+      :start_again => if under_way.has(current) {
+        start_again(tab)
+      } else {
+        tab.click("Start again")
+      }
       :look_away(detour) => {
         tab.click(detour.away)
         tab.press("left")

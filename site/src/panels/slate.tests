@@ -1,5 +1,5 @@
 import test_tabs { css, wait }
-import ../playing { flip_for, open_muted, run, take_ada }
+import ../playing { flip_for, open_muted, run, start_again, take_ada }
 
 with test_tabs
 
@@ -82,6 +82,6 @@ test "shut in, she's told so between remarks, and plays on until she starts agai
   flip_for(tab, 3s)
   expect tab.texts(css(".term small")) == ["Wren", "Otto"]
   expect tab.texts(css(".coach, [role=timer]")) == ["0:42 / 1:10", no_way_out]
-  tab.click("Start again")
+  start_again(tab)
   expect tab.texts(css(".coach")) == ["Flip, and you'll fall up toward your classmates."]
 }
