@@ -161,10 +161,10 @@ await withChromium(async (address, send, openTab) => {
         if (doing === "during Show me") return;
 
         // No key is held, so she coasts to a stop.
+        const pausedAt = await her.across();
         await her.click("Carry on");
         await her.wait(2000);
-        const across = (place) => parseFloat(place.slice("translate(".length));
-        assert.ok(across(await her.place()) - across(leftAt) < 20, "she ran on");
+        assert.ok((await her.across()) - pausedAt < 20, "she ran on");
         assert.notEqual(await kept(), keptMeanwhile);
       });
     }

@@ -67,5 +67,6 @@ export async function playerIn(send, address) {
   const words = (selector) => read(`${all(selector)}.map((it) => it.textContent).join(", ")`);
   const click = (label) => read(`${all("button")}.find((it) => it.textContent.includes("${label}")).click()`);
   const place = () => read("document.querySelector('.player').getAttribute('transform')");
-  return { read, until, visit, wait, keyDown, keyUp, press, run, flipFor, words, click, place };
+  const across = async () => parseFloat((await place()).slice("translate(".length));
+  return { read, until, visit, wait, keyDown, keyUp, press, run, flipFor, words, click, place, across };
 }

@@ -1,0 +1,104 @@
+#!/usr/bin/env node
+// Checks that all she plays with is on a touch screen at once, and can be read there.
+import assert from "node:assert/strict";
+import { withChromium } from "./support/chromium.mjs";
+import { playerIn } from "./support/player.mjs";
+
+// A way to fill her arms in each hall. A number is a column to run to.
+const routes = {
+  "Form Room": "21 take 6 flip take 14 take",
+  "Music Room": "13 flip take 17 take 21 take",
+  "Library": "6 flip 2 flip take flip take 10 take",
+  "Cloister": "6 take 9 take 2 flip take",
+  "Gymnasium": "2 flip take flip 7 take 12 flip take",
+  "Kitchen": "1 flip 5 take 15 take 20 take",
+  "Belfry": "11 flip take 9 11 take 7 take",
+  "Laboratory": "5 take 2 flip take 4 take",
+  "Observatory": "18 take 20 flip take 13 take",
+};
+
+// This runs in the page, and lists what's wrong with the layout.
+function faults() {
+  for (const animation of document.getAnimations()) if (animation instanceof CSSTransition) animation.finish();
+  const all = (selector) => [...document.querySelectorAll(selector)];
+  const box = (element) => element.getBoundingClientRect();
+  const name = (element) => element.getAttribute("aria-label") ?? element.getAttribute("class") ?? element.textContent;
+  const holds = (a, b) => a.left < b.left + 0.5 && b.right < a.right + 0.5 && a.top < b.top + 0.5 && b.bottom < a.bottom + 0.5;
+  const overlap = (a, b) => a.left < b.right - 0.5 && b.left < a.right - 0.5 && a.top < b.bottom - 0.5 && b.top < a.bottom - 0.5;
+  const found = [];
+  const check = (isRight, fault) => isRight || found.push(fault);
+
+  const parts = all(".stage, .coach, .slate, .pad button");
+  check(parts.length === 9, "a part is missing");
+  for (const part of parts) {
+    check(holds(new DOMRect(0, 0, screen.width, screen.height), box(part)), `${name(part)} is off the screen`);
+    check(!parts.some((other) => other !== part && overlap(box(part), box(other))), `${name(part)} overlaps another`);
+  }
+
+  const [stage] = parts;
+  const inView = all(".camera:not(.following) .scene, .player .wren, .banner, .bumps, [role=timer]");
+  for (const part of inView) check(holds(box(stage), box(part)), `${name(part)} is outside the hall's frame`);
+  for (const banner of all(".banner")) {
+    for (const figure of all(".bumps, [role=timer]")) check(!overlap(box(banner), box(figure)), `the banner covers ${figure.textContent}`);
+  }
+
+  for (const text of all(".tag text, .plaque text, .term b, .total b")) {
+    const size = parseFloat(getComputedStyle(text).fontSize) * (text.getScreenCTM?.().d ?? 1);
+    check(size >= 9, `a weight is ${size.toFixed(2)} pixels high`);
+  }
+
+  return [...new Set(found)];
+}
+
+await withChromium(async (address, send) => {
+  const her = await playerIn(send, address);
+  const found = [];
+
+  async function look(sizes, when) {
+    for (const [width, height] of sizes) {
+      const screen = { screenWidth: width, screenHeight: height };
+      await send("Emulation.setDeviceMetricsOverride", { width, height, ...screen, deviceScaleFactor: 1, mobile: true });
+      const here = await her.read(`scrollTo(0, 0), (${faults})()`);
+      found.push(...here.map((fault) => `${width} by ${height}, ${when}: ${fault}`));
+    }
+  }
+
+  async function takeThree(hall) {
+    for (const step of routes[hall].split(" ")) {
+      if (step === "take") await her.press("e");
+      else if (step === "flip") await her.flipFor(5000);
+      else {
+        // A column is 40 wide, and she runs at 240 a second.
+        const distance = step * 40 + 20 - (await her.across());
+        await her.run(distance > 0 ? "ArrowRight" : "ArrowLeft", Math.round(Math.abs(distance) / 12) * 50);
+        await her.wait(1000);
+      }
+    }
+
+    assert.equal(await her.words(".free"), "", `her arms aren't full in the ${hall}`);
+  }
+
+  async function lookThrough(hall, sizes) {
+    await her.click(hall);
+    await look(sizes, `before the first move in the ${hall}`);
+    await takeThree(hall);
+    await look(sizes, `with three pieces in the ${hall}`);
+    await her.press("p");
+    await look(sizes, `paused in the ${hall}`);
+    await her.click("Show me");
+    await her.wait(2000);
+    await look(sizes, `during Show me in the ${hall}`);
+    await her.press("p");
+    await look(sizes, `with Show me paused in the ${hall}`);
+  }
+
+  await send("Emulation.setTouchEmulationEnabled", { enabled: true });
+  await her.visit();
+  assert.ok(await her.read("matchMedia('(pointer: coarse)').matches"));
+
+  for (const hall in routes) await lookThrough(hall, [[375, 553], [390, 664], [390, 800], [844, 340]]);
+
+  for (const fault of found) console.error(fault);
+  assert.equal(found.length, 0);
+  console.log("ok: everything fits");
+});
