@@ -28,11 +28,20 @@ function faults() {
   const found = [];
   const check = (isRight, fault) => isRight || found.push(fault);
 
+  // Whatever the advice says now, there has to be room for the longest.
+  const advice = document.createTreeWalker(all(".coach")[0], NodeFilter.SHOW_TEXT).nextNode();
+  const said = advice.data;
+  advice.data = "A long fall at +13 lands too hard. Get lighter, or flip for a moment to brake.";
+
   const parts = all(".stage, .coach, .slate, .pad button");
   check(parts.length === 9, "a part is missing");
   for (const part of parts) {
     check(holds(new DOMRect(0, 0, screen.width, screen.height), box(part)), `${name(part)} is off the screen`);
     check(!parts.some((other) => other !== part && overlap(box(part), box(other))), `${name(part)} overlaps another`);
+  }
+
+  for (const part of all(".coach, .slate, .term, .total, .pad button")) {
+    check(part.scrollWidth <= part.clientWidth + 1 && part.scrollHeight <= part.clientHeight + 1, `${name(part)} spills over`);
   }
 
   const [stage] = parts;
@@ -47,6 +56,7 @@ function faults() {
     check(size >= 9, `a weight is ${size.toFixed(2)} pixels high`);
   }
 
+  advice.data = said;
   return [...new Set(found)];
 }
 
@@ -97,6 +107,16 @@ await withChromium(async (address, send) => {
   assert.ok(await her.read("matchMedia('(pointer: coarse)').matches"));
 
   for (const hall in routes) await lookThrough(hall, [[375, 553], [390, 664], [390, 800], [844, 340]]);
+
+  // Any larger screen has to do too. These are common sizes, and those on each side of a breakpoint.
+  const widths = [375, 430, 553, 640, 641, 700, 768, 844, 928, 929, 1024, 1366];
+  const heights = [340, 390, 480, 481, 553, 640, 641, 700, 768, 1024];
+  const larger = widths.flatMap((width) => heights.map((height) => [width, height]))
+    .filter(([width, height]) => height >= 553 || width >= 844);
+
+  await her.click("My turn");
+  await her.press("R", { modifiers: 8 });
+  await lookThrough("Observatory", larger);
 
   for (const fault of found) console.error(fault);
   assert.equal(found.length, 0);
