@@ -22,6 +22,8 @@ It's a game in HTML and SVG, written in Stet. Stet's pages are experimental, and
 
 A touch screen has buttons under the hall, Undo among them, and a tap on anything in the sum lets it go. Plus pulls down, and minus pulls up. A fall speeds up until it matches the pull, and a landing at 2.5 or less is gentle. A harder one shakes her classmates loose. Windows and hatches open to the pull that's written on them. Some are meant to work only one way, so it's possible to get stuck and have to undo, or start the hall again. The advice says so while she's shut in, by the rule below. Other dead ends go unnoticed.
 
+On a touch screen of at least 375 × 553 or 844 × 340, the hall, the advice, the sum and the six buttons all show without scrolling, and the weights and the gates' signs are at least 9 pixels high. On a short, wide one, the advice and the sum are beside the hall, and Start again, Show me and Help are under the buttons. No banner covers the clock or the bumps.
+
 **A classmate can take the last step.** After a gentle landing, Wren seats a pupil by walking onto their desk, or by letting go of them while she stands level with it and no more than two tiles from touching it, on either side. They sit down at once, and it's a rescue like any other, which one Undo takes back unless it won the hall. While letting go would seat somebody, the advice names the first such pupil in her arms, unless she's shut in. Two of the rules below come first, and where they do, the pupil floats up as they would anywhere else:
 - The pupil must have landed gently in her arms. One whom she took while standing there, or let go and took again, still needs a landing.
 - No wall may be in the way, nor a gate that's shut to the pupil's own weight. So Tariq can't sit down through the Laboratory's last wall, though his desk is only a tile beyond it.
@@ -89,7 +91,7 @@ The proofs are about the game's rules, and not the page. It's only tested that t
 
 It's also proved that a gentle fall stays gentle under a pull of 1 or 2, and that recording an attempt takes no star away and changes no other hall's. The proofs are about calls that return, and don't rule out a panic. They take the weights, the three holds and the limit of 2.5 from the code, so only tests would notice if the limit changed.
 
-The controls, the rest of the advice, what earns a star, keeping a better result and saving are only tested. So is Show me: that it pauses, and that nothing you do during it changes your own attempt or stars. So is Start again's question, by a test that presses every control twice. Other tests play all nine halls at random, against a list of each hall's contents and a referee that keeps its own register. The sounds are played in tests, but nothing checks how they sound. test/sound.mjs has Chromium suspend the sound, and checks that it wakes. Nobody has tried that on Safari. test/phone.mjs measures the weights and the gates' signs on a phone.
+The controls, the rest of the advice, what earns a star, keeping a better result and saving are only tested. So is Show me: that it pauses, and that nothing you do during it changes your own attempt or stars. So is Start again's question, by a test that presses every control twice. Other tests play all nine halls at random, against a list of each hall's contents and a referee that keeps its own register. The sounds are played in tests, but nothing checks how they sound. test/sound.mjs has Chromium suspend the sound, and checks that it wakes. Nobody has tried that on Safari. test/phone.mjs measures the weights and the gates' signs on a phone, and test/fit.mjs checks that the game fits touch screens of about a hundred sizes.
 
 ## The code
 

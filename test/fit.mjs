@@ -90,6 +90,7 @@ await withChromium(async (address, send) => {
 
   async function lookThrough(hall, sizes) {
     await her.click(hall);
+    await her.press("R", { modifiers: 8 });
     await look(sizes, `before the first move in the ${hall}`);
     await takeThree(hall);
     await look(sizes, `with three pieces in the ${hall}`);
@@ -114,9 +115,8 @@ await withChromium(async (address, send) => {
   const larger = widths.flatMap((width) => heights.map((height) => [width, height]))
     .filter(([width, height]) => height >= 553 || width >= 844);
 
-  await her.click("My turn");
-  await her.press("R", { modifiers: 8 });
-  await lookThrough("Observatory", larger);
+  // These two have the longest word and the widest numbers in the sum.
+  for (const hall of ["Cloister", "Observatory"]) await lookThrough(hall, larger);
 
   for (const fault of found) console.error(fault);
   assert.equal(found.length, 0);

@@ -78,7 +78,7 @@ pub fn perform(chosen: Action) {
     :enter(lesson) => session.enter(lesson)
   }
 
-  // On a phone, the register is far below the stage, and so is the toolbar if it's on its side.
+  // On a phone, the register is below the stage, and so is the toolbar if it's on its side.
   if chosen is :toggle_watching | :restart | :enter(_) { Window.scroll_to("school") }
   return_focus()
 }

@@ -48,14 +48,16 @@
 .tag text { font-size: 14px }
 .plaque text { font-size: 15px }
 
-/* On a phone 390 pixels wide, type of size 24 comes out just over 9 pixels high. A tag grows less
+/* On a phone 375 pixels wide, type of size 24 comes out just over 9 pixels high. A tag grows less
    than its type does, so that two of them still fit a tile apart. */
-@media (max-width: 40rem) and (orientation: portrait), (max-height: 30rem) and (orientation: landscape) {
-  :is(.tag, .plaque) text { font-size: 24px; translate: 0 3.5px }
-  .tag > :not(text) { scale: 1.15 1.35 }
-  .tag:is(.wide, .level) > :not(text) { scale: 1.55 1.35 }
-  .plaque rect { scale: 1.1 1.25 }
-  .plaque.wide rect { scale: 1.35 1.25 }
+@media (max-width: 40rem), (max-height: 30rem), (pointer: coarse) {
+  @container (width < 40rem) {
+    :is(.tag, .plaque) text { font-size: 24px; translate: 0 3.5px }
+    .tag > :not(text) { scale: 1.15 1.35 }
+    .tag:is(.wide, .level) > :not(text) { scale: 1.55 1.35 }
+    .plaque rect { scale: 1.1 1.25 }
+    .plaque.wide rect { scale: 1.35 1.25 }
+  }
 }
 
 .gate .gap { fill: #fff; opacity: 0.2 }

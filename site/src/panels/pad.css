@@ -15,11 +15,6 @@ button:not(.primary):active { background: #66558a }
 .inviting { box-shadow: 0 0 0 2px var(--gold), 0 0 14px var(--gold) }
 
 @media (max-width: 40rem), (pointer: coarse) {
-  button { flex: 1; min-width: 0; height: min(4.5rem, 14dvh); padding: 0; font-size: 1rem }
+  button { flex: 1; min-width: 0; height: var(--pad-height); padding: 0; font-size: 1rem }
   .keys { display: none }
-}
-
-/* The whole row fits under the slate, even with the browser's own bars showing. */
-@media (max-width: 40rem) and (orientation: portrait) {
-  button { height: min(4.5rem, 10dvh) }
 }

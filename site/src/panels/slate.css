@@ -27,7 +27,7 @@ b { font-size: 1.5rem; color: var(--weight); font-variant-numeric: tabular-nums;
 
 .term { background: #ffffff1c; cursor: pointer }
 .term:hover { background: #ffffff33 }
-.term svg { flex: none; width: 2.2rem; height: 3.1rem; overflow: visible }
+.term svg { min-width: 0; width: 2.2rem; height: 3.1rem; overflow: visible }
 .term kbd { position: absolute; right: 3px; bottom: 3px; color: #d5e6df; border-color: #ffffff55 }
 .free { border: 1.5px dashed #ffffff38; font-size: 0.78rem; color: #a3bdb4 }
 
@@ -54,4 +54,11 @@ b { font-size: 1.5rem; color: var(--weight); font-variant-numeric: tabular-nums;
   .term svg, .term kbd { display: none }
   .term b, .total b { font-size: 1.35rem }
   .speedometer { grid-column: 1 / -1; grid-template-columns: 5.2rem 1fr auto; align-items: center; gap: 0.7rem }
+}
+
+/* Beside the hall, the terms have a row to themselves. */
+@media (width > 40rem) and (max-height: 30rem), (width > 40rem) and (max-height: 40rem) and (pointer: coarse) {
+  .slate { grid-template-columns: repeat(4, minmax(0, 1fr)); gap: 0.3rem; padding: 0.4rem }
+  .term svg, .term kbd { display: none }
+  .total, .speedometer { grid-column: span 2 }
 }
