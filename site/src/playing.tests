@@ -10,6 +10,14 @@ pub fn open_muted(report: Str? = none) -> BrowserTab {
   tab
 }
 
+pub fn open_phone(width: Int = 390, height: Int = 800) -> BrowserTab {
+  tab = open_blank_tab()
+  tab.add_touch_screen()
+  tab.resize(width, height)
+  tab.visit("/")
+  tab
+}
+
 pub fn run(tab: BrowserTab, key: Str, time: Duration) {
   tab.key_down(key)
   wait(time)

@@ -1,15 +1,7 @@
-import test_tabs { BrowserTab, css, open_blank_tab, wait }
-import ../playing { finish_form_room, flip_for, open_muted, position, run }
+import test_tabs { css, wait }
+import ../playing { finish_form_room, flip_for, open_muted, open_phone, position, run }
 
 with test_tabs
-
-fn open_phone(width: Int = 390, height: Int = 800) -> BrowserTab {
-  tab = open_blank_tab()
-  tab.add_touch_screen()
-  tab.resize(width, height)
-  tab.visit("/")
-  tab
-}
 
 test "one finger runs while another flips, and an interrupted touch stops her" {
   tab = open_phone()
