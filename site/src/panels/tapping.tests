@@ -65,3 +65,66 @@ test "one tap on Effie doesn't let go of Finn too, and nor does a swipe that scr
   expect tab.bounding_box(css(".slate")).y < top - 50.0
   expect words_in(tab, ".term small") == "Wren, Finn"
 }
+
+const terms: List<Text> = ["Wren", "Effie", "Finn", "balloon"]
+
+// Checks that just these terms were tapped, once each, and then takes that back.
+fn expect_tapped(tab: BrowserTab, tapped: [Text]) {
+  left = terms.filter(name => name == "Wren" or not tapped.has(name))
+  expect tab.texts(css(".term small")) == left
+  expect tab.is_visible(if tapped.has("Wren") { "Flip Wren, +4" } else { "Flip Wren, −4" })
+  for _ in tapped { tab.press("u") }
+  expect words_in(tab, ".term span") == "Wren −4, Effie −1, Finn −1, balloon −1"
+}
+
+test "a tap on any term acts once, wherever another finger is and whichever lifts first" {
+  set_time_limit(3m)
+  tab = open_holding(3)
+  for name in terms {
+    tap_with(tab, name, 1)
+    expect_tapped(tab, [name])
+    for place in ["Run left", "Run right", css(".stage"), css(".total")] {
+      for lifts in [[1, 2], [2, 1]] {
+        tab.finger_down(place, 20.0, 20.0)
+        touch(tab, name, 2)
+        for finger in lifts { tab.finger_up(finger: finger) }
+        expect_tapped(tab, [name])
+      }
+    }
+  }
+}
+
+test "two taps at once each act on the term that was touched, though the first moves the rest" {
+  set_time_limit(3m)
+  tab = open_holding(3)
+  for first in terms {
+    for second in terms.filter(name => name != first) {
+      touch(tab, first, 1)
+      touch(tab, second, 2)
+      for finger in [1, 2] { tab.finger_up(finger: finger) }
+      expect_tapped(tab, [first, second])
+    }
+  }
+}
+
+test "a touch does nothing if it swipes, if it's interrupted, or if its piece has gone" {
+  set_time_limit(3m)
+  tab = open_holding(3)
+  for name in terms {
+    // The page can't scroll while a finger is on a button, so the browser doesn't take this over.
+    tab.finger_down("Run right", 20.0, 20.0)
+    touch(tab, name, 2)
+    tab.finger_move(css(".term", showing: name), 30.0, -20.0, finger: 2)
+    for finger in [2, 1] { tab.finger_up(finger: finger) }
+    expect_tapped(tab, [])
+
+    touch(tab, name, 1)
+    tab.cancel_touch()
+    expect_tapped(tab, [])
+  }
+
+  touch(tab, "Effie", 1)
+  tab.press("1")
+  tab.finger_up()
+  expect_tapped(tab, ["Effie"])
+}
