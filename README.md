@@ -20,7 +20,7 @@ It's a game in HTML and SVG, written in Stet. Stet's pages are experimental, and
 | P | Pause |
 | Shift R | Start the hall again, with no question |
 
-A touch screen has buttons under the hall, Undo among them, and a tap on anything in the sum lets it go. Plus pulls down, and minus pulls up. A fall speeds up until it matches the pull, and a landing at 2.5 or less is gentle. A harder one shakes her classmates loose. Windows and hatches open to the pull that's written on them. Some are meant to work only one way, so it's possible to get stuck and have to undo, or start the hall again. The advice says so while she's shut in, by the rule below. Other dead ends go unnoticed.
+A touch screen has buttons under the hall, Undo among them, and a tap on a piece in the sum lets it go, or on Wren flips her. That tap acts once, as the finger lifts, whatever other fingers are doing, and a swipe doesn't count. Plus pulls down, and minus pulls up. A fall speeds up until it matches the pull, and a landing at 2.5 or less is gentle. A harder one shakes her classmates loose. Windows and hatches open to the pull that's written on them. Some are meant to work only one way, so it's possible to get stuck and have to undo, or start the hall again. The advice says so while she's shut in, by the rule below. Other dead ends go unnoticed.
 
 On a touch screen of at least 375 × 553 or 844 × 340, the hall, the advice, the sum and the six buttons all show without scrolling, and the weights and the gates' signs are at least 9 pixels high. On a short, wide one, the advice and the sum are beside the hall, and Start again, Show me and Help are under the buttons. No banner covers the clock or the bumps.
 

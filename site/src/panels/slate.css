@@ -25,7 +25,8 @@ b { font-size: 1.5rem; color: var(--weight); font-variant-numeric: tabular-nums;
   text-align: center;
 }
 
-.term { background: #ffffff1c; cursor: pointer }
+/* A swipe still scrolls, but a second finger doesn't turn a tap into a pinch. */
+.term { background: #ffffff1c; cursor: pointer; touch-action: pan-y }
 .term:hover { background: #ffffff33 }
 .term svg { min-width: 0; width: 2.2rem; height: 3.1rem; overflow: visible }
 .term kbd { position: absolute; right: 3px; bottom: 3px; color: #d5e6df; border-color: #ffffff55 }
