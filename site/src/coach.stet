@@ -7,6 +7,7 @@ import ./rules/shut_in { is_shut_in }
 import ./wording { signed }
 
 const start_again = "Nothing here opens a way out. Undo, or start the hall again."
+const just_right = "Just right. Float down to the floor."
 
 // What to say about something that has just happened, if it needs any words.
 pub fn remark(event: Event) -> Text? {
@@ -21,6 +22,9 @@ pub fn remark(event: Event) -> Text? {
 
 pub fn advice(played: Game) -> Text {
   claim (result == start_again) == is_shut_in(played)
+
+  // `Game.tick` claims that she then lands gently, unless she makes another move.
+  claim if result == just_right { played.is_floating_down() }
 
   if played.is_won() { return "Everyone in this hall is back at their desk." }
   if is_shut_in(played) { return start_again }
@@ -72,6 +76,6 @@ fn coming_down(played: Game, pupil: Piece) -> Text {
     return "Weightless! You can drift sideways, but you'll need more weight to sink."
   }
 
-  if strongest * speed_per_pull <= gentle_speed { return "Just right. Float down to the floor." }
+  if strongest * speed_per_pull <= gentle_speed { return just_right }
   "A long fall at {signed(strongest)} lands too hard. Get lighter, or flip for a moment to brake."
 }

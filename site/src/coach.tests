@@ -1,5 +1,6 @@
 import random
 import ./rules/game { landed_with, scattered }
+import ./rules/pieces { Pupil }
 import ./rules/plan { read_hall }
 import ./rules/room { Area, Gate, tile }
 import ./rules/route
@@ -42,6 +43,29 @@ test "she's told to let go of the first pupil in her arms who would sit down" {
   )
 
   expect advice(landed_with([:bo, :ada], Lesson.form_room.hall(), x, 13)) == words
+}
+
+test "whoever she holds and wherever she has landed, doing as she's told seats the one who's named" {
+  class: List<Pupil> = [:ada, :bo, :cleo]
+  first = class[each(0..3)]
+  others = class.filter(pupil => pupil != first)
+  held = ([first] + if each(false, true) { others } else { others.reversed() })[..each(1..=3)]
+  var times_told = 0
+  for x in 3000..60_000 by 1000 {
+    var played = landed_with(held, Lesson.form_room.hall(), x, 13)
+    (slot, name) = match advice(played).words().list() {
+      // Q and the Let go button let go of the latest.
+      ["Let", "go", "of", named, ..] => (held.size - 1, named[..named.size - 1])
+      ["Press", key, "or", "tap", named, ..] =>
+        ((key.to_int() else panic("no such key")) - 1, named)
+      else => continue
+    }
+
+    expect played.let_go(slot) is :seated(pupil) and pupil.label == name
+    times_told += 1
+  }
+
+  expect times_told > 0
 }
 
 test "she isn't told to let go of Tariq with the laboratory's wall before his desk" {

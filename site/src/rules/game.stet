@@ -364,6 +364,11 @@ pub fn Game.tick(edit self, heading: Heading) -> List<Event> {
     @register == old @register and @landing is none
   }
 
+  // Once she's floating down she stays so, however she steers, until she has landed with no bump.
+  claim if (old self).is_floating_down() {
+    @bumps == old @bumps and (@is_floating_down() or @landing is not none)
+  }
+
   // What moves her is the sum of what she holds.
   claim follows_pull(old @wren, @wren, @hall.room, old @arms.pull)
 
@@ -400,6 +405,11 @@ pub proof fn a_downward_pull_sinks(falling: Body, pull: Int) {
   require 0 < pull <= 40 and 0 <= falling.speed_y <= gentle_speed
   claim falling.next_fall(pull) > 0
   claim if pull <= 2 { falling.next_fall(pull) <= gentle_speed }
+}
+
+// She's off the floor, her pull is downward, and neither it nor her speed is more than gentle.
+pub spec fn Game.is_floating_down(self) -> Bool {
+  @wren.footing != :floor and 1 <= @arms.pull <= 2 and @wren.speed_y <= gentle_speed
 }
 
 // Whether the piece has landed at this speed, or will have if the next tick ends on a floor.
