@@ -20,11 +20,11 @@ It's a game in HTML and SVG, written in Stet. Stet's pages are experimental, and
 | P | Pause |
 | Shift R | Start the hall again, with no question |
 
-A touch screen has buttons under the hall, Undo among them, and a tap on a piece in the sum lets it go, or on Wren flips her. That tap acts once, as the finger lifts, whatever other fingers are doing, and a swipe doesn't count. Plus pulls down, and minus pulls up. A fall speeds up until it matches the pull, and a landing at 2.5 or less is gentle. A harder one shakes her classmates loose. Windows and hatches open to the pull that's written on them. Some are meant to work only one way, so it's possible to get stuck and have to undo, or start the hall again. The advice says so while she's shut in, by the rule below. Other dead ends go unnoticed.
+A touch screen has buttons under the hall, Undo among them, and a tap on a piece in the sum lets it go, or on Wren flips her. That tap acts once, as the finger lifts, whatever other fingers are doing, and a swipe doesn't count. Plus pulls down, and minus pulls up. A fall speeds up until it matches the pull, and a landing at 2.5 or less is gentle. A harder one shakes her classmates loose. At a pull of 1 or 2, the advice is "Still too fast" in place of "Just right" while she's falling faster than 2.5, however far off the floor is. Windows and hatches open to the pull that's written on them. Some are meant to work only one way, so it's possible to get stuck and have to undo, or start the hall again. The advice says so while she's shut in, by the rule below. Other dead ends go unnoticed.
 
 On a touch screen of at least 375 × 553 or 844 × 340, the hall, the advice, the sum and the six buttons all show without scrolling, and the weights and the gates' signs are at least 9 pixels high. On a short, wide one, the advice and the sum are beside the hall, and Start again, Show me and Help are under the buttons. No banner covers the clock or the bumps.
 
-**A classmate can take the last step.** After a gentle landing, Wren seats a pupil by walking onto their desk, or by letting go of them while she stands level with it and no more than two tiles from touching it, on either side. They sit down at once, and it's a rescue like any other, which one Undo takes back unless it won the hall. While letting go would seat somebody, the advice names the first such pupil in her arms, unless she's shut in. Two of the rules below come first, and where they do, the pupil floats up as they would anywhere else:
+**A classmate can take the last step.** After a gentle landing, Wren seats a pupil by walking onto their desk, or by letting go of them while she stands level with it and no more than two tiles from touching it, on either side. They sit down at once, and it's a rescue like any other, which one Undo takes back unless it won the hall. While letting go would seat somebody, the advice names the first such pupil in her arms, unless she's shut in. If they aren't the latest piece, which is what Q lets go of, it says to press their number or tap them in the sum. Two of the rules below come first, and where they do, the pupil floats up as they would anywhere else:
 - The pupil must have landed gently in her arms. One whom she took while standing there, or let go and took again, still needs a landing.
 - No wall may be in the way, nor a gate that's shut to the pupil's own weight. So Tariq can't sit down through the Laboratory's last wall, though his desk is only a tile beyond it.
 
@@ -41,7 +41,7 @@ The register opens any hall, and **Show me** plays a way through it without dist
 - A kept attempt that can't be read, or that breaks the game's rules, is dropped, and its hall starts afresh.
 - If the browser won't save, attempts last until the page is closed or reloaded. That hall's older save is removed, since it may lack a move or a bump. A browser has room for tens of thousands of moves in all.
 - However she leaves the page, even by the browser's Back, her attempt and Show me come back paused, with no key held. A key that's still repeating doesn't end a pause.
-- If two tabs play one hall, each goes on with its own attempt, and the later save wins. A paused tab saves nothing until she plays or undoes.
+- If two tabs play one hall, each goes on with its own attempt, and the later save wins, even from a tab that sat idle. A paused tab saves nothing until she plays or undoes.
 - A click on the open hall's line pauses her attempt, and ends Show me.
 
 If the browser suspends the sound, your next key press or tap wakes it, unless it's muted. If the browser refuses, play goes on silently, and only the latest tune is heard when it does wake.
@@ -65,13 +65,13 @@ The proofs are about the game's rules, and not the page. It's only tested that t
 - Proved: she lands in the tick that her feet touch a wall or a shut gate. She only leaves the floor by rising from it or by having none under her, and not by becoming weightless.
 - Proved: a gentle landing counts for every pupil in her arms, until she leaves the floor or lets them go. At their desk they're then seated, one to a tick.
 - Proved: letting go seats a pupil exactly when they've had that landing, she's level with their own desk, and they could touch it by going two tiles or less, without entering a wall or a gate that's shut to their weight. It seats nobody else, and she stays where she is with whatever else she holds. The size of a tile is taken from the code.
-- Only tested: that a rescue by letting go is shown, kept and can win the hall like any other, the advice to let go, and that Show me never seats anybody that way.
+- Only tested: that a rescue by letting go is shown, kept and can win the hall like any other, that doing as the advice says seats the pupil whom it names, and that Show me never seats anybody that way.
 - Only tested: that a hard landing with a pupil counts as a bump and shakes them loose, and that nothing else counts as one.
 - Proved: everyone on an attempt's register belongs to that hall, and is on it once. The hall is won exactly when all of its pupils are on it, and only a won attempt is recorded as finishing a hall.
 - Proved: the school's register has just this attempt's rescues, the pupils of the finished halls, and those seated in the other halls' kept attempts. A finished hall is left out while it's open with an attempt under way.
 - Only tested: that an attempt is under way from her first move. The saved stars, and so which halls are finished, are taken on trust.
 
-**Walls and shut gates are in the way.** A gate answers to her pull, and not to the way that she's moving, so coasting down through a skylight after a last-moment flip is a fair trick.
+**Walls and shut gates are in the way.** A gate answers to her pull, and not to the way that she's moving, so coasting down through a skylight after a last-moment flip is a fair trick. So is taking a pupil again inside a window.
 - Proved: neither Wren nor a loose piece ever enters or jumps a wall, or a gate that's shut to it, from any side or at any speed. A gate answers to Wren's whole pull, and to a loose piece's own weight. Whatever is already inside a gate when it shuts may go on through.
 - Proved: only a wall or a shut gate stops a rise or a fall.
 - Proved: a gate is marked as shut exactly when it would stop her.
@@ -81,6 +81,10 @@ The proofs are about the game's rules, and not the page. It's only tested that t
 - Proved: the advice is "Nothing here opens a way out. Undo, or start the hall again." exactly when all of these hold. She isn't inside a gate. A pupil who isn't seated, or that pupil's desk, is outside her part. And no choice of up to three pieces in her part, held or loose, opens a way out, with her own weight either way.
 - Only tested: finding the parts, which one she or a desk is in, which gates are a part's and which of those lead out, and that a remark, such as "Bump!", briefly takes the advice's place. A slow model checks the whole rule with everything scattered at random, and Show me is never shut in.
 - Other dead ends go unnoticed. The rule doesn't ask whether she can reach or lift those pieces, whether a way out leads anywhere useful, or whether she has a load for a pupil who's in there with her.
+
+**Once she's told "Just right", she lands gently if she presses nothing more.**
+- Proved: she's only told so while she's off the floor, with a pull of 1 or 2, and falling no faster than 2.5. Until she makes another move, each tick then either keeps all of that true or lands her gently, with no bump, however she steers.
+- Only tested: that she does reach the floor, and when she's told "Just right" or "Still too fast" rather than something else.
 
 **Undoing or coming back only puts a hall as it really was,** apart from the clock and the bumps.
 - Proved: a flip, take or let go remembers the hall just as it was, if it changed anything, and running remembers nothing. Undo puts back the latest such moment. If she's shut in, it puts back the latest when she wasn't, or failing that the first. It forgets that move and the later ones, leaves the clock and the bumps alone, and does nothing once the hall is won.

@@ -29,11 +29,17 @@ pub fn advice(played: Game) -> Text {
   if played.is_won() { return "Everyone in this hall is back at their desk." }
   if is_shut_in(played) { return start_again }
 
-  pupils = played.arms.held.filter(piece => piece.is_pupil())
-  if pupils.first_where(it => it is :pupil(pupil) and played.would_sit_down(pupil)) is some(ready) {
-    return "Let go of {ready.label()}, and they'll sit down."
+  held = played.arms.held
+  if held.find_where(it => it is :pupil(pupil) and played.would_sit_down(pupil)) is some(slot) {
+    // Q and the Let go button let go of the latest.
+    if slot == held.size - 1 {
+      return "Let go of {held[slot].label()}, and they'll sit down."
+    }
+
+    return "Press {slot + 1} or tap {held[slot].label()} in the sum, and they'll sit down."
   }
 
+  pupils = held.filter(piece => piece.is_pupil())
   if pupils.first_where(piece => played.has_landed(piece)) is some(landed) {
     return "That was gentle. Now take {landed.label()} to their desk."
   }
@@ -76,6 +82,13 @@ fn coming_down(played: Game, pupil: Piece) -> Text {
     return "Weightless! You can drift sideways, but you'll need more weight to sink."
   }
 
-  if strongest * speed_per_pull <= gentle_speed { return just_right }
-  "A long fall at {signed(strongest)} lands too hard. Get lighter, or flip for a moment to brake."
+  if strongest * speed_per_pull > gentle_speed {
+    return "A long fall at {signed(strongest)} lands too hard. Get lighter, or flip for a moment to brake."
+  }
+
+  if played.wren.speed_y > gentle_speed {
+    return "Still too fast. Flip for a moment if the floor is near."
+  }
+
+  just_right
 }

@@ -1,5 +1,5 @@
 import random
-import ./rules/game { landed_with, scattered }
+import ./rules/game { falling_with, landed_with, scattered }
 import ./rules/pieces { Pupil }
 import ./rules/plan { read_hall }
 import ./rules/room { Area, Gate, tile }
@@ -23,6 +23,17 @@ expect advice_after(:library, "run 9, flip, take Hugo")
 expect advice_after(:library, "run 6, flip, settle, take Greta, flip").starts_with("Weightless!")
 expect advice_after(:laboratory, "take flour").starts_with("That's too heavy to lift")
 
+test "at +2, she's still too fast for just as long as she's falling faster than 2.5" {
+  (speed, words) = each(
+    (-600, "Just right."),
+    (250, "Just right."),
+    (251, "Still too fast."),
+    (1200, "Still too fast."),
+  )
+
+  expect advice(falling_with(:ada, Lesson.form_room.hall(), speed)).starts_with(words)
+}
+
 test "weightless on the floor, she isn't told to leave it and come down again" {
   var played = Game(read_hall("""
     #######
@@ -39,7 +50,7 @@ test "she's told to let go of the first pupil in her arms who would sit down" {
   (x, words) = each(
     (9000, "That was gentle. Now take Bo to their desk."),
     (20_000, "Let go of Ada, and they'll sit down."),
-    (30_000, "Let go of Bo, and they'll sit down."),
+    (30_000, "Press 1 or tap Bo in the sum, and they'll sit down."),
   )
 
   expect advice(landed_with([:bo, :ada], Lesson.form_room.hall(), x, 13)) == words
@@ -66,6 +77,13 @@ test "whoever she holds and wherever she has landed, doing as she's told seats t
   }
 
   expect times_told > 0
+}
+
+test "a pupil's number counts the things in her arms too" {
+  var played = Game(Lesson.music_room.hall())
+  _ = advice_along(edit played, "run 16, flip, take balloon, take Effie, take Finn, flip")
+  expect advice_along(edit played, "run 11, settle").last()
+    == "Press 2 or tap Effie in the sum, and they'll sit down."
 }
 
 test "she isn't told to let go of Tariq with the laboratory's wall before his desk" {

@@ -117,7 +117,7 @@ test "between two desks, each press seats just the pupil who's let go" {
   run(tab, "left", 600ms)
   flip_for(tab, 4s)
   expect 390.0 < position(tab).0 < 410.0 and words_in(tab, ".pull") == "+2"
-  expect words_in(tab, ".coach") == "Let go of Dev, and they'll sit down."
+  expect words_in(tab, ".coach") == "Press 1 or tap Dev in the sum, and they'll sit down."
 
   tab.press("q")
   wait(1s)

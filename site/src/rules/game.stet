@@ -393,7 +393,14 @@ pub fn Game.tick(edit self, heading: Heading) -> List<Event> {
 
   var events = List<Event>()
   @ticks += 1
-  if @move_wren(heading) is some(impact) { events.push(@touch_down(impact)) }
+  if @move_wren(heading) is some(impact) {
+    prove if (old self).is_floating_down() { 0 <= impact <= gentle_speed }
+    events.push(@touch_down(impact))
+  } else {
+    prove if (old self).is_floating_down() { @wren.footing != :floor }
+    prove if (old self).is_floating_down() { @wren.speed_y <= gentle_speed }
+  }
+
   if @seat_pupil() is some(pupil) { events.push(:seated(pupil)) }
   loose.drift(edit @loose, @hall.room)
   events

@@ -194,6 +194,14 @@ pub fn landed_with(pupils: [Pupil], hall: Hall, x: Int, row: Int) -> Game {
   game
 }
 
+// She's in the middle of the hall.
+pub fn falling_with(pupil: Pupil, hall: Hall, speed: Int) -> Game {
+  var game = landed_with([pupil], hall, 12 * tile, 13)
+  game.landing = none
+  game.wren = Body { x: 12 * tile, y: 6 * tile, speed_y: speed }
+  game
+}
+
 // Ada's desk is from 24,000 to 27,000, and Wren is 2,100 wide.
 test "a pupil who's let go sits down from two tiles away, on either side, and from no farther" {
   (x, sits) = each((15_899, false), (15_900, true), (24_000, true), (33_000, true), (33_001, false))
