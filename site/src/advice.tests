@@ -63,3 +63,22 @@ test "holding Dev and then Effie by Dev's desk, she's told to press 1" {
   wait(6s)
   expect tab.attribute(css("[data-piece=Effie]"), "transform")?.ends_with(" 72.0)") == true
 }
+
+test "a pupil who's taken again on the floor needs another landing, and a hop will do" {
+  needs_landing = "Ada still needs a gentle landing. Leave the floor, and come down again."
+  tab = open_muted()
+  take_ada(tab)
+  flip_for(tab, 4s)
+  run(tab, "left", 1500ms)
+  tab.press("q")
+  wait(500ms)
+  tab.press("e")
+  expect words_in(tab, ".coach") == needs_landing
+
+  run(tab, "right", 1200ms)
+  expect 320.0 < position(tab).0 < 360.0
+  expect words_in(tab, ".coach, .attendance") == "{needs_landing}, 0 of 26 present"
+  flip_for(tab, 167ms)
+  flip_for(tab, 2s)
+  expect words_in(tab, ".desk.taken, .bumps, .attendance") == "Ada, 0 bumps, 1 of 26 present"
+}

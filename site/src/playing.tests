@@ -90,3 +90,24 @@ pub fn finish_form_room(tab: BrowserTab) {
   flip_for(tab, 3s)
   run(tab, "left", 800ms)
 }
+
+// From the music room's ceiling, where she took Dev, she dips under the beam and takes Effie.
+pub fn dip_for_effie(tab: BrowserTab) {
+  flip_for(tab, 700ms)
+  tab.key_down("right")
+  wait(900ms)
+  flip_for(tab, 600ms)
+  tab.key_up("right")
+  wait(2s)
+  tab.press("e")
+}
+
+// From where she took Dev, she fetches Effie and Finn, and all three come down at +1.
+pub fn finish_music_room(tab: BrowserTab) {
+  dip_for_effie(tab)
+  run(tab, "right", 650ms)
+  tab.press("e")
+  flip_for(tab, 6s)
+  run(tab, "right", 500ms)
+  run(tab, "left", 2500ms)
+}

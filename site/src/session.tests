@@ -1,5 +1,5 @@
 import test_tabs { BrowserTab, becomes_true, css, wait }
-import ./playing { finish_form_room, flip_for, open_muted, position, take_ada }
+import ./playing { finish_form_room, flip_for, open_muted, position, run, take_ada, words_in }
 
 with test_tabs
 
@@ -73,6 +73,39 @@ test "the game runs at the same speed on any screen" {
   tab.press("e")
   wait(10500ms)
   expect tab.texts(css("[role=timer]")) == ["0:10 / 0:45"]
+}
+
+test "on a screen that draws five frames a second, the game runs at half speed" {
+  tab = open_muted()
+  tab.set_frame_rate(5)
+  tab.press("e")
+  wait(10500ms)
+  expect words_in(tab, "[role=timer]") == "0:05 / 0:45"
+}
+
+test "the clock is marked as late from the bell on, and play goes on" {
+  tab = open_muted()
+  tab.set_frame_rate(10)
+  tab.press("e")
+  wait(44500ms)
+  expect words_in(tab, "[role=timer]:not(.late)") == "0:44 / 0:45"
+  while words_in(tab, "[role=timer]:not(.late)") == "0:44 / 0:45" { wait(100ms) }
+  expect words_in(tab, "[role=timer].late") == "0:45 / 0:45"
+  flip_for(tab, 2500ms)
+  expect words_in(tab, "[role=timer].late") == "0:47 / 0:45" and position(tab).1 == 72.0
+}
+
+test "a key with nothing to act on leaves her paused, but E ends the pause even so" {
+  tab = open_muted()
+  run(tab, "right", 200ms)
+  for key in ["p", "q", "2", "down"] { tab.press(key) }
+  wait(2s)
+  expect words_in(tab, "[role=timer], .banner") == "0:00 / 0:45, Paused Carry on"
+  tab.press("e")
+  wait(1s)
+  expect words_in(tab, "[role=timer], .banner, .coach")
+    == "0:01 / 0:45, There's nothing within reach."
+  expect tab.is_disabled("Undo")
 }
 
 test "going to another tab pauses the game" {

@@ -1,6 +1,8 @@
 import test_tabs { BrowserTab, css, open_tab, wait }
 import ./controls
-import ./playing { flip_for, open_muted, seat_ada_and_bo, standing, start_again, words_in }
+import ./playing {
+  finish_form_room, flip_for, open_muted, seat_ada_and_bo, standing, start_again, words_in,
+}
 
 with test_tabs
 
@@ -44,6 +46,36 @@ test "it starts again once she says so, and neither a fresh hall nor Shift R ask
   expect words_in(tab, ".pull, .half-played") == "−4, half played"
   tab.press("shift+r")
   expect is_fresh(tab)
+}
+
+test "just after a win, it starts again with no question and no card, and keeps the stars" {
+  set_time_limit(2m)
+  tab = open_muted()
+  finish_form_room(tab)
+  expect words_in(tab, ".desk.taken, dialog") == "Ada, Bo, Cleo"
+  tab.click("Start again")
+  wait(3s)
+  expect words_in(tab, ".desk.taken, [role=timer], .banner, .attendance, dialog")
+    == "0:00 / 0:45, 3 of 26 present"
+  expect tab.name_of(css(".entry-form_room .stars")) == "3 stars"
+}
+
+test "Shift R plays Show me from its start, whether it was paused or over" {
+  set_time_limit(2m)
+  from_its_start = "0:00 / 0:45, Here's one way Pause My turn"
+  tab = open_muted()
+  tab.set_frame_rate(10)
+  tab.click("Show me")
+  wait(2s)
+  tab.press("p")
+  tab.press("shift+r")
+  expect words_in(tab, "[role=timer], .banner") == from_its_start
+  wait(20s)
+  expect words_in(tab, "[role=timer], .banner") == "0:16 / 0:45, Here's one way My turn"
+  tab.press("shift+r")
+  expect words_in(tab, "[role=timer], .banner") == from_its_start
+  wait(1500ms)
+  expect words_in(tab, "[role=timer]") == "0:01 / 0:45"
 }
 
 test "during Show me, starting again only plays the demonstration from its start" {

@@ -1,5 +1,8 @@
 import test_tabs { css, wait }
-import ../playing { finish_form_room, flip_for, open_muted, open_phone, position, run }
+import ../playing {
+  dip_for_effie, finish_form_room, flip_for, open_muted, open_phone, position, run, take_dev,
+  words_in,
+}
 
 with test_tabs
 
@@ -18,6 +21,25 @@ test "a tap flips her once" {
   tab = open_phone()
   tab.tap("Flip")
   expect tab.texts(css(".pull")) == ["−4"]
+}
+
+test "Take glows only while she has a hold to spare, and a fourth piece is refused" {
+  tab = open_muted()
+  tab.click(css(".entry-music_room"))
+  take_dev(tab)
+  dip_for_effie(tab)
+  run(tab, "right", 650ms)
+  expect tab.count(css(".inviting[aria-label=Take]")) == 1
+  expect words_in(tab, ".coach") == "Take Finn, and your pull will be −7."
+
+  tab.press("e")
+  run(tab, "right", 650ms)
+  expect tab.count(css("[data-piece=balloon] .reach")) == 1 and tab.count(css(".inviting")) == 0
+  tab.press("e")
+  expect words_in(tab, ".pull, .coach")
+    == "−7, You can only hold 3 at once. Let go of something first."
+  tab.press("u")
+  expect words_in(tab, ".pull, .term small") == "−6, Wren, Dev, Effie"
 }
 
 test "a phone fits the page, and keeps Wren in view" {

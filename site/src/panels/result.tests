@@ -1,0 +1,37 @@
+import test_tabs { BrowserTab, css, wait }
+import ../playing { finish_form_room, finish_music_room, open_muted, take_dev, words_in }
+import ../rules/attempt { Attempt, follow }
+
+with test_tabs
+
+fn offer(tab: BrowserTab) -> Text {
+  wait(2s)
+  words_in(tab, "dialog button.primary")
+}
+
+test "the card offers the next hall in order, even if that's finished" {
+  set_time_limit(2m)
+  tab = open_muted()
+  tab.click(css(".entry-music_room"))
+  take_dev(tab)
+  finish_music_room(tab)
+  expect offer(tab) == "Next: The Library"
+  tab.press("escape")
+  tab.click(css(".entry-form_room"))
+  finish_form_room(tab)
+  expect offer(tab) == "Next: The Music Room"
+}
+
+test "after the last hall, the card offers the first that's unfinished" {
+  set_time_limit(2m)
+  tab = open_muted()
+
+  // The observatory is too long to type out, so she picks it up after its route's last flip.
+  var nearly_won = Attempt(Lesson.observatory.hall())
+  follow(edit nearly_won, Lesson.observatory.route())
+  tab.store(:local, "attempt/observatory", "\n{nearly_won.transcript().rest}")
+  tab.click(css(".entry-observatory"))
+  tab.click("Carry on")
+  wait(4s)
+  expect offer(tab) == "Next: The Form Room" and words_in(tab, ".attendance") == "5 of 26 present"
+}
