@@ -4,6 +4,7 @@ import widgets/shortcuts { Command }
 import ./rules/game { Heading }
 import ./rules/school { Lesson }
 import ./session
+import ./steering
 
 pub type Action =
   | flip
@@ -46,7 +47,7 @@ pub fn key_down(event: KeyEvent) {
   if event.key == " " and not event.target_is_self { return }
 
   // A key that's let go under one of these is reported by another name, or not at all.
-  if event.key is "Meta" | "Alt" | "AltGraph" { session.release_controls() }
+  if event.key is "Meta" | "Alt" | "AltGraph" { steering.release_all() }
 
   key = event.key.lower_ascii()
   if heading_of(key) != :still and not (event.ctrl or event.alt or event.meta) {
@@ -61,7 +62,7 @@ pub fn key_down(event: KeyEvent) {
   }
 }
 
-pub fn key_up(event: KeyEvent) { session.stop_running(event.key.lower_ascii()) }
+pub fn key_up(event: KeyEvent) { steering.release(event.key.lower_ascii()) }
 
 pub fn perform(chosen: Action) {
   match chosen {

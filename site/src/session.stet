@@ -1,7 +1,8 @@
-// The game that's on the screen, and the clock that drives it.
+// The game that's on the screen, and whether its clock is running.
 import browser
 import storage
 import ./feedback
+import ./frame_clock
 import ./rules/attempt { Attempt }
 import ./rules/body { ticks_a_second }
 import ./rules/game { Event, Game, Heading, Move }
@@ -9,9 +10,7 @@ import ./rules/report { Mark, Report }
 import ./rules/route { Step }
 import ./rules/school { Lesson }
 import ./shelf
-
-const tick_ms = 1000.0 / F64(ticks_a_second)
-const longest_frame_ms = 100.0
+import ./steering
 
 pub type Phase = ready | playing | paused | won
 
@@ -43,9 +42,6 @@ pub live can_undo = @own.can_undo() and not @is_watching
 pub live mark = Mark.of(@lesson, @shown)
 live rescued = @played.seated()
 pub live present = @report.present(@lesson, @phase != :ready, @rescued, shelf.half_played)
-
-// Each key or button that's being held, and the way that it runs. The latest one wins.
-var steering = Map<Text, Heading>()
 
 pub fn enter(chosen: Lesson) {
   pause()
@@ -87,7 +83,7 @@ pub fn pause() {
   }
 
   if edit @demonstration is some(shown) and not shown.played.is_won() { shown.is_paused = true }
-  release_controls()
+  steering.release_all()
 }
 
 // Her own attempt stays paused for as long as she's watching.
@@ -108,12 +104,8 @@ fn begin_move() -> Bool {
 }
 
 pub fn start_running(control: Str, heading: Heading) {
-  if begin_move() { @steering[control] = heading }
+  if begin_move() { steering.hold(control, heading) }
 }
-
-pub fn stop_running(control: Str) { @steering.retain((held, _) => held != control) }
-
-pub fn release_controls() { @steering = Map() }
 
 pub fn make(move: Move) {
   if not (@played.allows(move) and begin_move()) { return }
@@ -163,7 +155,7 @@ fn tick() {
   events = if edit @demonstration is some(shown) {
     route.follow(edit shown.steps, edit shown.played)
   } else {
-    @own.tick(@steering.values().last() else :still)
+    @own.tick(steering.heading)
   }
 
   for event in events { notice(event) }
@@ -178,18 +170,8 @@ fn tick() {
 task keep_time {
   run while @is_running
 
-  // Starting half a tick in credit keeps a 60 Hz screen's jitter from skipping and doubling ticks.
-  var owed_ms = tick_ms / 2.0
-  var last_frame = await Window.next_frame()
-  loop {
-    now = await Window.next_frame()
-    owed_ms += min(now - last_frame, longest_frame_ms)
-    last_frame = now
-    while owed_ms >= tick_ms and @is_running {
-      owed_ms -= tick_ms
-      tick()
-    }
-  }
+  // The hall may be won partway through a frame.
+  await frame_clock.run(() => if @is_running { tick() })
 }
 
 // A key that's let go in another window is never reported, and nobody should fall while you're

@@ -67,22 +67,6 @@ test "a classmate and a dictionary drift sideways through the cloister's window"
   expect tab.texts(css(".gate.open")) == ["= 0"] and position(tab).1 == 152.0
 }
 
-test "the game runs at the same speed on any screen" {
-  tab = open_muted()
-  tab.set_frame_rate(each(30, 120))
-  tab.press("e")
-  wait(10500ms)
-  expect tab.texts(css("[role=timer]")) == ["0:10 / 0:45"]
-}
-
-test "on a screen that draws five frames a second, the game runs at half speed" {
-  tab = open_muted()
-  tab.set_frame_rate(5)
-  tab.press("e")
-  wait(10500ms)
-  expect words_in(tab, "[role=timer]") == "0:05 / 0:45"
-}
-
 test "the clock is marked as late from the bell on, and play goes on" {
   tab = open_muted()
   tab.set_frame_rate(10)

@@ -4,6 +4,7 @@ import widgets/shortcuts { KeyCaps }
 import ../controls { Action, perform }
 import ../rules/game { Heading }
 import ../session
+import ../steering
 
 pub view Pad(can_take: Bool) {
   // Preventing the mousedown keeps the focus off the buttons, so that Space still flips.
@@ -23,8 +24,8 @@ view RunButton(heading: Heading, children: view()) {
     tabindex="-1"
     on.pointerdown={session.start_running("pointer {event.id}", heading)}
     on.pointermove={}
-    on.pointerup={session.stop_running("pointer {event.id}")}
-    on.pointercancel={session.stop_running("pointer {event.id}")}
+    on.pointerup={steering.release("pointer {event.id}")}
+    on.pointercancel={steering.release("pointer {event.id}")}
   >
     children()
   </button>
