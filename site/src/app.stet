@@ -94,7 +94,7 @@ view Stage() {
   <div class="stage">
     <div
       class="camera"
-      class.following={session.is_running or (session.phase == :won and not session.is_paused)}
+      class.following={session.is_running or (session.played.is_won() and not session.is_paused)}
       style.translate="clamp(var(--pan-limit), var(--pan-start) - {@across * 100.0}%, 0%)"
     >
       <Scene lesson={session.lesson} played={session.shown} flourishes={feedback.flourishes}/>

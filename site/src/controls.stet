@@ -4,6 +4,7 @@ import widgets/shortcuts { Command }
 import ./rules/game { Heading }
 import ./rules/school { Lesson }
 import ./session
+import ./shelf
 import ./steering
 
 pub type Action =
@@ -88,7 +89,8 @@ pub fn perform(chosen: Action) {
 pub action ask_to_start_again() {
   skip if running
 
-  if not session.has_attempt_to_lose() { return perform(:restart) }
+  shelf.catch_up()
+  if not session.has_attempt_to_lose { return perform(:restart) }
   session.pause()
   is_sure = await dialog.confirm(
     "Start this hall again?",

@@ -1,4 +1,5 @@
-// The game that's on the screen, and whether its clock is running.
+// The game that's on the screen, which is her own attempt or else Show me's demonstration, and
+// whether its clock is running.
 import browser
 import storage
 import ./feedback
@@ -12,41 +13,64 @@ import ./rules/school { Lesson }
 import ./shelf
 import ./steering
 
-pub type Phase = ready | playing | paused | won
+// Her attempt `has_begun` from the move that starts its clock, and that stays so once it's won.
+data OpenHall { lesson: Lesson, attempt: Attempt, has_begun: Bool }
 
 // A demonstration has a game of its own, so it neither spoils the player's nor earns anything.
-pub type Demonstration { played: Game, steps: List<Step>, is_paused: Bool = false }
+data Demonstration { played: Game, steps: List<Step> }
 
 live saved = storage.slot("report", Report {})
 pub live report = @saved.value
 
-pub var lesson: Lesson = shelf.left_off_in() else @report.first_unfinished() else :form_room
-var own = shelf.attempt_at(@lesson) else Attempt(@lesson.hall())
-pub var phase: Phase = if shelf.has_attempt_at(@lesson) { :paused } else { :ready }
-var is_result_due = false
+var own = opened(shelf.left_off_in() else @report.first_unfinished() else :form_room)
 var demonstration: Demonstration? = none
+var is_result_due = false
 
-pub live played = @own.played
+// This is the clock of whichever game is shown. It's stopped whenever one gives way to the other.
+var is_clock_stopped = true
+
+pub live lesson = @own.lesson
+pub live played = @own.attempt.played
 pub live is_watching = @demonstration is not none
-pub live shows_result = @is_result_due and not @is_watching
 pub live shown: Game = @demonstration?.played else @played
-pub live is_paused = @demonstration?.is_paused else (@phase == :paused)
 
-pub live is_running = if @is_watching {
-  not @is_paused and not @shown.is_won()
-} else {
-  @phase == :playing
-}
+// Only a game that has begun and isn't won can be running, or paused.
+live is_midway = (@is_watching or @own.has_begun) and not @shown.is_won()
+pub live is_running = @is_midway and not @is_clock_stopped
+pub live is_paused = @is_midway and @is_clock_stopped
 
-pub live can_undo = @own.can_undo() and not @is_watching
+// Starting again would erase this tab's attempt, and also one that only another tab has kept.
+pub live has_attempt_to_lose = not @is_watching and (@is_midway or shelf.has_attempt_at(@lesson))
+
+pub live can_undo = @own.attempt.can_undo() and not @is_watching
+pub live shows_result = @is_result_due and not @is_watching
 pub live mark = Mark.of(@lesson, @shown)
 live rescued = @played.seated()
-pub live present = @report.present(@lesson, @phase != :ready, @rescued, shelf.half_played)
+live has_begun = @own.has_begun
+pub live present = @report.present(@lesson, @has_begun, @rescued, shelf.half_played)
 
+// A hall opens with its kept attempt, or else afresh.
+fn opened(chosen: Lesson) -> OpenHall {
+  kept = shelf.attempt_at(chosen)
+  OpenHall {
+    lesson: chosen,
+    has_begun: kept is not none,
+    attempt: kept else Attempt(chosen.hall()),
+  }
+}
+
+fn open(chosen: Lesson) {
+  shelf.catch_up()
+  shelf.note_open(chosen)
+  @own = opened(chosen)
+  celebrate.stop()
+  @is_result_due = false
+}
+
+// If she's midway through that hall already, she goes on with this tab's attempt.
 pub fn enter(chosen: Lesson) {
-  pause()
   stop_watching()
-  if chosen != @lesson or @phase != :paused { set_stage(chosen) }
+  if chosen != @lesson or not @is_midway { open(chosen) }
 }
 
 // During Show me, it's the demonstration that starts again.
@@ -55,51 +79,37 @@ pub fn start_again() {
   pause()
   feedback.clear()
   shelf.forget(@lesson)
-  set_stage(@lesson)
+  open(@lesson)
 }
 
-// Whether starting again would erase an attempt, either this tab's or one that another has kept.
-pub fn has_attempt_to_lose() -> Bool {
-  shelf.catch_up()
-  not @is_watching and (@phase is :playing | :paused or shelf.has_attempt_at(@lesson))
+pub fn watch() {
+  pause()
+  @demonstration = Demonstration { played: Game(@lesson.hall()), steps: @lesson.route() }
+  feedback.clear()
+  resume()
 }
 
-fn set_stage(chosen: Lesson) {
-  kept = shelf.open(chosen)
-  @lesson = chosen
-  @phase = if kept is none { :ready } else { :paused }
-  @own = kept else Attempt(chosen.hall())
-  celebrate.stop()
-  @is_result_due = false
+pub fn stop_watching() {
+  pause()
+  @demonstration = none
+  feedback.clear()
 }
-
-fn keep() { shelf.keep(@lesson, @own) }
 
 // An attempt that was paused already isn't saved again, which could undo another tab's play.
 pub fn pause() {
-  if @phase == :playing {
-    @phase = :paused
-    keep()
-  }
-
-  if edit @demonstration is some(shown) and not shown.played.is_won() { shown.is_paused = true }
+  if @is_running and not @is_watching { keep() }
+  @is_clock_stopped = true
   steering.release_all()
 }
 
-// Her own attempt stays paused for as long as she's watching.
-pub fn resume() {
-  if edit @demonstration is some(shown) {
-    shown.is_paused = false
-  } else if @phase == :paused {
-    @phase = :playing
-  }
-}
+pub fn resume() { @is_clock_stopped = false }
 
 // Any move starts the clock. This returns false if the player can't move just now.
 fn begin_move() -> Bool {
-  if @phase == :won or @is_watching { return false }
-  if @phase == :ready { keep() }
-  @phase = :playing
+  if @played.is_won() or @is_watching { return false }
+  if not @has_begun { keep() }
+  @own.has_begun = true
+  resume()
   true
 }
 
@@ -109,7 +119,7 @@ pub fn start_running(control: Str, heading: Heading) {
 
 pub fn make(move: Move) {
   if not (@played.allows(move) and begin_move()) { return }
-  event = @own.make(move)
+  event = @own.attempt.make(move)
   if @played.is_won() { celebrate() } else { keep() }
   notice(event)
 }
@@ -117,10 +127,12 @@ pub fn make(move: Move) {
 pub fn undo() {
   if not @can_undo { return }
   pause()
-  @own.undo()
+  @own.attempt.undo()
   keep()
   feedback.clear()
 }
+
+fn keep() { shelf.keep(@lesson, @own.attempt) }
 
 fn notice(event: Event) { feedback.react(event, @shown) }
 
@@ -128,7 +140,6 @@ fn notice(event: Event) { feedback.react(event, @shown) }
 action celebrate() {
   restart if running
 
-  @phase = :won
   (finished, attempt) = (@lesson, @played)
 
   // This goes first, since it makes room for the stars if the browser is short of it.
@@ -140,26 +151,19 @@ action celebrate() {
 
 pub fn close_result() { @is_result_due = false }
 
-pub fn watch() {
-  pause()
-  @demonstration = Demonstration { played: Game(@lesson.hall()), steps: @lesson.route() }
-  feedback.clear()
-}
-
-pub fn stop_watching() {
-  @demonstration = none
-  feedback.clear()
-}
-
 fn tick() {
-  events = if edit @demonstration is some(shown) {
-    route.follow(edit shown.steps, edit shown.played)
+  events = if edit @demonstration is some(demonstration) {
+    route.follow(edit demonstration.steps, edit demonstration.played)
   } else {
-    @own.tick(steering.heading)
+    @own.attempt.tick(steering.heading)
   }
 
   for event in events { notice(event) }
-  if @phase != :playing { return }
+  if not @is_watching { keep_up_with(events) }
+}
+
+// Her attempt is saved once a second, and at once after a rescue or a bump.
+fn keep_up_with(events: [Event]) {
   if @played.is_won() {
     celebrate()
   } else if @played.ticks % ticks_a_second == 0 or events.any(it => it is :seated(_) | :bumped(_)) {

@@ -99,13 +99,7 @@ fn stored_page_keys(lesson: Lesson) -> Set<Text> {
   Set.of(Storage.keys(:local).filter(key => key.starts_with(start)))
 }
 
-pub fn open(lesson: Lesson) -> Attempt? {
-  catch_up()
-  note_open(lesson)
-  attempt_at(lesson)
-}
-
-fn note_open(lesson: Lesson) { _ = Storage.set(:local, last_open_key, lesson.name) }
+pub fn note_open(lesson: Lesson) { _ = Storage.set(:local, last_open_key, lesson.name) }
 
 // The hall that was last open, if it has a kept attempt.
 pub fn left_off_in() -> Lesson? {
