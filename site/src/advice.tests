@@ -1,6 +1,8 @@
 // What happens on the page when she does as the advice says.
 import test_tabs { css, wait }
-import ./playing { flip_for, open_muted, position, run, take_ada, take_dev, words_in }
+import ./playing {
+  dip_for_effie, flip_for, open_muted, position, run, take_ada, take_dev, words_in,
+}
 
 with test_tabs
 
@@ -40,15 +42,9 @@ test "holding Dev and then Effie by Dev's desk, she's told to press 1" {
   tab = open_muted()
   tab.click(css(".entry-music_room"))
   take_dev(tab)
+  dip_for_effie(tab)
 
-  // She dips under the beam to fetch Effie, and again to come back.
-  flip_for(tab, 700ms)
-  tab.key_down("right")
-  wait(900ms)
-  flip_for(tab, 600ms)
-  tab.key_up("right")
-  wait(2s)
-  tab.press("e")
+  // She dips under the beam again to come back.
   flip_for(tab, 1s)
   run(tab, "left", 1217ms)
   wait(3s)

@@ -1,5 +1,5 @@
 import test_tabs { css, open_tab, wait }
-import ./playing { flip_for, open_muted, rescue_ada, run }
+import ./playing { flip_for, open_muted, rescue_ada, run, take_dev }
 
 with test_tabs
 
@@ -15,9 +15,7 @@ test "a rescued pupil speaks for a moment, with the sound on" {
 test "the ring around her turns red when she's too fast, and braking turns it back" {
   tab = open_muted()
   tab.click(css(".entry-music_room"))
-  run(tab, "right", 350ms)
-  flip_for(tab, 2s)
-  tab.press("e")
+  take_dev(tab)
   flip_for(tab, 200ms)
   expect tab.count(css(".halo:not(.fast)")) == 1
   wait(600ms)

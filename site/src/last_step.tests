@@ -1,6 +1,7 @@
 import test_tabs { BrowserTab, css, wait }
 import ./playing {
-  flip_for, open_muted, position, rescue_ada, run, start_again, take_ada, words_in,
+  come_down_with_cleo, dip_for_effie, flip_for, open_muted, position, rescue_ada, run,
+  seat_ada_and_bo, start_again, take_ada, take_dev, words_in,
 }
 
 with test_tabs
@@ -102,18 +103,8 @@ test "Greta sits down whether or not Wren keeps the dictionary, but not for lett
 test "between two desks, each press seats just the pupil who's let go" {
   tab = open_muted()
   tab.click(css(".entry-music_room"))
-  run(tab, "right", 350ms)
-  flip_for(tab, 2s)
-  tab.press("e")
-
-  // She dips under the beam to fetch Effie.
-  flip_for(tab, 700ms)
-  tab.key_down("right")
-  wait(900ms)
-  flip_for(tab, 600ms)
-  tab.key_up("right")
-  wait(2s)
-  tab.press("e")
+  take_dev(tab)
+  dip_for_effie(tab)
   run(tab, "left", 600ms)
   flip_for(tab, 4s)
   expect 390.0 < position(tab).0 < 410.0 and words_in(tab, ".pull") == "+2"
@@ -129,16 +120,8 @@ test "between two desks, each press seats just the pupil who's let go" {
 test "letting go of the last pupil wins the hall at once" {
   set_time_limit(2m)
   tab = open_muted()
-  rescue_ada(tab)
-  run(tab, "right", 1s)
-  flip_for(tab, 2s)
-  tab.press("e")
-  flip_for(tab, 6s)
-  run(tab, "left", 350ms)
-  run(tab, "right", 1500ms)
-  flip_for(tab, 2s)
-  tab.press("e")
-  flip_for(tab, 3s)
+  seat_ada_and_bo(tab)
+  come_down_with_cleo(tab)
   run(tab, "left", 500ms)
   expect 725.0 < position(tab).0 < 745.0 and words_in(tab, ".attendance") == "2 of 26 present"
 

@@ -1,5 +1,7 @@
 import test_tabs { BrowserTab, becomes_true, css, wait }
-import ./playing { finish_form_room, flip_for, open_muted, position, run, take_ada, words_in }
+import ./playing {
+  finish_form_room, flip_for, open_muted, position, run, standing, take_ada, words_in,
+}
 
 with test_tabs
 
@@ -103,11 +105,6 @@ test "going to another tab pauses the game" {
 
 fn banner(tab: BrowserTab) -> Text { tab.texts(css(".banner")).join("") }
 
-// Where Wren is, and what the clock and the slate read.
-fn moment(tab: BrowserTab) -> ((F64, F64), List<Text>) {
-  (position(tab), tab.texts(css("[role=timer], .term span, .speedometer p")))
-}
-
 test "P and Help stop Show me, and it goes on from the same moment" {
   set_time_limit(2m)
   tab = open_muted()
@@ -116,10 +113,10 @@ test "P and Help stop Show me, and it goes on from the same moment" {
   tab.click("Show me")
   wait(2s)
   tab.press("p")
-  stopped_at = moment(tab)
+  stopped_at = standing(tab)
   tab.press("space")
   wait(10s)
-  expect moment(tab) == stopped_at
+  expect standing(tab) == stopped_at
   expect banner(tab) == "Paused Carry on My turn"
 
   tab.click("Carry on")
@@ -128,7 +125,7 @@ test "P and Help stop Show me, and it goes on from the same moment" {
   tab.click("Got it")
   wait(1s)
   expect banner(tab) == "Paused Carry on My turn"
-  expect moment(tab) == stopped_at and tab.count(css(".desk.taken")) == 0
+  expect standing(tab) == stopped_at and tab.count(css(".desk.taken")) == 0
 
   tab.press("p")
   wait(20s)
@@ -165,7 +162,7 @@ test "Show me plays just when it isn't paused, and never touches her own attempt
   tab = open_muted()
   tab.set_frame_rate(20)
   if is_in_midair { flip_for(tab, 500ms) }
-  her_own = moment(tab)
+  her_own = standing(tab)
   tab.click("Show me")
   var is_stopped = false
   for doing in doings {
@@ -196,15 +193,15 @@ test "Show me plays just when it isn't paused, and never touches her own attempt
     }
 
     // The route keeps her moving for its first few seconds.
-    before = moment(tab)
+    before = standing(tab)
     wait(300ms)
-    expect (moment(tab) == before) == is_stopped
+    expect (standing(tab) == before) == is_stopped
     expect banner(tab)
       == "{if is_stopped { "Paused Carry on" } else { "Here's one way Pause" }} My turn"
   }
 
   tab.click("My turn")
   wait(300ms)
-  expect moment(tab) == her_own and tab.stored(:local, "report") is none
+  expect standing(tab) == her_own and tab.stored(:local, "report") is none
   expect banner(tab) == if is_in_midair { "Paused Carry on" } else { "" }
 }

@@ -1,19 +1,12 @@
 import test_tabs { BrowserTab, becomes_true, css, open_tab, wait }
 import ./playing {
-  finish_form_room, flip_for, open_muted, position, rescue_ada, run, standing, start_again,
-  take_ada, take_dev, words_in,
+  finish_form_room, finish_music_room, flip_for, is_fresh, open_muted, position, rescue_ada, run,
+  standing, start_again, take_ada, take_dev, words_in,
 }
 
 with test_tabs
 
 fn is_paused(tab: BrowserTab) -> Bool { tab.is_visible("Carry on") }
-
-fn is_afresh(tab: BrowserTab) -> Bool {
-  words_in(tab, "[role=timer]").starts_with("0:00 ")
-    and words_in(tab, ".pull") == "+4"
-    and not is_paused(tab)
-    and tab.is_disabled("Undo")
-}
 
 test "a bump outlasts Undo and a reload, and a won hall isn't kept" {
   set_time_limit(2m)
@@ -27,19 +20,7 @@ test "a bump outlasts Undo and a reload, and a won hall isn't kept" {
   expect standing(tab) == undone and is_paused(tab)
   expect position(tab).1 == 72.0 and words_in(tab, ".pull, .bumps") == "−5, 1 bump"
 
-  // She dips under the beam to fetch Effie and Finn, and all three come down at +1.
-  flip_for(tab, 700ms)
-  tab.key_down("right")
-  wait(900ms)
-  flip_for(tab, 600ms)
-  tab.key_up("right")
-  wait(2s)
-  tab.press("e")
-  run(tab, "right", 650ms)
-  tab.press("e")
-  flip_for(tab, 6s)
-  run(tab, "right", 500ms)
-  run(tab, "left", 2500ms)
+  finish_music_room(tab)
   wait(2s)
   expect tab.texts(css("dialog li:not(.earned)")) == ["☆ 1 bump on the way"]
   tab.press("escape")
@@ -48,7 +29,7 @@ test "a bump outlasts Undo and a reload, and a won hall isn't kept" {
 
   tab.reload()
   tab.click(css(".entry-music_room"))
-  expect is_afresh(tab) and tab.name_of(css(".entry-music_room .stars")) == "2 stars"
+  expect is_fresh(tab) and tab.name_of(css(".entry-music_room .stars")) == "2 stars"
 }
 
 test "Show me is never kept" {
@@ -69,7 +50,7 @@ test "Show me is never kept" {
   tab.click("Show me")
   wait(2s)
   tab.reload()
-  expect is_afresh(tab)
+  expect is_fresh(tab)
 }
 
 test "a click on the open hall's line pauses her attempt, and ends Show me" {
@@ -148,7 +129,7 @@ test "nonsense in place of an attempt drops just that attempt" {
   expect words_in(tab, ".caption h2, .attendance") == "2. The Music Room, 3 of 26 present"
   expect tab.name_of(css(".entry-form_room .stars")) == "3 stars"
   tab.click(css(".entry-library"))
-  expect is_afresh(tab)
+  expect is_fresh(tab)
   tab.click(css(".entry-kitchen"))
   expect is_paused(tab) and words_in(tab, ".pull") == "−4"
 }
@@ -166,7 +147,7 @@ test "if the browser won't save, attempts last until a reload, and no older save
   tab.press("u")
   expect words_in(tab, ".pull") == "−6"
   tab.reload()
-  expect is_afresh(tab)
+  expect is_fresh(tab)
 }
 
 test "a hall can be won while the browser won't save" {
@@ -232,7 +213,7 @@ test "a tab that missed another's save still finds it when the hall is opened" {
   tab.click(css(".entry-library"))
   tab.store(:local, "attempt/form_room", none, is_heard: false)
   tab.click(css(".entry-form_room"))
-  expect is_afresh(tab)
+  expect is_fresh(tab)
 }
 
 fn keys_of_attempts(tab: BrowserTab) -> List<Text> {
@@ -249,7 +230,7 @@ test "a long attempt is dropped if any piece of it is spoiled or missing" {
   tab.press("p")
   tab.store(:local, keys_of_attempts(tab)[each(0, 1)], each(some("the cat ate it"), none))
   tab.reload()
-  expect is_afresh(tab)
+  expect is_fresh(tab)
   tab.press("space")
   expect keys_of_attempts(tab) == ["attempt/form_room"]
 }

@@ -1,16 +1,17 @@
 import test_tabs { BrowserTab, css, open_tab, wait }
 import ./controls
 import ./playing {
-  finish_form_room, flip_for, open_muted, seat_ada_and_bo, standing, start_again, words_in,
+  finish_form_room, flip_for, is_fresh, open_muted, seat_ada_and_bo, standing, start_again,
+  words_in,
 }
 
 with test_tabs
 
 fn is_asking(tab: BrowserTab) -> Bool { tab.is_visible("Start this hall again?") }
 
-fn is_fresh(tab: BrowserTab) -> Bool {
-  words_in(tab, ".pull, [role=timer], .banner, .attendance, .half-played, dialog")
-    == "+4, 0:00 / 0:45, 0 of 26 present"
+fn is_as_on_a_first_visit(tab: BrowserTab) -> Bool {
+  is_fresh(tab)
+    and words_in(tab, "[role=timer], .attendance, .half-played") == "0:00 / 0:45, 0 of 26 present"
 }
 
 test "a slip onto Start again asks first, and her next key keeps the attempt" {
@@ -39,13 +40,13 @@ test "it starts again once she says so, and neither a fresh hall nor Shift R ask
   tab = open_muted()
   seat_ada_and_bo(tab)
   start_again(tab)
-  expect is_fresh(tab)
+  expect is_as_on_a_first_visit(tab)
   tab.click("Start again")
-  expect is_fresh(tab)
+  expect is_as_on_a_first_visit(tab)
   flip_for(tab, 1s)
   expect words_in(tab, ".pull, .half-played") == "−4, half played"
   tab.press("shift+r")
-  expect is_fresh(tab)
+  expect is_as_on_a_first_visit(tab)
 }
 
 test "just after a win, it starts again with no question and no card, and keeps the stars" {
@@ -55,8 +56,7 @@ test "just after a win, it starts again with no question and no card, and keeps 
   expect words_in(tab, ".desk.taken, dialog") == "Ada, Bo, Cleo"
   tab.click("Start again")
   wait(3s)
-  expect words_in(tab, ".desk.taken, [role=timer], .banner, .attendance, dialog")
-    == "0:00 / 0:45, 3 of 26 present"
+  expect is_fresh(tab) and words_in(tab, ".desk.taken, .attendance") == "3 of 26 present"
   expect tab.name_of(css(".entry-form_room .stars")) == "3 stars"
 }
 

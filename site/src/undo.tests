@@ -1,6 +1,7 @@
 import test_tabs { BrowserTab, css, wait }
 import ./playing {
-  finish_form_room, flip_for, open_muted, position, rescue_ada, run, take_ada, take_dev, words_in,
+  empty_the_loft, finish_form_room, flip_for, open_muted, position, rescue_ada, run, take_ada,
+  take_dev, words_in,
 }
 
 with test_tabs
@@ -68,28 +69,12 @@ test "a fall goes on at the speed that it had" {
   expect words_in(tab, ".bumps, .name.present") == "0 bumps, Ada"
 }
 
-// In the kitchen, she goes up from under the skylight, and comes back there with one thing fewer.
-fn carry_down(tab: BrowserTab, thing: Str) {
-  flip_for(tab, 2s)
-  run(tab, "right", 400ms)
-  flip_for(tab, 1s)
-  tab.key_down("right")
-  expect test_tabs.becomes_true(5s, () => words_in(tab, ".coach").starts_with("Take the {thing}"))
-  tab.key_up("right")
-  tab.press("e")
-  run(tab, if position(tab).0 < 460.0 { "right" } else { "left" }, 1s)
-  wait(1s)
-  tab.press("q")
-  run(tab, "left", 3s)
-}
-
 test "shut in the kitchen's loft, one press takes her back to the floor under the skylight" {
   set_time_limit(2m)
   tab = open_muted()
   tab.set_frame_rate(20)
   tab.click(css(".entry-kitchen"))
-  run(tab, "left", 500ms)
-  for thing in ["flour", "cauldron", "cat"] { carry_down(tab, thing) }
+  empty_the_loft(tab)
   flip_for(tab, 2s)
   no_way_out = "Nothing here opens a way out. Undo, or start the hall again."
   expect words_in(tab, ".coach") == no_way_out

@@ -1,8 +1,8 @@
 import json
 import test_tabs { BrowserTab, css, open_tab, role, wait }
 import ../playing {
-  finish_form_room, flip_for, open_muted, rescue_ada, run, standing, start_again, take_ada,
-  words_in,
+  finish_form_room, flip_for, open_muted, rescue_ada, run, standing, start_again, take_ada, take_bo,
+  take_dev, words_in,
 }
 import ../rules/report { Mark }
 
@@ -19,9 +19,7 @@ test "a pupil is ticked off when they're set down at their desk" {
 test "a hard landing right at the desk is a bump, and not a rescue" {
   tab = open_muted()
   tab.click(css(".entry-music_room"))
-  run(tab, "right", 350ms)
-  flip_for(tab, 2s)
-  tab.press("e")
+  take_dev(tab)
   flip_for(tab, 900ms)
   run(tab, "right", 500ms)
   wait(1s)
@@ -150,9 +148,7 @@ fn half_played(tab: BrowserTab) -> List<Lesson> {
 test "a hall that's left half played keeps its rescues, until they're undone" {
   tab = open_muted()
   rescue_ada(tab)
-  run(tab, "right", 1s)
-  flip_for(tab, 2s)
-  tab.press("e")
+  take_bo(tab)
   left_at = standing(tab)
   tab.click(css(".entry-library"))
   expect attendance(tab) == "1 of 26 present" and half_played(tab) == [:form_room]

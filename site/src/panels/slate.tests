@@ -1,5 +1,5 @@
 import test_tabs { css, wait }
-import ../playing { flip_for, open_muted, run, start_again, take_ada }
+import ../playing { empty_the_loft, flip_for, open_muted, run, start_again, take_ada }
 
 with test_tabs
 
@@ -56,21 +56,7 @@ test "shut in, she's told so between remarks, and plays on until she starts agai
   tab = open_muted()
   tab.set_frame_rate(20)
   tab.click(css(".entry-kitchen"))
-
-  // The runs from the left wall to the flour, the cauldron and the cat, and on to the trapdoor.
-  trips = [(1s, "right", 667ms), (2167ms, "left", 500ms), (2667ms, "left", 1s)]
-  for (to_load, way, to_trapdoor) in trips {
-    run(tab, "left", 2s)
-    flip_for(tab, 2s)
-    run(tab, "right", to_load)
-    flip_for(tab, 1s)
-    tab.press("e")
-    run(tab, way, to_trapdoor)
-    wait(1s)
-    tab.press("q")
-  }
-
-  run(tab, "left", 2s)
+  empty_the_loft(tab)
   expect tab.texts(css(".coach")) == ["Flip, and you'll fall up toward your classmates."]
   flip_for(tab, 2s)
   expect tab.texts(css(".coach")) == [no_way_out]
