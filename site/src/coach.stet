@@ -6,8 +6,8 @@ import ./rules/pieces { Piece }
 import ./rules/shut_in { is_shut_in }
 import ./wording { signed }
 
-const start_again = "Nothing here opens a way out. Undo, or start the hall again."
-const just_right = "Just right. Float down to the floor."
+const shut_in_advice = "Nothing here opens a way out. Undo, or start the hall again."
+const just_right_advice = "Just right. Float down to the floor."
 
 // What to say about something that has just happened, if it needs any words.
 pub fn remark(event: Event) -> Text? {
@@ -21,13 +21,13 @@ pub fn remark(event: Event) -> Text? {
 }
 
 pub fn advice(played: Game) -> Text {
-  claim (result == start_again) == is_shut_in(played)
+  claim (result == shut_in_advice) == is_shut_in(played)
 
   // `Game.tick` claims that she then lands gently, unless she makes another move.
-  claim if result == just_right { played.is_floating_down() }
+  claim if result == just_right_advice { played.is_floating_down() }
 
   if played.is_won() { return "Everyone in this hall is back at their desk." }
-  if is_shut_in(played) { return start_again }
+  if is_shut_in(played) { return shut_in_advice }
 
   held = played.arms.held
   if held.find_where(it => it is :pupil(pupil) and played.would_sit_down(pupil)) is some(slot) {
@@ -90,5 +90,5 @@ fn coming_down(played: Game, pupil: Piece) -> Text {
     return "Still too fast. Flip for a moment if the floor is near."
   }
 
-  just_right
+  just_right_advice
 }

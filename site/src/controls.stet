@@ -17,7 +17,7 @@ pub type Action =
   | undo
   | toggle_pause
   | toggle_watching
-  | restart
+  | start_again
   | enter(Lesson)
 
 pub const commands: List<Command<Action>> = [
@@ -32,7 +32,7 @@ pub const commands: List<Command<Action>> = [
   Command { id: :undo, label: "Undo a move", keys: "u" },
   Command { id: :toggle_pause, label: "Pause", keys: "p" },
   // R by itself is too near E.
-  Command { id: :restart, label: "Start the hall again", keys: "shift+r" },
+  Command { id: :start_again, label: "Start the hall again", keys: "shift+r" },
 ]
 
 table heading_of(key: Str) -> Heading {
@@ -76,12 +76,12 @@ pub fn perform(chosen: Action) {
     :undo => session.undo()
     :toggle_pause => if session.is_paused { session.resume() } else { session.pause() }
     :toggle_watching => if session.is_watching { session.stop_watching() } else { session.watch() }
-    :restart => session.start_again()
+    :start_again => session.start_again()
     :enter(lesson) => session.enter(lesson)
   }
 
   // On a phone, the register is below the stage, and so is the toolbar if it's on its side.
-  if chosen is :toggle_watching | :restart | :enter(_) { Window.scroll_to("school") }
+  if chosen is :toggle_watching | :start_again | :enter(_) { Window.scroll_to("school") }
   return_focus()
 }
 
@@ -90,7 +90,7 @@ pub action ask_to_start_again() {
   skip if running
 
   shelf.catch_up()
-  if not session.has_attempt_to_lose { return perform(:restart) }
+  if not session.has_attempt_to_lose { return perform(:start_again) }
   session.pause()
   is_sure = await dialog.confirm(
     "Start this hall again?",
@@ -99,7 +99,7 @@ pub action ask_to_start_again() {
     is_destructive: true,
   )
 
-  if is_sure { perform(:restart) } else { return_focus() }
+  if is_sure { perform(:start_again) } else { return_focus() }
 }
 
 // If a button kept the focus, the next Space would press it again, and wouldn't flip her.
