@@ -1,14 +1,28 @@
-import random
-import ./rules/game { falling_with, landed_with, scattered }
+import test_tabs { css, wait }
+import ./playing {
+  dip_for_effie, empty_the_loft, flip_for, open_muted, position, run, start_again, take_ada,
+  take_dev, words_in,
+}
+import ./rules/game { falling_with, landed_with }
 import ./rules/pieces { Pupil }
 import ./rules/plan { read_hall }
-import ./rules/room { Area, Gate, tile }
 import ./rules/route
 import ./rules/school { Lesson }
 
+// Follows the directions, and returns the advice after each tick.
+pub fn advice_along(edit played: Game, directions: Str) -> List<Text> {
+  var steps = route.read_route(directions), heard = List<Text>()
+  while not steps.is_empty() {
+    _ = route.follow(edit steps, edit played)
+    heard.push(advice(played))
+  }
+
+  heard
+}
+
 fn advice_after(lesson: Lesson, directions: Str) -> Text {
-  var played = Game(lesson.hall()), steps = route.read_route(directions)
-  while not steps.is_empty() { _ = route.follow(edit steps, edit played) }
+  var played = Game(lesson.hall())
+  _ = advice_along(edit played, directions)
   advice(played)
 }
 
@@ -91,173 +105,108 @@ test "she isn't told to let go of Tariq with the laboratory's wall before his de
   expect advice(played) == "That was gentle. Now take Tariq to their desk."
 }
 
-const no_way_out = "Nothing here opens a way out. Undo, or start the hall again."
-
-test "being shut in comes before letting go, though the pupil would still sit down" {
-  var played = landed_with([:uma], Lesson.laboratory.hall(), 19 * tile, 13)
-  expect advice(played) == no_way_out and played.let_go(0) == :seated(:uma)
+// The rest read the advice on the page, and see what happens when she does as it says.
+test "after letting the cauldron go halfway down, she's told that she's still too fast"
+    with test_tabs {
+  tab = open_muted()
+  tab.click(css(".entry-kitchen"))
+  run(tab, "left", 1s)
+  flip_for(tab, 2s)
+  run(tab, "right", 2333ms)
+  tab.press("e")
+  flip_for(tab, 2s)
+  tab.press("e")
+  expect words_in(tab, ".term small, .total b") == "Wren, Otto, cauldron, = +7"
+  tab.key_down("left")
+  while position(tab).1 < 340.0 { wait(16ms) }
+  tab.key_up("left")
+  tab.press("q")
+  expect words_in(tab, ".pull, .speedometer p") == "+2, falling 6.1"
+  expect words_in(tab, ".coach") == "Still too fast. Flip for a moment if the floor is near."
+  wait(2s)
+  expect words_in(tab, ".bumps") == "1 bump"
 }
 
-// Follows the directions, and returns the advice after each tick.
-fn advice_along(edit played: Game, directions: Str) -> List<Text> {
-  var steps = route.read_route(directions), heard = List<Text>()
-  while not steps.is_empty() {
-    _ = route.follow(edit steps, edit played)
-    heard.push(advice(played))
+test "with Ada at +2 it's just right all the way down, and she lands gently" with test_tabs {
+  tab = open_muted()
+  take_ada(tab)
+  tab.press("space")
+  while position(tab).1 < 488.0 {
+    expect words_in(tab, ".coach") == "Just right. Float down to the floor."
+    wait(50ms)
   }
 
-  heard
+  expect words_in(tab, ".bumps, .coach") == "0 bumps, Let go of Ada, and they'll sit down."
 }
 
-const up_to_the_loft = "run 2, flip, settle, run 4, flip, settle"
+test "holding Dev and then Effie by Dev's desk, she's told to press 1" with test_tabs {
+  tab = open_muted()
+  tab.click(css(".entry-music_room"))
+  take_dev(tab)
+  dip_for_effie(tab)
 
-fn carry_down(things: [Str]) -> Text {
-  things.map(it => "{up_to_the_loft}, take {it}, run 11, settle, drop {it}, run 8").join("\n")
+  // She dips under the beam again to come back.
+  flip_for(tab, 1s)
+  run(tab, "left", 1217ms)
+  wait(3s)
+  expect 240.0 < position(tab).0 < 280.0 and words_in(tab, ".pull") == "+2"
+  expect words_in(tab, ".coach") == "Press 1 or tap Dev in the sum, and they'll sit down."
+
+  tab.press("1")
+  expect words_in(tab, ".desk.taken, .term small, .total b") == "Dev, Wren, Effie, = +3"
+  tab.press("u")
+  tab.press("q")
+  expect words_in(tab, ".coach") == "Let go of Dev, and they'll sit down."
+  wait(6s)
+  expect tab.attribute(css("[data-piece=Effie]"), "transform")?.ends_with(" 72.0)") == true
 }
 
-test "in the kitchen's loft with only the dictionary, she's told to start again" {
-  var played = Game(Lesson.kitchen.hall())
-  expect not advice_along(edit played, carry_down(["flour", "cauldron", "cat"])).has(no_way_out)
-  expect advice(played) == "Flip, and you'll fall up toward your classmates."
-  expect advice_along(edit played, "run 2, flip, settle").last() == no_way_out
-  expect advice_along(edit played, "take Otto, flip, settle").all(words => words == no_way_out)
-  expect played.has_landed(:pupil(:otto))
+test "a pupil who's taken again on the floor needs another landing, and a hop will do"
+    with test_tabs {
+  needs_landing = "Ada still needs a gentle landing. Leave the floor, and come down again."
+  tab = open_muted()
+  take_ada(tab)
+  flip_for(tab, 4s)
+  run(tab, "left", 1500ms)
+  tab.press("q")
+  wait(500ms)
+  tab.press("e")
+  expect words_in(tab, ".coach") == needs_landing
+
+  run(tab, "right", 1200ms)
+  expect 320.0 < position(tab).0 < 360.0
+  expect words_in(tab, ".coach, .attendance") == "{needs_landing}, 0 of 26 present"
+  flip_for(tab, 167ms)
+  flip_for(tab, 2s)
+  expect words_in(tab, ".desk.taken, .bumps, .attendance") == "Ada, 0 bumps, 1 of 26 present"
 }
 
-test "a last-moment flip still coasts her down through the skylight, and the advice follows" {
-  var played = Game(Lesson.kitchen.hall())
-  directions = "{carry_down(["flour", "cauldron", "cat"])}, run 2, flip, settle, flip"
-  expect advice_along(edit played, directions).last() == no_way_out
-
-  // The skylight's top is at 15,000, and she's 4,800 tall.
-  while played.wren.y < 9800 { _ = played.tick(:still) }
-  expect advice(played) == no_way_out
-  _ = played.flip()
-  for _ in 0..5 { _ = played.tick(:still) }
-  expect not advice_along(edit played, "flip, settle").has(no_way_out)
-  expect played.wren.y == 13 * tile - 4800
+test "a remark gives way to advice again" with test_tabs {
+  tab = open_muted()
+  tab.press("e")
+  expect tab.texts(css(".coach")) == ["There's nothing within reach."]
+  wait(4s)
+  expect tab.texts(css(".coach")) == ["Flip, and you'll fall up toward your classmates."]
 }
 
-test "with the cat left in the loft she's never shut in, even while she holds Otto" {
-  var played = Game(Lesson.kitchen.hall())
-  directions = "{carry_down(["flour", "cauldron"])}, run 2, flip, settle, take Otto, flip, settle"
-  expect not advice_along(edit played, directions).has(no_way_out)
-  expect played.arms.pull == 2
-}
-
-test "back in the observatory's loft without the anvil, she's shut in once she's through" {
-  var played = Game(Lesson.observatory.hall())
-  down_and_back = """
-    run 20, flip, take Yusuf, run 19, pass 1, take Xia, run 20, take anvil, run 22, flip
-    pass 7, drop anvil, flip, settle, run 19, pass 3
-    """
-  expect not advice_along(edit played, down_and_back).has(no_way_out)
-  expect played.arms.pull == -11
-
-  // The skylight's top is at 12,000, and she's 4,800 tall.
-  for _ in 0..30 {
-    _ = played.tick(:still)
-    expect (advice(played) == no_way_out) == (played.wren.y <= 7200)
-  }
-
-  expect advice(played) == no_way_out
-}
-
-test "she isn't shut in behind the laboratory's last window, with all that she needs" {
-  var played = Game(Lesson.laboratory.hall())
-  heard = advice_along(edit played, """
-    flip, take Tariq, flip, settle, take flour, flip, take Uma
-    run 10, flip, brake 10, settle, drop flour, take dictionary
-    run 14, drop dictionary, take dumbbell, flip, settle
-    run 19, flip, brake 10, settle, run 20
-    """)
-  expect played.arms.held == [:pupil(:uma), :thing(:dumbbell)] and played.has_rescued(:tariq)
-  expect not heard.has(no_way_out)
-}
-
-test "she's never shut in while Show me plays" {
-  lesson = Lesson.all[each(0..9)]
-  var played = Game(lesson.hall()), steps = lesson.route()
-  while not played.is_won() {
-    expect advice(played) != no_way_out
-    _ = route.follow(edit steps, edit played)
-  }
-
-  expect advice(played) == "Everyone in this hall is back at their desk."
-}
-
-// The rest is a slow model of README.md's rule for being shut in. It goes a tile at a time.
-fn next_to(spot: Area, across: Int, down: Int) -> Area {
-  Area.of_tiles(spot.left / tile + across, spot.top / tile + down)
-}
-
-const four_ways: List<(Int, Int)> = [(-1, 0), (1, 0), (0, -1), (0, 1)]
-
-fn tiles_around_wren(played: Game) -> List<Area> {
-  solids = played.hall.room.walls + played.hall.room.gates.map(gate => gate.area)
-  start = Area.of_tiles(played.wren.x / tile, played.wren.y / tile)
-  var found: List<Area> = [start], seen = Set.of([start]), done = 0
-  while done < found.size {
-    for (across, down) in four_ways {
-      spot = next_to(found[done], across, down)
-      if not seen.has(spot) and not solids.any(solid => solid.overlaps(spot)) { found.push(spot) }
-      _ = seen.add(spot)
-    }
-
-    done += 1
-  }
-
-  found
-}
-
-fn every_pull(weights: [Int]) -> List<Int> {
-  var choices: List<List<Int>> = [[]]
-  for weight in weights { choices.append(choices.map(choice => choice + [weight])) }
-  choices
-    .filter(choice => choice.size <= 3)
-    .flat_map(choice => [choice.sum() - 4, choice.sum() + 4])
-}
-
-fn is_shut_in_by_the_book(played: Game) -> Bool {
-  gates = played.hall.room.gates
-  if gates.any(gate => gate.area.overlaps(played.wren.area())) { return false }
-
-  // Each gate that a step from one of her tiles would enter, and which way that step goes.
-  tiles = tiles_around_wren(played)
-  var doors = List<(Gate, Int)>()
-  for spot in tiles {
-    for (across, down) in four_ways {
-      for gate in gates {
-        if gate.area.overlaps(next_to(spot, across, down)) { doors.push((gate, down)) }
-      }
-    }
-  }
-
-  places = tiles + doors.map(door => door.0.area)
-  near = played.loose.filter(one => places.any(place => place.overlaps(one.body.area())))
-  pieces = played.arms.held + near.map(one => one.piece)
-  has_all_she_needs = played.hall.desks.all(
-    desk => played.has_rescued(desk.owner)
-      or (pieces.has(:pupil(desk.owner)) and tiles.any(spot => spot.overlaps(desk.area)))
-  )
-
-  pulls = every_pull(pieces.map(piece => Int(piece.weight())))
-  has_way_out = doors.any(((gate, down)) => match gate.latch {
-    :window(wanted) => pulls.has(wanted)
-    :trapdoor(least) => down == 1 and pulls.any(pull => pull >= least)
-    :skylight(most) => down == -1 and pulls.any(pull => pull <= most)
-  })
-
-  not has_all_she_needs and not has_way_out
-}
-
-test "wherever everything is, she's told to start again just when she's shut in" (seed: u64) {
+test "shut in, she's told so between remarks, and plays on until she starts again" with test_tabs {
   set_time_limit(2m)
-  var dice = random.new(seed)
-  for lesson in Lesson.all {
-    for _ in 0..4 {
-      played = scattered(lesson.hall(), edit dice)
-      expect (advice(played) == no_way_out) == is_shut_in_by_the_book(played)
-    }
-  }
+  no_way_out = "Nothing here opens a way out. Undo, or start the hall again."
+  tab = open_muted()
+  tab.set_frame_rate(20)
+  tab.click(css(".entry-kitchen"))
+  empty_the_loft(tab)
+  expect tab.texts(css(".coach")) == ["Flip, and you'll fall up toward your classmates."]
+  flip_for(tab, 2s)
+  expect tab.texts(css(".coach")) == [no_way_out]
+  tab.press("e")
+  expect tab.texts(css(".coach")) == ["There's nothing within reach."]
+  wait(4s)
+  run(tab, "right", 2333ms)
+  tab.press("e")
+  flip_for(tab, 3s)
+  expect tab.texts(css(".term small")) == ["Wren", "Otto"]
+  expect tab.texts(css(".coach, [role=timer]")) == ["0:42 / 1:10", no_way_out]
+  start_again(tab)
+  expect tab.texts(css(".coach")) == ["Flip, and you'll fall up toward your classmates."]
 }

@@ -1,5 +1,5 @@
 import test_tabs { css, wait }
-import ../playing { empty_the_loft, flip_for, open_muted, run, start_again, take_ada }
+import ../playing { flip_for, open_muted, run, take_ada }
 
 with test_tabs
 
@@ -26,14 +26,6 @@ test "the speedometer follows her fall" {
   expect tab.count(css(".speedometer.fast")) == 1
 }
 
-test "a remark gives way to advice again" {
-  tab = open_muted()
-  tab.press("e")
-  expect tab.texts(css(".coach")) == ["There's nothing within reach."]
-  wait(4s)
-  expect tab.texts(css(".coach")) == ["Flip, and you'll fall up toward your classmates."]
-}
-
 test "Q lets go of the latest, and a number or a click lets go of just that one" {
   tab = open_muted()
   tab.click(css(".entry-music_room"))
@@ -48,26 +40,4 @@ test "Q lets go of the latest, and a number or a click lets go of just that one"
   (way, kept) = each(("q", "Finn"), ("2", "balloon"), ("click", "balloon"))
   if way == "click" { tab.click("Let go of Finn, −1") } else { tab.press(way) }
   expect tab.texts(css(".term small")) == ["Wren", "Effie", kept]
-}
-
-test "shut in, she's told so between remarks, and plays on until she starts again" {
-  set_time_limit(2m)
-  no_way_out = "Nothing here opens a way out. Undo, or start the hall again."
-  tab = open_muted()
-  tab.set_frame_rate(20)
-  tab.click(css(".entry-kitchen"))
-  empty_the_loft(tab)
-  expect tab.texts(css(".coach")) == ["Flip, and you'll fall up toward your classmates."]
-  flip_for(tab, 2s)
-  expect tab.texts(css(".coach")) == [no_way_out]
-  tab.press("e")
-  expect tab.texts(css(".coach")) == ["There's nothing within reach."]
-  wait(4s)
-  run(tab, "right", 2333ms)
-  tab.press("e")
-  flip_for(tab, 3s)
-  expect tab.texts(css(".term small")) == ["Wren", "Otto"]
-  expect tab.texts(css(".coach, [role=timer]")) == ["0:42 / 1:10", no_way_out]
-  start_again(tab)
-  expect tab.texts(css(".coach")) == ["Flip, and you'll fall up toward your classmates."]
 }
