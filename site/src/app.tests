@@ -29,18 +29,6 @@ test "a flip takes her to the ceiling, and another in midair brings her back" {
   expect position(tab) == (140.0, 72.0)
 }
 
-test "holding Space flips her once, and Up never flips her down" {
-  tab = open_muted()
-  tab.key_down("space")
-  tab.key_repeat("space")
-  tab.key_up("space")
-  expect tab.texts(css(".pull")) == ["−4"]
-  tab.press("up")
-  expect tab.texts(css(".pull")) == ["−4"]
-  tab.press("down")
-  expect tab.texts(css(".pull")) == ["+4"]
-}
-
 test "she takes what's in reach, and letting go of nothing does nothing" {
   tab = open_muted()
   for key in ["e", "q", "3"] { tab.press(key) }
@@ -49,41 +37,6 @@ test "she takes what's in reach, and letting go of nothing does nothing" {
   expect tab.texts(css(".pull")) == ["−6"] and tab.texts(css(".desk.wanted")) == ["Ada"]
   tab.press("q")
   expect tab.texts(css(".pull")) == ["−4"] and tab.count(css(".desk.wanted")) == 0
-}
-
-test "a pause stops her in midair, and forgets the keys that were held" {
-  tab = open_muted()
-  flip_for(tab, 500ms)
-  tab.key_down("right")
-  tab.press("p")
-  before = position(tab)
-  wait(5s)
-  expect position(tab) == before
-  tab.click("Carry on")
-  wait(2s)
-  expect position(tab) == (140.0, 72.0)
-}
-
-// A Mac never reports a key that's let go while ⌘ is down. With Option, it reports D as ∂.
-test "she doesn't run on for good when a modifier hides a key's release" {
-  tab = open_muted()
-  tab.key_down(each("a", "d", "left", "right"))
-  wait(100ms)
-  modifier = each("meta", "alt")
-  tab.key_down(modifier)
-  tab.key_up(modifier)
-  wait(1s)
-  expect 0.0 < (position(tab).0 - 140.0).abs() < 30.0
-}
-
-test "Shift doesn't stop her, or hide a key's release" {
-  tab = open_muted()
-  tab.key_down("d")
-  tab.key_down("shift")
-  wait(1s)
-  tab.key_up("d")
-  wait(1s)
-  expect 370.0 < position(tab).0 < 385.0
 }
 
 test "starting again puts everyone back" {

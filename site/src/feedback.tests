@@ -1,5 +1,5 @@
 import test_tabs { css, open_tab, wait }
-import ./playing { flip_for, open_muted, rescue_ada, run, take_dev }
+import ./playing { flip_for, open_muted, rescue_ada, take_dev }
 
 with test_tabs
 

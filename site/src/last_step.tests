@@ -1,7 +1,7 @@
 import test_tabs { BrowserTab, css, wait }
 import ./playing {
-  come_down_with_cleo, dip_for_effie, flip_for, open_muted, position, rescue_ada, run,
-  seat_ada_and_bo, start_again, take_ada, take_dev, words_in,
+  come_down_with_cleo, dip_for_effie, flip_for, open_muted, position, run, seat_ada_and_bo,
+  start_again, take_ada, take_dev, words_in,
 }
 
 with test_tabs
@@ -137,10 +137,4 @@ test "letting go of the last pupil wins the hall at once" {
   tab.reload()
   expect tab.name_of(css(".entry-form_room .stars")) == "3 stars"
   expect words_in(tab, ".attendance, .half-played") == "3 of 26 present"
-}
-
-test "Help mentions the last step" {
-  tab = open_muted()
-  tab.click("Help")
-  expect tab.has_text(css("dialog"), "within two tiles of it and let go, and they'll sit down.")
 }

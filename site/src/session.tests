@@ -1,7 +1,5 @@
 import test_tabs { BrowserTab, becomes_true, css, wait }
-import ./playing {
-  finish_form_room, flip_for, open_muted, position, run, standing, take_ada, words_in,
-}
+import ./playing { flip_for, open_muted, position, run, standing, take_ada, words_in }
 
 with test_tabs
 
@@ -28,35 +26,6 @@ test "the player's own attempt is waiting after a demonstration" {
   expect position(tab) == before and tab.texts(css(".pull")) == ["−6"]
 }
 
-test "a demonstration just after the last rescue doesn't cost her the result card" {
-  set_time_limit(2m)
-  tab = open_muted()
-  finish_form_room(tab)
-  tab.click("Show me")
-  wait(3s)
-  expect tab.count(css("dialog")) == 0
-  tab.click("My turn")
-  expect tab.is_visible("All present!") and tab.is_focused("Next: The Music Room")
-}
-
-test "a won hall shows its card just once, whatever she does in it before and after" {
-  set_time_limit(2m)
-  tab = open_muted()
-  finish_form_room(tab)
-  for key in ["p", "space", "left", "e"] { tab.press(key) }
-  (away, back) = each(("Help", "Got it"), ("Show me", "My turn"))
-  tab.click(away)
-  wait(500ms)
-  tab.click(back)
-  wait(2s)
-  expect tab.is_visible("All present!")
-  tab.press("escape")
-  tab.click(away)
-  tab.click(back)
-  wait(2s)
-  expect tab.count(css("dialog")) == 0
-}
-
 test "a classmate and a dictionary drift sideways through the cloister's window" {
   tab = open_muted()
   tab.set_frame_rate(10)
@@ -79,6 +48,19 @@ test "the clock is marked as late from the bell on, and play goes on" {
   expect words_in(tab, "[role=timer].late") == "0:45 / 0:45"
   flip_for(tab, 2500ms)
   expect words_in(tab, "[role=timer].late") == "0:47 / 0:45" and position(tab).1 == 72.0
+}
+
+test "a pause stops her in midair, and forgets the keys that were held" {
+  tab = open_muted()
+  flip_for(tab, 500ms)
+  tab.key_down("right")
+  tab.press("p")
+  before = position(tab)
+  wait(5s)
+  expect position(tab) == before
+  tab.click("Carry on")
+  wait(2s)
+  expect position(tab) == (140.0, 72.0)
 }
 
 test "a key with nothing to act on leaves her paused, but E ends the pause even so" {

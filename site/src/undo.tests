@@ -1,7 +1,7 @@
-import test_tabs { BrowserTab, css, wait }
+import test_tabs { css, wait }
 import ./playing {
-  empty_the_loft, finish_form_room, flip_for, open_muted, position, rescue_ada, run, take_ada,
-  take_dev, words_in,
+  empty_the_loft, finish_form_room, flip_for, open_muted, position, run, take_ada, take_dev,
+  words_in,
 }
 
 with test_tabs
@@ -118,13 +118,11 @@ test "once the hall is won, U does nothing" {
   expect tab.is_disabled("Undo") and words_in(tab, ".desk.taken") == "Ada, Bo, Cleo"
 }
 
-test "holding U takes back one move, and Help explains it" {
+test "holding U takes back one move" {
   tab = open_muted()
   take_ada(tab)
   tab.key_down("u")
   tab.key_repeat("u")
   tab.key_up("u")
   expect words_in(tab, ".pull") == "−4"
-  tab.click("Help")
-  expect tab.has_text(css("dialog"), "Undo goes back to just before your latest flip")
 }

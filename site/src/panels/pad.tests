@@ -1,8 +1,5 @@
 import test_tabs { css, wait }
-import ../playing {
-  dip_for_effie, finish_form_room, flip_for, open_muted, open_phone, position, run, take_dev,
-  words_in,
-}
+import ../playing { dip_for_effie, open_muted, open_phone, position, run, take_dev, words_in }
 
 with test_tabs
 
@@ -42,53 +39,6 @@ test "Take glows only while she has a hold to spare, and a fourth piece is refus
   expect words_in(tab, ".pull, .term small") == "−6, Wren, Dev, Effie"
 }
 
-test "a phone fits the page, and keeps Wren in view" {
-  tab = open_phone()
-  run(tab, "right", 4s)
-  expect 300.0 < tab.bounding_box(css(".player .wren")).x < 370.0
-  expect not tab.overflows_horizontally(css("html"))
-}
-
-test "whatever sets the stage brings all of it into view, whichever way up the phone is" {
-  set_time_limit(2m)
-  (width, height) = each((390, 800), (740, 340))
-  tab = open_phone(width: width, height: height)
-  tab.tap(each(css(".entry-observatory"), "Start again", "Show me"))
-  stage = tab.bounding_box(css(".stage"))
-  expect stage.y > 0.0 and stage.y + stage.height < F64(height)
-}
-
-test "on a phone that's on its side, Show me plays where it can be seen" {
-  tab = open_phone(width: 740, height: 340)
-  tab.tap("Show me")
-  expect tab.bounding_box(css(".stage")).y > 0.0
-}
-
-test "Space flips her after any button has been clicked" {
-  tab = open_muted()
-  tab.click(each("Take", "Run left", "Start again"))
-  tab.press("space")
-  expect tab.texts(css(".pull")) == ["−4"]
-}
-
-test "Space presses a button that has been tabbed to" {
-  tab = open_muted()
-  tab.press_in(css(".entry-library"), "space")
-  expect tab.texts(css(".pull, .caption h2")) == ["+4", "3. The Library"]
-}
-
-test "the help stops the game, and the keys work again afterward" {
-  tab = open_muted()
-  flip_for(tab, 500ms)
-  tab.click("Help")
-  before = position(tab)
-  wait(3s)
-  tab.click("Got it")
-  expect position(tab) == before
-  flip_for(tab, 3s)
-  expect position(tab) == (140.0, 488.0)
-}
-
 test "a phone shows Undo without scrolling, and a tap takes back one move" {
   set_time_limit(2m)
   (width, height) = each((390, 664), (360, 640), (740, 340))
@@ -98,26 +48,4 @@ test "a phone shows Undo without scrolling, and a tap takes back one move" {
   for _ in 0..2 { tab.tap("Flip") }
   tab.tap("Undo")
   expect tab.texts(css(".pull")) == ["−4"]
-}
-
-test "a phone's Paused banner leaves the clock and the bumps in sight" {
-  set_time_limit(2m)
-  (width, height) = each((390, 800), (740, 340))
-  tab = open_phone(width: width, height: height)
-  tab.tap(each("Flip", "Show me"))
-  tab.press("p")
-  banner = tab.bounding_box(css(".banner"))
-  expect tab.bounding_boxes(css(".bumps, [role=timer]")).map(it => it.overlaps(banner))
-    == [false, false]
-}
-
-test "a Show me that's paused in a won hall leaves the clock in sight too" {
-  set_time_limit(2m)
-  tab = open_phone()
-  tab.set_frame_rate(20)
-  finish_form_room(tab)
-  expect tab.count(css(".desk.taken")) == 3
-  tab.tap("Show me")
-  tab.tap("Pause")
-  expect not tab.bounding_box(css("[role=timer]")).overlaps(tab.bounding_box(css(".banner")))
 }

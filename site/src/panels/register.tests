@@ -94,17 +94,6 @@ test "a report that can't be read starts the school afresh" {
   expect tab.texts(css(".caption h2, .attendance")) == ["1. The Form Room", "0 of 26 present"]
 }
 
-test "finishing the last unfinished hall brings the whole class down" {
-  set_time_limit(2m)
-  marks = Lesson.all[1..].map(lesson => Mark { lesson, ticks: 60, bumps: 1 })
-  tab = open_muted(report: json.encode(Report { marks }))
-  finish_form_room(tab)
-  wait(2s)
-  expect tab.is_visible("The whole class is down!") and tab.count(css(".photograph svg")) == 26
-  tab.click("Class dismissed")
-  expect tab.texts(css(".attendance")) == ["26 of 26 present"]
-}
-
 fn open_with_finished(lessons: [Lesson]) -> BrowserTab {
   marks = lessons.map(lesson => Mark { lesson, ticks: 60, bumps: 1 })
   open_muted(report: json.encode(Report { marks }))

@@ -1,3 +1,4 @@
+import json
 import test_tabs { BrowserTab, css, wait }
 import ../playing { finish_form_room, finish_music_room, open_muted, take_dev, words_in }
 import ../rules/attempt { Attempt, follow }
@@ -34,4 +35,44 @@ test "after the last hall, the card offers the first that's unfinished" {
   tab.click("Carry on")
   wait(4s)
   expect offer(tab) == "Next: The Form Room" and words_in(tab, ".attendance") == "5 of 26 present"
+}
+
+test "finishing the last unfinished hall brings the whole class down" {
+  set_time_limit(2m)
+  marks = Lesson.all[1..].map(lesson => Mark { lesson, ticks: 60, bumps: 1 })
+  tab = open_muted(report: json.encode(Report { marks }))
+  finish_form_room(tab)
+  wait(2s)
+  expect tab.is_visible("The whole class is down!") and tab.count(css(".photograph svg")) == 26
+  tab.click("Class dismissed")
+  expect tab.texts(css(".attendance")) == ["26 of 26 present"]
+}
+
+test "a demonstration just after the last rescue doesn't cost her the result card" {
+  set_time_limit(2m)
+  tab = open_muted()
+  finish_form_room(tab)
+  tab.click("Show me")
+  wait(3s)
+  expect tab.count(css("dialog")) == 0
+  tab.click("My turn")
+  expect tab.is_visible("All present!") and tab.is_focused("Next: The Music Room")
+}
+
+test "a won hall shows its card just once, whatever she does in it before and after" {
+  set_time_limit(2m)
+  tab = open_muted()
+  finish_form_room(tab)
+  for key in ["p", "space", "left", "e"] { tab.press(key) }
+  (away, back) = each(("Help", "Got it"), ("Show me", "My turn"))
+  tab.click(away)
+  wait(500ms)
+  tab.click(back)
+  wait(2s)
+  expect tab.is_visible("All present!")
+  tab.press("escape")
+  tab.click(away)
+  tab.click(back)
+  wait(2s)
+  expect tab.count(css("dialog")) == 0
 }
