@@ -1,5 +1,6 @@
 import sim
 import ./plan { read_hall }
+import ./pressing { Press, press_in_attempt }
 import ./route
 import ./school { Lesson }
 
@@ -68,19 +69,6 @@ test "if she was shut in before every move, one press goes back to the first" {
   expect attempt.played.arms.pull == 4 and not attempt.can_undo()
 }
 
-pub type Press = flip | grab | let_go(u8) | undo | run(Heading, u8)
-
-pub fn act_on(edit attempt: Attempt, press: Press) {
-  held = attempt.played.arms.held.size
-  match press {
-    :flip => _ = attempt.make(:flip)
-    :grab => _ = attempt.make(:grab)
-    :let_go(slot) => if held > 0 { _ = attempt.make(:let_go(slot % held)) }
-    :undo => attempt.undo()
-    :run(heading, ticks) => run(edit attempt, heading, 1 + ticks % 80)
-  }
-}
-
 // Everything that Undo puts back.
 fn looks_the_same(one: Game, other: Game) -> Bool {
   (one.wren, one.arms, one.loose, one.landing, one.register)
@@ -98,7 +86,7 @@ test "however she plays, Undo agrees with a pile of the moments before her moves
     var pile = attempt.turns.map(turn => turn.before)
     for press in presses + [:undo, :undo] {
       before = copy attempt.played
-      act_on(edit attempt, press)
+      press_in_attempt(edit attempt, press)
       if press is :undo {
         var wanted = copy before
         if not before.is_won() {
@@ -127,7 +115,7 @@ test "however she plays, what's kept reads back exactly, unless she has won" (
     steps = lesson.route()
     var attempt = Attempt(lesson.hall())
     follow(edit attempt, steps[..Sim.below(steps.size + 1)])
-    for press in presses { act_on(edit attempt, press) }
+    for press in presses { press_in_attempt(edit attempt, press) }
     kept = Attempt.read(attempt.transcript(), lesson.hall())
     expect kept == if attempt.played.is_won() { none } else { some(attempt) }
   }
@@ -139,7 +127,7 @@ test "it reads back exactly as a page fills, is undone, and fills again differen
   for (press, times) in [(Press.flip, 101), (:undo, 52), (:flip, 3)] {
     for _ in 0..times {
       run(edit attempt, :right, 1)
-      act_on(edit attempt, press)
+      press_in_attempt(edit attempt, press)
       kept = attempt.transcript()
       expect Attempt.read(kept, hall) == attempt and kept.pages.size == attempt.turns.size / 50
     }

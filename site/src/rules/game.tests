@@ -1,5 +1,6 @@
 import random
 import ./plan { read_hall }
+import ./pressing { GamePress, press_in_game }
 import ./room
 import ./school { Lesson }
 
@@ -320,20 +321,10 @@ test "she can't hold a fourth piece" {
   expect game.grab() == :hands_full and game.arms.pull == -4 - 2 - 1 - 2
 }
 
-type Input = flip | grab | let_go(u8) | run(Heading, u8)
-
-test "however she plays, nothing is lost or doubled" (inputs: List<Input>) {
+test "however she plays, nothing is lost or doubled" (presses: List<GamePress>) {
   var game = game_under("AD!")
-  for input in inputs {
-    match input {
-      :flip => _ = game.flip()
-      :grab => _ = game.grab()
-      :let_go(slot) => if not game.arms.held.is_empty() {
-        _ = game.let_go(slot % game.arms.held.size)
-      }
-      :run(heading, ticks) => _ = game.run(heading, ticks % 80)
-    }
-
+  for press in presses {
+    press_in_game(edit game, press)
     seated = game.register.map(rescue => Piece.pupil(rescue.pupil))
     everything = game.loose.map(it => it.piece) + game.arms.held + seated
     expect everything.map(piece => piece.label()).sorted() == ["Ada", "Dev", "apple", "balloon"]

@@ -1,8 +1,9 @@
 import sim
 import ./arms { Arms }
-import ./attempt { Attempt, Press, act_on, attempt_after, follow }
+import ./attempt { Attempt, attempt_after, follow }
 import ./game { Landing, Rescue }
 import ./loose { Loose }
+import ./pressing { Press, press_in_attempt }
 import ./route
 import ./school { Lesson }
 
@@ -113,7 +114,7 @@ test "whatever really happens is found possible" (presses: List<Press>) {
     var attempt = Attempt(lesson.hall())
     follow(edit attempt, steps[..Sim.below(steps.size)])
     for press in presses {
-      act_on(edit attempt, press)
+      press_in_attempt(edit attempt, press)
       expect passes(after_last_move(attempt), attempt.played, _ => {})
     }
   }

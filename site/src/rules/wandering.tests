@@ -1,33 +1,12 @@
 // Plays the real halls at random. Random keys alone would seldom get past a gate or pick anybody
 // up, so each run follows its hall's route for a while first.
 import sim
-import ./game { Game, Heading }
+import ./game { Game }
 import ./pieces { Piece, Pupil }
+import ./pressing { GamePress, press_in_game, tick_by_tick }
 import ./room { Area, tile }
 import ./route
 import ./school { Lesson }
-
-type Move = flip | grab | let_go(u8) | run(Heading)
-
-// A key for running is held for some ticks, and any other is pressed once.
-data Input { move: Move, ticks: u8 }
-
-fn moves_of(inputs: [Input]) -> List<Move> {
-  inputs.flat_map(
-    it => List.filled(if it.move is :run(_) { 1 + it.ticks % 80 } else { 1 }, it.move)
-  )
-}
-
-fn make(move: Move, edit game: Game) {
-  match move {
-    :flip => _ = game.flip()
-    :grab => _ = game.grab()
-    :let_go(slot) => if not game.arms.held.is_empty() {
-      _ = game.let_go(slot % game.arms.held.size)
-    }
-    :run(heading) => _ = game.tick(heading)
-  }
-}
 
 fn partway_through(lesson: Lesson) -> Game {
   var game = Game(lesson.hall()), steps = lesson.route()
@@ -55,13 +34,15 @@ fn everything_in(game: Game) -> Text {
   pieces.map(piece => piece.label()).sorted().join(" ")
 }
 
-test "however she plays a hall, everything stays in it and out of its walls" (inputs: List<Input>) {
+test "however she plays a hall, everything stays in it and out of its walls" (
+  presses: List<GamePress>,
+) {
   set_time_limit(2m)
   indoors = Area.of_tiles(1, 1, columns: 22, rows: 12)
   for lesson in Lesson.all {
     var game = partway_through(lesson)
-    for move in moves_of(inputs) {
-      make(move, edit game)
+    for press in tick_by_tick(presses) {
+      press_in_game(edit game, press)
       expect everything_in(game) == contents(lesson)
       for placed in game.loose.map(it => it.body.area()) + [game.wren.area()] {
         expect placed.overlaps(indoors) and not game.hall.room.walls.any(it => it.overlaps(placed))
@@ -73,7 +54,7 @@ test "however she plays a hall, everything stays in it and out of its walls" (in
 // Keeps a register of its own by README.md's rule, from what an onlooker could see.
 data Referee { landed: List<Piece>, seated: List<Pupil> }
 
-fn Referee.watch(edit self, before: Game, move: Move, after: Game) {
+fn Referee.watch(edit self, before: Game, press: GamePress, after: Game) {
   if after.wren.footing != :floor {
     @landed = []
   } else if before.wren.footing != :floor and before.wren.next_fall(before.arms.pull) <= 250 {
@@ -81,7 +62,7 @@ fn Referee.watch(edit self, before: Game, move: Move, after: Game) {
   }
 
   for desk in after.hall.desks {
-    if move is :run(_)
+    if press is :run(_, _)
         and @landed.has(:pupil(desk.owner))
         and desk.area.overlaps(after.wren.area()) {
       @seated.push(desk.owner)
@@ -89,7 +70,7 @@ fn Referee.watch(edit self, before: Game, move: Move, after: Game) {
     }
   }
 
-  if move is :let_go(_) {
+  if press is :let_go(_) {
     for desk in after.hall.desks {
       piece = Piece.pupil(desk.owner)
       if @landed.has(piece) and not after.arms.held.has(piece) and can_walk_to(desk.area, before) {
@@ -117,7 +98,7 @@ fn can_walk_to(desk: Area, game: Game) -> Bool {
   false
 }
 
-test "however she plays a hall, its register agrees with a referee's" (inputs: List<Input>) {
+test "however she plays a hall, its register agrees with a referee's" (presses: List<GamePress>) {
   set_time_limit(2m)
   for lesson in Lesson.all {
     var game = partway_through(lesson)
@@ -126,10 +107,10 @@ test "however she plays a hall, its register agrees with a referee's" (inputs: L
       seated: game.register.map(rescue => rescue.pupil),
     }
 
-    for move in moves_of(inputs) {
+    for press in tick_by_tick(presses) {
       before = copy game
-      make(move, edit game)
-      referee.watch(before, move, game)
+      press_in_game(edit game, press)
+      referee.watch(before, press, game)
       expect game.register.map(rescue => rescue.pupil) == referee.seated
       expect game.is_won() == lesson.pupils().all(pupil => referee.seated.has(pupil))
     }
