@@ -1,6 +1,7 @@
 #!/usr/bin/env node
 // Leaves the game and comes back. A page test can't, since its Back and Forward load the page afresh.
 import assert from "node:assert/strict";
+import { testsThatBeginWith } from "./support/cases.mjs";
 import { withChromium } from "./support/chromium.mjs";
 import { playerIn } from "./support/player.mjs";
 
@@ -23,19 +24,12 @@ await withChromium(async (address, send, openTab) => {
   const isPaused = async () => (await her.words(".banner")).startsWith("Paused");
 
   // Each test comes to the game from another page, with nothing kept.
-  async function test(title, steps) {
+  const test = testsThatBeginWith(async () => {
     await her.visit("elsewhere");
     await her.read("localStorage.clear()");
     await her.visit();
     await her.read("window.isTheSamePage = true");
-    try {
-      await steps();
-      console.log(`ok: ${title}`);
-    } catch (error) {
-      console.error(`failed: ${title}: ${error.message}`);
-      process.exitCode = 1;
-    }
-  }
+  });
 
   await test("left while falling with Dev, she comes back paused in the air", async () => {
     await her.click("The Music Room");

@@ -2,7 +2,9 @@
 // Has Chromium suspend the game's sound, which a page test has no way to do.
 import assert from "node:assert/strict";
 import { setTimeout as sleep } from "node:timers/promises";
+import { testsThatBeginWith } from "./support/cases.mjs";
 import { withChromium } from "./support/chromium.mjs";
+import { playerIn } from "./support/player.mjs";
 
 // This runs in the page before the game does. It keeps the game's AudioContext, and its notes.
 function listenIn() {
@@ -32,23 +34,9 @@ function listenIn() {
 }
 
 await withChromium(async (address, send) => {
-  async function read(expression) {
-    const answer = await send("Runtime.evaluate", { expression, awaitPromise: true, returnByValue: true });
-    assert.equal(answer.exceptionDetails, undefined);
-    return answer.result.value;
-  }
+  const { read, until, visit, press, words } = await playerIn(send, address, [listenIn]);
 
-  async function until(condition) {
-    for (let tries = 0; !(await read(`Boolean(${condition})`)); tries++) {
-      assert.ok(tries < 200, `never true: ${condition}`);
-      await sleep(50);
-    }
-  }
-
-  async function press(key) {
-    for (const type of ["keyDown", "keyUp"]) await send("Input.dispatchKeyEvent", { type, key });
-  }
-
+  // Only a real click or touch lets a page wake its sound, so these aren't made in the page.
   async function middleOf(selector) {
     const box = await read(`document.querySelector(${JSON.stringify(selector)}).getBoundingClientRect().toJSON()`);
     return { x: box.x + box.width / 2, y: box.y + box.height / 2 };
@@ -73,7 +61,7 @@ await withChromium(async (address, send) => {
   }
 
   const suspend = () => read("audio.suspend()");
-  const wakes = () => until("audio.state === 'running'");
+  const wakes = () => until("audio.state === 'running'", { seconds: 10 });
 
   async function staysAsleep() {
     await sleep(500);
@@ -81,28 +69,17 @@ await withChromium(async (address, send) => {
   }
 
   // Each test starts on a new page, after one flip with the sound on. A flip has two notes.
-  async function test(title, steps) {
-    await read("window.isStale = true");
-    await send("Page.navigate", { url: address });
-    await until("!window.isStale && document.readyState === 'complete' && document.activeElement.id === 'school'");
+  const test = testsThatBeginWith(async () => {
+    await visit();
     await press(" ");
     await until("notes.length === 2 && audio.state === 'running'");
 
     // Paused, she makes no other sound.
     await press("p");
-    try {
-      await steps();
-      console.log(`ok: ${title}`);
-    } catch (error) {
-      console.error(`failed: ${title}: ${error.message}`);
-      process.exitCode = 1;
-    }
-  }
+  });
 
-  await send("Page.enable");
   await send("Emulation.setTouchEmulationEnabled", { enabled: true });
   await send("Emulation.setDeviceMetricsOverride", { width: 1280, height: 800, deviceScaleFactor: 1, mobile: false });
-  await send("Page.addScriptToEvaluateOnNewDocument", { source: `(${listenIn})()` });
 
   await test("the next flip wakes a suspended sound, and is heard", async () => {
     await suspend();
@@ -154,7 +131,7 @@ await withChromium(async (address, send) => {
       await read(`audio.resume = () => ${answer}`);
       for (const key of [" ", " ", " ", "p"]) await press(key);
       await staysAsleep();
-      assert.equal(await read("document.querySelector('.pull').textContent"), "+4");
+      assert.equal(await words(".pull"), "+4");
       assert.deepEqual(await read("complaints"), []);
 
       // The flips that went unheard don't all sound together as it wakes.

@@ -1,25 +1,31 @@
-// Plays the built game with real keys, on a clock that only moves when a script says so.
+// Plays the built game with real keys, and reads what it shows.
 import assert from "node:assert/strict";
 import { setTimeout as sleep } from "node:timers/promises";
 
-// This runs in the page before the game does.
-function takeOverTheClock() {
+export function mute() {
   localStorage.setItem("sound", "false");
+}
+
+// A frame only comes when a script asks for one.
+export function takeOverTheClock() {
   let now = 0;
   let waiting = [];
   window.requestAnimationFrame = (callback) => waiting.push(callback);
+  window.frame = (ms) => {
+    now += ms;
+    for (const callback of waiting.splice(0)) callback(now);
+  };
+
   window.pass = async (ms) => {
-    for (const end = now + ms; now < end; await scheduler.yield()) {
-      now += 50;
-      for (const callback of waiting.splice(0)) callback(now);
-    }
+    for (const end = now + ms; now < end; await scheduler.yield()) frame(50);
   };
 }
 
-// `send` sends a DevTools command to the tab that she plays in.
-export async function playerIn(send, address) {
+// `send` sends a DevTools command to the tab that she plays in. Each of `setUps` runs in the page
+// before the game does. `wait`, `run` and `flipFor` need `takeOverTheClock` to be among them.
+export async function playerIn(send, address, setUps = [mute, takeOverTheClock]) {
   await send("Page.enable");
-  await send("Page.addScriptToEvaluateOnNewDocument", { source: `(${takeOverTheClock})()` });
+  for (const setUp of setUps) await send("Page.addScriptToEvaluateOnNewDocument", { source: `(${setUp})()` });
 
   async function read(expression) {
     const answer = await send("Runtime.evaluate", { expression, awaitPromise: true, returnByValue: true });
@@ -28,9 +34,9 @@ export async function playerIn(send, address) {
   }
 
   // A page that's being left may not answer.
-  async function until(condition) {
+  async function until(condition, { seconds = 20 } = {}) {
     for (let tries = 0; !(await read(`Boolean(${condition})`).catch(() => false)); tries++) {
-      assert.ok(tries < 400, `never true: ${condition}`);
+      assert.ok(tries * 50 < seconds * 1000, `never true: ${condition}`);
       await sleep(50);
     }
   }
