@@ -95,7 +95,7 @@ The proofs are about the game's rules, and not the page. It's only tested that t
 
 It's also proved that a gentle fall stays gentle under a pull of 1 or 2, and that recording an attempt takes no star away and changes no other hall's. The proofs are about calls that return, and don't rule out a panic. They take the weights, the three holds and the limit of 2.5 from the code, so only tests would notice if the limit changed.
 
-The controls, the rest of the advice, what earns a star, keeping a better result and saving are only tested. So is Show me: that it pauses, and that nothing you do during it changes your own attempt or stars. So is Start again's question, by a test that presses every control twice. Other tests play all nine halls at random, against a list of each hall's contents and a referee that keeps its own register. The sounds are played in tests, but nothing checks how they sound. test/sound.mjs has Chromium suspend the sound, and checks that it wakes. Nobody has tried that on Safari. test/phone.mjs measures the weights and the gates' signs on a phone, and test/fit.mjs checks that the game fits touch screens of about a hundred sizes.
+The controls, the rest of the advice, what earns a star, keeping a better result and saving are only tested. So is Show me: that it pauses, and that nothing you do during it changes your own attempt or stars. So is Start again's question, by a test that presses every control twice. Other tests play all nine halls at random, against a list of each hall's contents and a referee that keeps its own register. The sounds are played in tests, but nothing checks how they sound. test/sound.mjs has Chromium suspend the sound, and checks that it wakes. Nobody has tried that on Safari. test/layout.mjs measures the weights and the gates' signs on a phone, and checks that the game fits touch screens of about a hundred sizes.
 
 ## The code
 

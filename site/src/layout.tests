@@ -1,4 +1,4 @@
-// Where things are on a phone. test/fit.mjs measures the built page at many more sizes.
+// Where things are on a phone. test/layout.mjs measures the built page at many more sizes.
 import test_tabs { css }
 import ./playing { finish_form_room, open_phone, run }
 

@@ -1,8 +1,11 @@
 #!/usr/bin/env node
-// Checks that all she plays with is on a touch screen at once, and can be read there.
+// Measures the layout on small screens and touch screens: that all she plays with shows at once, and
+// that the weights and the gates' signs can be read. A page test can't measure type.
 import assert from "node:assert/strict";
+import { setTimeout as sleep } from "node:timers/promises";
+import { testsThatBeginWith } from "./support/cases.mjs";
 import { withChromium } from "./support/chromium.mjs";
-import { playerIn } from "./support/player.mjs";
+import { mute, playerIn, takeOverTheClock } from "./support/player.mjs";
 
 // A way to fill her arms in each hall. A number is a column to run to.
 const routes = {
@@ -17,14 +20,33 @@ const routes = {
   "Observatory": "18 take 20 flip take 13 take",
 };
 
+// This runs in the page before the game does, for the two lists of faults below.
+function addRulers() {
+  window.all = (selector) => [...document.querySelectorAll(selector)];
+  window.box = (element) => element.getBoundingClientRect();
+  window.overlap = (a, b, slack = 0.5) =>
+    a.left < b.right - slack && b.left < a.right - slack && a.top < b.bottom - slack && b.top < a.bottom - slack;
+
+  window.typeFaults = () => all(".tag text, .plaque text, .term b, .total b").flatMap((text) => {
+    const size = parseFloat(getComputedStyle(text).fontSize) * (text.getScreenCTM?.().d ?? 1);
+    return size >= 9 ? [] : [`${text.textContent} is ${size.toFixed(2)} pixels high`];
+  });
+}
+
+// This runs in the page, and lists what's wrong with the weights and the signs in the hall.
+function labelFaults() {
+  const labels = all(".tag, .plaque");
+  const covered = labels.filter((label) => labels.some((other) => other !== label && overlap(box(label), box(other), 0)));
+  const found = covered.map((label) => `${label.textContent} overlaps another`);
+  if (labels.length < 5) found.push("a label is missing");
+  return [...found, ...typeFaults()];
+}
+
 // This runs in the page, and lists what's wrong with the layout.
-function faults() {
+function fitFaults() {
   for (const animation of document.getAnimations()) if (animation instanceof CSSTransition) animation.finish();
-  const all = (selector) => [...document.querySelectorAll(selector)];
-  const box = (element) => element.getBoundingClientRect();
   const name = (element) => element.getAttribute("aria-label") ?? element.getAttribute("class") ?? element.textContent;
   const holds = (a, b) => a.left < b.left + 0.5 && b.right < a.right + 0.5 && a.top < b.top + 0.5 && b.bottom < a.bottom + 0.5;
-  const overlap = (a, b) => a.left < b.right - 0.5 && b.left < a.right - 0.5 && a.top < b.bottom - 0.5 && b.top < a.bottom - 0.5;
   const found = [];
   const check = (isRight, fault) => isRight || found.push(fault);
 
@@ -51,24 +73,28 @@ function faults() {
     for (const figure of all(".bumps, [role=timer]")) check(!overlap(box(banner), box(figure)), `the banner covers ${figure.textContent}`);
   }
 
-  for (const text of all(".tag text, .plaque text, .term b, .total b")) {
-    const size = parseFloat(getComputedStyle(text).fontSize) * (text.getScreenCTM?.().d ?? 1);
-    check(size >= 9, `a weight is ${size.toFixed(2)} pixels high`);
-  }
-
+  found.push(...typeFaults());
   advice.data = said;
   return [...new Set(found)];
 }
 
 await withChromium(async (address, send) => {
-  const her = await playerIn(send, address);
+  const her = await playerIn(send, address, [mute, takeOverTheClock, addRulers]);
+  const test = testsThatBeginWith(() => her.visit());
+
+  // Each test gathers all of its faults here before it reports them.
   const found = [];
+
+  function expectNoFault() {
+    const faults = found.splice(0);
+    assert.equal(faults.length, 0, `\n${faults.join("\n")}`);
+  }
 
   async function look(sizes, when) {
     for (const [width, height] of sizes) {
       const screen = { screenWidth: width, screenHeight: height };
       await send("Emulation.setDeviceMetricsOverride", { width, height, ...screen, deviceScaleFactor: 1, mobile: true });
-      const here = await her.read(`scrollTo(0, 0), (${faults})()`);
+      const here = await her.read(`scrollTo(0, 0), (${fitFaults})()`);
       found.push(...here.map((fault) => `${width} by ${height}, ${when}: ${fault}`));
     }
   }
@@ -103,22 +129,39 @@ await withChromium(async (address, send) => {
     await look(sizes, `with Show me paused in the ${hall}`);
   }
 
+  for (const [width, height] of [[390, 800], [844, 390]]) {
+    await test(`at ${width} by ${height}, each hall starts with labels that are large enough, and apart`, async () => {
+      await send("Emulation.setDeviceMetricsOverride", { width, height, deviceScaleFactor: 3, mobile: true });
+      assert.equal(await her.read("all('.register button').length"), 9);
+      for (const hall in routes) {
+        await her.click(hall);
+
+        // The camera takes a moment to settle.
+        await sleep(400);
+        found.push(...(await her.read(`(${labelFaults})()`)).map((fault) => `in the ${hall}: ${fault}`));
+      }
+
+      expectNoFault();
+    });
+  }
+
   await send("Emulation.setTouchEmulationEnabled", { enabled: true });
-  await her.visit();
-  assert.ok(await her.read("matchMedia('(pointer: coarse)').matches"));
 
-  for (const hall in routes) await lookThrough(hall, [[375, 553], [390, 664], [390, 800], [844, 340]]);
+  await test("on a phone, either way up, every hall fits and can be read all through", async () => {
+    assert.ok(await her.read("matchMedia('(pointer: coarse)').matches"));
+    for (const hall in routes) await lookThrough(hall, [[375, 553], [390, 664], [390, 800], [844, 340]]);
+    expectNoFault();
+  });
 
-  // Any larger screen has to do too. These are common sizes, and those on each side of a breakpoint.
-  const widths = [375, 430, 553, 640, 641, 700, 768, 844, 928, 929, 1024, 1366];
-  const heights = [340, 390, 480, 481, 553, 640, 641, 700, 768, 1024];
-  const larger = widths.flatMap((width) => heights.map((height) => [width, height]))
-    .filter(([width, height]) => height >= 553 || width >= 844);
+  await test("the game fits any larger touch screen too, and can be read there", async () => {
+    // These are common sizes, and those on each side of a breakpoint.
+    const widths = [375, 430, 553, 640, 641, 700, 768, 844, 928, 929, 1024, 1366];
+    const heights = [340, 390, 480, 481, 553, 640, 641, 700, 768, 1024];
+    const larger = widths.flatMap((width) => heights.map((height) => [width, height]))
+      .filter(([width, height]) => height >= 553 || width >= 844);
 
-  // These two have the longest word and the widest numbers in the sum.
-  for (const hall of ["Cloister", "Observatory"]) await lookThrough(hall, larger);
-
-  for (const fault of found) console.error(fault);
-  assert.equal(found.length, 0);
-  console.log("ok: everything fits");
+    // These two have the longest word and the widest numbers in the sum.
+    for (const hall of ["Cloister", "Observatory"]) await lookThrough(hall, larger);
+    expectNoFault();
+  });
 });
