@@ -5,7 +5,7 @@ import ./rules/attempt { Attempt }
 import ./rules/pieces { Pupil }
 import ./rules/report { HalfPlayed }
 import ./rules/school { Lesson }
-import ./rules/transcript { Page, Transcript }
+import ./rules/transcript { Batch, Transcript }
 
 const prefix = "attempt/"
 const last_open_key = "last-open"
@@ -21,10 +21,10 @@ live other_tabs = storage.watch(prefix, on.outside_change: catch_up())
 pub live half_played =
   Lesson.all.filter_map(lesson => HalfPlayed { lesson, seated: try @places[lesson].kept?.seated })
 
-// This key holds a line with the names of the attempt's pages, and then the rest of its transcript.
+// This key holds a line with the names of the attempt's batches, and then the rest of its transcript.
 fn key_for(lesson: Lesson) -> Text { "{prefix}{lesson.name}" }
 
-fn page_key(lesson: Lesson, name: Str) -> Text { "{key_for(lesson)}/{name}" }
+fn batch_key(lesson: Lesson, name: Str) -> Text { "{key_for(lesson)}/{name}" }
 
 fn stored_for(lesson: Lesson) -> Text? { Storage.get(:local, key_for(lesson)) }
 
@@ -38,9 +38,9 @@ fn read_kept(lesson: Lesson, stored: Str) -> Kept? {
   (names, rest) = stored.cut('\n')
   var transcript = Transcript { rest: try rest }
   for name in names.words() {
-    page = Page(try Storage.get(:local, page_key(lesson, name)))
-    if page.name != name { return none }
-    transcript.pages.push(page)
+    batch = Batch(try Storage.get(:local, batch_key(lesson, name)))
+    if batch.name != name { return none }
+    transcript.batches.push(batch)
   }
 
   attempt = try Attempt.read(transcript, lesson.hall())
@@ -75,15 +75,15 @@ pub fn forget(lesson: Lesson) {
   @places[lesson] = Place { stored: stored_for(lesson) }
 }
 
-// The pages go first, so that another tab never reads the name of one that isn't there yet.
+// The batches go first, so that another tab never reads the name of one that isn't there yet.
 fn write(lesson: Lesson, transcript: Transcript) -> Bool {
-  var unused = stored_page_keys(lesson)
-  for page in transcript.pages {
-    key = page_key(lesson, page.name)
-    if not unused.swap_remove(key) and not Storage.set(:local, key, page.text) { return false }
+  var unused = stored_batch_keys(lesson)
+  for batch in transcript.batches {
+    key = batch_key(lesson, batch.name)
+    if not unused.swap_remove(key) and not Storage.set(:local, key, batch.text) { return false }
   }
 
-  names = transcript.pages.map(page => page.name).join(" ")
+  names = transcript.batches.map(batch => batch.name).join(" ")
   if not Storage.set(:local, key_for(lesson), "{names}\n{transcript.rest}") { return false }
   for key in unused { _ = Storage.set(:local, key, none) }
   true
@@ -91,11 +91,11 @@ fn write(lesson: Lesson, transcript: Transcript) -> Bool {
 
 fn erase(lesson: Lesson) {
   _ = Storage.set(:local, key_for(lesson), none)
-  for key in stored_page_keys(lesson) { _ = Storage.set(:local, key, none) }
+  for key in stored_batch_keys(lesson) { _ = Storage.set(:local, key, none) }
 }
 
-fn stored_page_keys(lesson: Lesson) -> Set<Text> {
-  start = page_key(lesson, "")
+fn stored_batch_keys(lesson: Lesson) -> Set<Text> {
+  start = batch_key(lesson, "")
   Set.of(Storage.keys(:local).filter(key => key.starts_with(start)))
 }
 

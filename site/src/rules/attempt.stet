@@ -7,15 +7,15 @@ import ./pieces { Pupil }
 import ./possible { can_follow }
 import ./shut_in { is_shut_in }
 import ./snapshot { Snapshot }
-import ./transcript { Page, Transcript, turns_a_page }
+import ./transcript { Batch, Transcript, turns_a_batch }
 
 pub data Turn { before: Game, move: Move }
 
-// `pages` are the older turns, as they're saved.
+// `batches` are the older turns, as they're saved.
 pub type Attempt {
   pub readonly played: Game,
   pub readonly turns: List<Turn> = [],
-  pages: List<Page> = [],
+  batches: List<Batch> = [],
 }
   // Undo can't take her to another hall.
   claim every turn in @turns { turn.before.hall == @played.hall }
@@ -41,7 +41,10 @@ pub fn Attempt.make(edit self, move: Move) -> Event {
   event = @played.make(move)
   if event is :nothing_in_reach | :hands_full { return event }
   @turns.push(Turn { before, move })
-  if @turns.size % turns_a_page == 0 { @pages.push(Page(@lines_from(@turns.size - turns_a_page))) }
+  if @turns.size % turns_a_batch == 0 {
+    @batches.push(Batch(@lines_from(@turns.size - turns_a_batch)))
+  }
+
   event
 }
 
@@ -86,7 +89,7 @@ pub fn Attempt.undo(edit self) {
 
   @played.go_back_to(@turns[index].before)
   @turns.truncate(index)
-  @pages.truncate(index / turns_a_page)
+  @batches.truncate(index / turns_a_batch)
 }
 
 fn Attempt.lines_from(self, first: Int) -> Text {
@@ -103,7 +106,7 @@ fn loose_before(turns: [Turn]) -> [Loose] { turns.last()?.before.loose else [] }
 
 pub fn Attempt.transcript(self) -> Transcript {
   present = json.encode(Snapshot.of(@played, loose_before(@turns), none))
-  Transcript { pages: @pages, rest: @lines_from(@pages.size * turns_a_page) + present }
+  Transcript { batches: @batches, rest: @lines_from(@batches.size * turns_a_batch) + present }
 }
 
 spec fn has_held(turns: [Turn], pupil: Pupil) -> Bool {
@@ -148,7 +151,7 @@ pub fn Attempt.read(kept: Transcript, hall: Hall) -> Attempt? {
     }
 
     if index == lines.size - 1 and snapshot.move is none {
-      return Attempt { played: game, turns, pages: kept.pages }
+      return Attempt { played: game, turns, batches: kept.batches }
     }
 
     move = try snapshot.move

@@ -121,7 +121,7 @@ test "however she plays, what's kept reads back exactly, unless she has won" (
   }
 }
 
-test "it reads back exactly as a page fills, is undone, and fills again differently" {
+test "it reads back exactly as a batch fills, is undone, and fills again differently" {
   hall = Lesson.form_room.hall()
   var attempt = Attempt(hall)
   for (press, times) in [(Press.flip, 101), (:undo, 52), (:flip, 3)] {
@@ -129,12 +129,12 @@ test "it reads back exactly as a page fills, is undone, and fills again differen
       run(edit attempt, :right, 1)
       press_in_attempt(edit attempt, press)
       kept = attempt.transcript()
-      expect Attempt.read(kept, hall) == attempt and kept.pages.size == attempt.turns.size / 50
+      expect Attempt.read(kept, hall) == attempt and kept.batches.size == attempt.turns.size / 50
     }
   }
 
   kept = attempt.transcript()
-  expect Attempt.read(Transcript { rest: kept.pages[0].text + kept.rest }, hall) is none
+  expect Attempt.read(Transcript { rest: kept.batches[0].text + kept.rest }, hall) is none
   expect Attempt.read(Transcript { rest: kept.rest }, hall) is none
 }
 
