@@ -21,7 +21,8 @@ live other_tabs = storage.watch(prefix, on.outside_change: catch_up())
 pub live half_played =
   Lesson.all.filter_map(lesson => HalfPlayed { lesson, seated: try @places[lesson].kept?.seated })
 
-// This key holds a line with the names of the attempt's batches, and then the rest of its transcript.
+// This key holds a line with the names of the attempt's batches, and then the rest of its
+// transcript.
 fn key_for(lesson: Lesson) -> Text { "{prefix}{lesson.name}" }
 
 fn batch_key(lesson: Lesson, name: Str) -> Text { "{key_for(lesson)}/{name}" }
@@ -43,7 +44,7 @@ fn read_kept(lesson: Lesson, stored: Str) -> Kept? {
     transcript.batches.push(batch)
   }
 
-  attempt = try Attempt.read(transcript, lesson.hall())
+  attempt = try transcript.read(lesson.hall())
   Kept { transcript, seated: attempt.played.seated() }
 }
 
@@ -57,11 +58,11 @@ pub fn catch_up() {
 pub fn has_attempt_at(lesson: Lesson) -> Bool { @places[lesson].kept is not none }
 
 pub fn attempt_at(lesson: Lesson) -> Attempt? {
-  Attempt.read(try @places[lesson].kept?.transcript, lesson.hall())
+  (try @places[lesson].kept?.transcript).read(lesson.hall())
 }
 
 pub fn keep(lesson: Lesson, attempt: Attempt) {
-  transcript = attempt.transcript()
+  transcript = Transcript.of(attempt)
 
   // An older save mustn't come back in this one's place, since it may lack a move or a bump.
   if not write(lesson, transcript) { erase(lesson) }

@@ -2,6 +2,7 @@ import json
 import test_tabs { BrowserTab, css, wait }
 import ../playing { finish_form_room, finish_music_room, open_muted, take_dev, words_in }
 import ../rules/attempt { Attempt, follow }
+import ../rules/transcript { Transcript }
 
 with test_tabs
 
@@ -30,7 +31,7 @@ test "after the last hall, the card offers the first that's unfinished" {
   // The observatory is too long to type out, so she picks it up after its route's last flip.
   var nearly_won = Attempt(Lesson.observatory.hall())
   follow(edit nearly_won, Lesson.observatory.route())
-  tab.store(:local, "attempt/observatory", "\n{nearly_won.transcript().rest}")
+  tab.store(:local, "attempt/observatory", "\n{Transcript.of(nearly_won).rest}")
   tab.click(css(".entry-observatory"))
   tab.click("Carry on")
   wait(4s)

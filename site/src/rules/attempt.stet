@@ -1,21 +1,16 @@
 // The player's own game, with the moves that she can take back.
-import json
 import ./game { Event, Game, Heading, Move }
 import ./hall { Hall }
-import ./loose { Loose }
-import ./pieces { Pupil }
-import ./possible { can_follow }
 import ./shut_in { is_shut_in }
-import ./snapshot { Snapshot }
-import ./transcript { Batch, Transcript, turns_a_batch }
+import ./transcript { Batch }
 
 pub data Turn { before: Game, move: Move }
 
-// `batches` are the older turns, as they're saved.
+// `batches` are the older turns as they're saved, so that they needn't be written out at each save.
 pub type Attempt {
   pub readonly played: Game,
   pub readonly turns: List<Turn> = [],
-  batches: List<Batch> = [],
+  internal readonly batches: List<Batch> = [],
 }
   // Undo can't take her to another hall.
   claim every turn in @turns { turn.before.hall == @played.hall }
@@ -24,6 +19,17 @@ pub fn Attempt.new(take hall: Hall) -> Attempt {
   claim result.played == Game(old hall) and result.turns.is_empty()
 
   Attempt { played: Game(hall) }
+}
+
+// Puts a kept attempt together again.
+internal fn Attempt.restore(
+  take played: Game,
+  take turns: List<Turn>,
+  take batches: List<Batch>,
+) -> Attempt {
+  proved require every turn in turns { turn.before.hall == played.hall }
+
+  Attempt { played, turns, batches }
 }
 
 pub fn Attempt.make(edit self, move: Move) -> Event {
@@ -41,10 +47,7 @@ pub fn Attempt.make(edit self, move: Move) -> Event {
   event = @played.make(move)
   if event is :nothing_in_reach | :hands_full { return event }
   @turns.push(Turn { before, move })
-  if @turns.size % turns_a_batch == 0 {
-    @batches.push(Batch(@lines_from(@turns.size - turns_a_batch)))
-  }
-
+  transcript.update_batches(edit @batches, @turns)
   event
 }
 
@@ -89,93 +92,5 @@ pub fn Attempt.undo(edit self) {
 
   @played.go_back_to(@turns[index].before)
   @turns.truncate(index)
-  @batches.truncate(index / turns_a_batch)
-}
-
-fn Attempt.lines_from(self, first: Int) -> Text {
-  var text = ""
-  for index in first..@turns.size {
-    turn = @turns[index]
-    text.add("{json.encode(Snapshot.of(turn.before, loose_before(@turns[..index]), turn.move))}\n")
-  }
-
-  text
-}
-
-fn loose_before(turns: [Turn]) -> [Loose] { turns.last()?.before.loose else [] }
-
-pub fn Attempt.transcript(self) -> Transcript {
-  present = json.encode(Snapshot.of(@played, loose_before(@turns), none))
-  Transcript { batches: @batches, rest: @lines_from(@batches.size * turns_a_batch) + present }
-}
-
-spec fn has_held(turns: [Turn], pupil: Pupil) -> Bool {
-  any turn in turns {
-    turn.before.allows(turn.move) and turn.before.after(turn.move).arms.held.has(:pupil(pupil))
-  }
-}
-
-spec fn has_or_had(game: Game, pupil: Pupil) -> Bool {
-  game.arms.held.has(:pupil(pupil)) or game.has_rescued(pupil)
-}
-
-// It's none if the transcript can't be read, if it breaks the game's rules, or if the hall is won.
-pub fn Attempt.read(kept: Transcript, hall: Hall) -> Attempt? {
-  claim if result is some(attempt) {
-    attempt.played.hall.value == hall and not attempt.played.is_won()
-  }
-
-  // Whatever was saved, nobody is seated whom she never held.
-  claim if result is some(attempt) {
-    every rescue in attempt.played.register { has_held(attempt.turns, rescue.pupil) }
-  }
-
-  var turns = List<Turn>(), earlier = Game(hall)
-  lines = try kept.lines()
-  for index, line in lines {
-    invariant earlier.hall.value == hall
-    invariant every pupil: Pupil {
-      if has_or_had(earlier, pupil) { has_held(turns, pupil) }
-    }
-
-    invariant every pupil: Pupil {
-      if turns.last() is some(turn) and has_or_had(turn.before, pupil) { has_held(turns, pupil) }
-    }
-
-    snapshot = try json.try_decode<Snapshot>(line)
-    game = try snapshot.game(earlier.hall, loose_before(turns))
-    if not (can_follow(earlier, game) or follows_setting_loose(turns, game)) { return none }
-    if game.is_won() { return none }
-    prove every pupil: Pupil {
-      if has_or_had(game, pupil) { has_held(turns, pupil) }
-    }
-
-    if index == lines.size - 1 and snapshot.move is none {
-      return Attempt { played: game, turns, batches: kept.batches }
-    }
-
-    move = try snapshot.move
-    if not game.allows(move) { return none }
-    earlier = game.after(move)
-    if earlier.arms == game.arms { return none }
-    turns.push(Turn { before: game, move })
-  }
-
-  none
-}
-
-// Letting go used to seat nobody, even beside their desk, and an attempt may have been kept since
-// then. So the latest turn may have only set a pupil loose, where it would seat them now.
-fn follows_setting_loose(turns: [Turn], later: Game) -> Bool {
-  claim if result {
-    turns.last() is some(latest) and every pupil: Pupil {
-      if has_or_had(later, pupil) { has_or_had(latest.before, pupil) }
-    }
-  }
-
-  turn = turns.last() else return false
-  :let_go(slot) = turn.move else return false
-  var earlier = copy turn.before
-  _ = earlier.set_loose(slot)
-  can_follow(earlier, later)
+  transcript.update_batches(edit @batches, @turns)
 }

@@ -258,8 +258,9 @@ pub fn Game.let_go(edit self, slot: Int) -> Event {
   :let_go(@set_loose(slot))
 }
 
-// What letting go does when it seats nobody.
-pub fn Game.set_loose(edit self, slot: Int) -> Piece {
+// What letting go does when it seats nobody. It's only shared so that possible.stet can check older
+// saves, in which letting go never did more than this.
+internal fn Game.set_loose(edit self, slot: Int) -> Piece {
   require 0 <= slot < @arms.held.size
   claim @hall == old @hall and @wren == old @wren and @arms.own == old @arms.own
 
