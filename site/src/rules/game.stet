@@ -320,6 +320,55 @@ pub fn Game.tick(edit self, heading: Heading) -> List<Event> {
   claim @hall == old @hall and @arms.own == old @arms.own
   claim @ticks == old @ticks + 1 and @bumps >= old @bumps
 
+  // --- Her motion ---
+
+  // What moves her is the sum of what she holds.
+  claim follows_pull(old @wren, @wren, @hall.room, old @arms.pull)
+
+  // It's that sum which the hall's gates answer to.
+  claim keeps_clear(old @wren, @wren, @hall.room, old @arms.pull)
+
+  // She lands as soon as her feet touch a wall or a shut gate, and only leaves the floor by rising
+  // from it or by having none under her.
+  claim (@wren.footing == :floor)
+    == (old @wren.next_fall(@arms.pull) >= 0 and @wren.has_floor(@hall.room, old @arms.pull))
+
+  // --- Her arms ---
+
+  // No thing leaves her arms or gets into them by itself, so a bump doesn't cost her the load.
+  claim every thing: Thing {
+    @arms.held.count_of(:thing(thing)) == old @arms.held.count_of(:thing(thing))
+  }
+
+  // Off the floor, she keeps hold of everyone too.
+  claim if @wren.footing != :floor { @arms == old @arms }
+
+  // --- Her landing ---
+
+  // A landing is never made up, and it never gains a passenger afterward.
+  claim if @landing is some(landing) {
+    every piece in landing.passengers { comes_down(old self, piece, landing.speed) }
+  }
+
+  // A gentle landing always counts, for everyone in her arms, until she leaves the floor.
+  claim every pupil: Pupil {
+    if @wren.footing == :floor and is_coming_down_gently(old self, pupil) {
+      @has_landed(:pupil(pupil)) or @has_rescued(pupil)
+    }
+  }
+
+  // A fall that's too fast rescues nobody, even if it ends right at their desk.
+  claim if old @wren.footing != :floor and old @wren.next_fall(@arms.pull) > gentle_speed {
+    @register == old @register and @landing is none
+  }
+
+  // Once she's floating down she stays so, however she steers, until she has landed with no bump.
+  claim if (old self).is_floating_down() {
+    @bumps == old @bumps and (@is_floating_down() or @landing is not none)
+  }
+
+  // --- The register ---
+
   // Nobody is struck off the register.
   claim every rescue in old @register { @register.has(rescue) }
 
@@ -333,13 +382,6 @@ pub fn Game.tick(edit self, heading: Heading) -> List<Event> {
   claim @register == old @register or @wren.footing == :floor
   claim every rescue in @register { (old @register).has(rescue) or @is_at_desk_of(rescue.pupil) }
 
-  // A gentle landing always counts, for everyone in her arms, until she leaves the floor.
-  claim every pupil: Pupil {
-    if @wren.footing == :floor and is_coming_down_gently(old self, pupil) {
-      @has_landed(:pupil(pupil)) or @has_rescued(pupil)
-    }
-  }
-
   // At their desk they're then seated, unless a classmate was, since it's one to a tick.
   claim every pupil: Pupil {
     if @has_landed(:pupil(pupil)) and @is_at_desk_of(pupil) {
@@ -347,39 +389,7 @@ pub fn Game.tick(edit self, heading: Heading) -> List<Event> {
     }
   }
 
-  // No thing leaves her arms or gets into them by itself, so a bump doesn't cost her the load.
-  claim every thing: Thing {
-    @arms.held.count_of(:thing(thing)) == old @arms.held.count_of(:thing(thing))
-  }
-
-  // Off the floor, she keeps hold of everyone too.
-  claim if @wren.footing != :floor { @arms == old @arms }
-
-  // A landing is never made up, and it never gains a passenger afterward.
-  claim if @landing is some(landing) {
-    every piece in landing.passengers { comes_down(old self, piece, landing.speed) }
-  }
-
-  // A fall that's too fast rescues nobody, even if it ends right at their desk.
-  claim if old @wren.footing != :floor and old @wren.next_fall(@arms.pull) > gentle_speed {
-    @register == old @register and @landing is none
-  }
-
-  // Once she's floating down she stays so, however she steers, until she has landed with no bump.
-  claim if (old self).is_floating_down() {
-    @bumps == old @bumps and (@is_floating_down() or @landing is not none)
-  }
-
-  // What moves her is the sum of what she holds.
-  claim follows_pull(old @wren, @wren, @hall.room, old @arms.pull)
-
-  // It's that sum which the hall's gates answer to.
-  claim keeps_clear(old @wren, @wren, @hall.room, old @arms.pull)
-
-  // She lands as soon as her feet touch a wall or a shut gate, and only leaves the floor by rising
-  // from it or by having none under her.
-  claim (@wren.footing == :floor)
-    == (old @wren.next_fall(@arms.pull) >= 0 and @wren.has_floor(@hall.room, old @arms.pull))
+  // --- What's loose ---
 
   // Whatever is loose answers to its own weight.
   claim every index, was in old @loose {
@@ -402,7 +412,7 @@ pub fn Game.tick(edit self, heading: Heading) -> List<Event> {
     prove if (old self).is_floating_down() { @wren.speed_y <= gentle_speed }
   }
 
-  if @seat_pupil() is some(pupil) { events.push(:seated(pupil)) }
+  if @seat_whoever_is_at_their_desk() is some(pupil) { events.push(:seated(pupil)) }
   loose.drift(edit @loose, @hall.room)
   events
 }
@@ -495,8 +505,8 @@ fn Game.shake_pupils_loose(edit self) {
   }
 }
 
-// Sets down a pupil who has landed gently, if she's standing at their own desk.
-fn Game.seat_pupil(edit self) -> Pupil? {
+// Finds a pupil who has landed gently and whose own desk she's standing at, and seats them.
+fn Game.seat_whoever_is_at_their_desk(edit self) -> Pupil? {
   desk = try @hall.desks.first_where(
     it => it.area.overlaps(@wren.area()) and @has_landed(:pupil(it.owner))
   )
@@ -504,6 +514,7 @@ fn Game.seat_pupil(edit self) -> Pupil? {
   desk.owner
 }
 
+// Moves a pupil from her arms to the register. It's for the caller to see that their desk is near.
 fn Game.seat(edit self, pupil: Pupil) {
   proved require @has_landed(:pupil(pupil))
 
