@@ -106,10 +106,6 @@ pub fn Body.can_cross_to(self, x: Int, room: Room, pull: Int) -> Bool {
 // Moves it on by one tick, in which it tries to go sideways at the speed `run`.
 pub fn Body.advance(edit self, room: Room, pull: Int, run: Int) {
   // Nothing ever gets into a wall, or into a gate that's shut to it.
-  claim every solid in room.obstacles(old @area(), pull) {
-    old @area().overlaps(solid) or not @area().overlaps(solid)
-  }
-
   claim keeps_clear(old self, self, room, pull)
 
   // It's on the floor exactly when there's one under its feet, unless it's on its way up.
