@@ -18,6 +18,8 @@ pub view Pad(can_take: Bool) {
   </div>
 }
 
+// The empty `on.pointermove` has the button follow a pointer past its edges. Without it, a mouse
+// that's let go elsewhere would leave her running (`stet doc PAGES.animation`).
 view RunButton(heading: Heading, children: view()) {
   <button
     aria-label="Run {heading.name}"
@@ -31,8 +33,9 @@ view RunButton(heading: Heading, children: view()) {
   </button>
 }
 
-// It acts as it's pressed, since a second finger sends no click. A click that no pointer made is
-// from a keyboard or a screen reader.
+// A finger sends no click while another is down, so this goes by the pointer's events. It acts as
+// the finger lands, unlike a tap in the sum, because the pad can't be scrolled and so there's no
+// swipe to wait for. A click that no pointer made is from a keyboard or a screen reader.
 view MoveButton(label: Str, move: Action, ...button) {
   <button
     aria-label={label}

@@ -14,6 +14,17 @@ test "one finger runs while another flips, and an interrupted touch stops her" {
   expect 370.0 < x < 385.0 and y == 72.0
 }
 
+test "she stops when a mouse is let go, even if it has slid off the button" {
+  tab = open_muted()
+  tab.point_at("Run right", 10.0, 10.0)
+  tab.pointer_down()
+  wait(1s)
+  tab.point_at(css(".stage"), 10.0, 10.0)
+  tab.pointer_up()
+  wait(1s)
+  expect 370.0 < position(tab).0 < 385.0
+}
+
 test "a tap flips her once" {
   tab = open_phone()
   tab.tap("Flip")
