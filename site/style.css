@@ -1,5 +1,6 @@
 @import "stet/look";
 @import "./styles/layout.css";
+@import "./styles/screens.css";
 @import "./styles/scene.css";
 @import "./styles/figures.css";
 @import "./styles/effects.css";

@@ -1,11 +1,18 @@
-/* The frame of the page. */
+/* The frame of the page, as every screen has it. screens.css says what each kind then changes. */
 
 .school {
-  /* The stage is as wide as it can be while the slate still fits under it. */
-  --stage-width: max(36rem, (100dvh - 14.3rem) * 24 / 14);
+  /* A hall's columns over its rows. */
+  --hall-shape: 24 / 14;
   --pad-height: min(4.5rem, 14dvh);
+
+  /* In rem, that's 2.2 for the header, 1.5 for the advice, 5 for the slate, 2 for the buttons and 3.3
+     for the padding and the gaps, with 0.3 to spare. */
+  --above-and-below: 14.3rem;
+
+  /* The stage is as wide as it can be while those still fit. */
+  --stage-width: max(36rem, (100dvh - var(--above-and-below)) * var(--hall-shape));
   display: grid;
-  grid-template-columns: minmax(0, var(--stage-width)) 16.5rem;
+  grid-template-columns: minmax(0, var(--stage-width));
   justify-content: center;
   align-content: start;
   gap: 0.6rem 1rem;
@@ -39,6 +46,7 @@ main {
 }
 
 .stage {
+  --caption-margin: 4cqw;
   position: relative;
   container-type: inline-size;
   overflow: clip;
@@ -48,12 +56,13 @@ main {
   user-select: none;
 }
 
-/* It's in the middle, unless it has to move over to leave 14rem for the clock and the bumps. */
+/* It's in the middle, unless it has to move over to leave 14rem for the clock and the bumps. Its right
+   edge starts at the middle, from where the caption goes on for half the stage, less its margin. */
 .banner {
   position: absolute;
   bottom: 0;
   right: 50%;
-  translate: min(50%, 46cqw - 14rem);
+  translate: min(50%, 50cqw - var(--caption-margin) - 14rem);
   display: flex;
   align-items: center;
   gap: 0.8rem;
@@ -78,7 +87,7 @@ main {
 /* This lies over the row of stone under the floor, which is one of the hall's 14 rows. */
 .caption {
   position: absolute;
-  inset: auto 4% 0;
+  inset: auto var(--caption-margin) 0;
   display: flex;
   align-items: center;
   gap: 1.2rem;
@@ -96,87 +105,3 @@ main {
 .toolbar button { color: var(--paper) }
 
 .camera { --pan-start: 0%; --pan-limit: 0% }
-
-.help { width: min(48rem, 100vw - 2rem); max-width: none; background: var(--paper); color: var(--ink) }
-.help h2 { font-size: 1.6rem; font-style: italic; outline: none }
-.help ul { display: grid; align-content: start; gap: 0.7rem; margin: 0; padding-left: 1.1rem; font-size: 0.95rem }
-
-/* The register goes under the game. */
-@media (max-width: 58rem) {
-  .school { grid-template-columns: minmax(0, var(--stage-width)) }
-}
-
-/* A tablet leaves room for its taller buttons, and for two lines of advice. */
-@media (pointer: coarse) {
-  .school { --stage-width: max(36rem, (100dvh - 13.6rem - var(--pad-height)) * 24 / 14) }
-}
-
-@media (max-width: 40rem), (pointer: coarse) and (max-width: 58rem) {
-  h1 { font-size: 1.5rem }
-  .toolbar button { padding-inline: 0.5rem; font-size: 0.85rem }
-}
-
-/* A phone shows the whole hall until Wren moves. Then it shows as little as five eighths, and follows
-   her. The stage has whatever height the rest leave it. */
-@media (max-width: 40rem) and (orientation: portrait), (max-width: 40rem) and (height > 30rem) {
-  .school { --pad-height: min(4.5rem, 10dvh); padding: 0.375rem }
-  .school > header { justify-content: center; gap: 0 }
-
-  .stage {
-    --banner-height: 0rem;
-    container-type: size;
-    display: flex;
-    align-items: center;
-    width: 100%;
-    aspect-ratio: 15 / 14;
-    max-height: max(15rem, 100dvh - 15.7rem - var(--pad-height));
-    padding-bottom: var(--banner-height);
-    background: #3a2f4d;
-  }
-
-  .camera {
-    --pan-start: 50cqw;
-    --pan-limit: min(0%, 100cqw - 100%);
-    flex: none;
-    width: min(100cqw, 100cqh * 24 / 14);
-    margin-inline: auto;
-    transition: width 0.2s linear, translate 0.2s linear;
-  }
-
-  .camera.following { width: min(160cqw, 100cqh * 24 / 14) }
-
-  /* The banner has a row of its own, under the hall and the caption. */
-  .stage:has(.banner) { --banner-height: 1.7rem }
-  .banner { right: 0; translate: none; justify-content: center; width: 100%; padding: 0; border-radius: 0; font-size: 0.85rem }
-  .banner button { height: var(--banner-height); min-height: 0; padding-block: 0 }
-  .caption { bottom: var(--banner-height); gap: 0.7rem; font-size: 0.72rem }
-  .coach { min-height: 2.4rem; font-size: 1rem }
-}
-
-/* On a phone that's on its side, the hall fills the screen and the buttons lie under it. */
-@media (max-height: 30rem) and (orientation: landscape), (width > 40rem) and (max-height: 40rem) and (pointer: coarse) {
-  .school { grid-template-columns: minmax(0, 1fr); padding: 0.5rem }
-  .school > main { order: -1 }
-  .stage { order: -2; justify-self: center; width: min(100%, 72dvh * 24 / 14) }
-  .pad { order: -1 }
-  /* It covers the hall's name, and leaves the clock and the bumps. */
-  .banner { inset: auto auto 0 0; translate: none; gap: 0.3rem; padding: 0 0.3rem 0 0.6rem; border-top-left-radius: 0; font-size: 0.75rem }
-  .banner button { height: 1.5rem; min-height: 0; padding: 0 0.5rem; font-size: inherit }
-  .caption { gap: 0.7rem; font-size: 0.7rem; line-height: 1.2 }
-}
-
-/* If it's wide enough, the advice and the slate go beside the hall. slate.css has this query too. */
-@media (width > 40rem) and (max-height: 30rem), (width > 40rem) and (max-height: 40rem) and (pointer: coarse) {
-  main {
-    grid-template:
-      "stage coach" 1fr
-      "stage slate" auto
-      "pad pad" auto
-      / minmax(0, calc((100dvh - 1.5rem - var(--pad-height)) * 24 / 14)) minmax(16rem, 1fr);
-  }
-
-  .stage { grid-area: stage; align-self: start; width: 100% }
-  .coach { grid-area: coach; font-size: 1rem }
-  .slate { grid-area: slate }
-  .pad { grid-area: pad }
-}

@@ -49,17 +49,11 @@ b { font-size: 1.5rem; color: var(--weight); font-variant-numeric: tabular-nums;
 
 .needle { position: absolute; top: -4px; width: 4px; height: 16px; margin-left: -2px; border-radius: 2px; background: #fff }
 
+/* This is for a narrow screen. screens.css arranges the slate where it's beside the hall. */
 @media (max-width: 40rem) {
   .slate { grid-template-columns: repeat(4, minmax(0, 1fr)) 4.4rem; gap: 0.3rem; padding: 0.4rem }
   .term, .free { height: 3rem }
   .term svg, .term kbd { display: none }
   .term b, .total b { font-size: 1.35rem }
   .speedometer { grid-column: 1 / -1; grid-template-columns: 5.2rem 1fr auto; align-items: center; gap: 0.7rem }
-}
-
-/* Beside the hall, the terms have a row to themselves. */
-@media (width > 40rem) and (max-height: 30rem), (width > 40rem) and (max-height: 40rem) and (pointer: coarse) {
-  .slate { grid-template-columns: repeat(4, minmax(0, 1fr)); gap: 0.3rem; padding: 0.4rem }
-  .term svg, .term kbd { display: none }
-  .total, .speedometer { grid-column: span 2 }
 }
