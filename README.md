@@ -1,111 +1,158 @@
 # Down from the Ceiling
 
-The levitation lesson went too well, and all 26 of Wren's classmates are stuck overhead in nine halls. Flip her gravity, take hold of them, and find a balance that brings each one gently back to their desk. A dictionary helps, and so does the school cat.
+The levitation lesson went too well, and all 26 of Wren's classmates are stuck overhead in nine halls. You play Wren. Flip her gravity, take hold of them, and find a balance of weights that brings each one gently back to their desk. It's a game about adding signed numbers, made of HTML and SVG and written in Stet.
 
-It's a game in HTML and SVG, written in Stet. Stet's pages are experimental, and this one has only been tried in Chromium.
+## Run it, and rescue Ada
 
-    stet run --watch    # serves it, with Node 22.15 or later
-    stet prove
-    stet test --scripts
+With Stet and Node 22.15 or later, run this in the project's folder:
 
-## Playing
+    stet run
 
-| | |
+Open http://127.0.0.1:8080. On a first visit, Wren is on the floor of the Form Room.
+
+1. Hold → for half a second, so that she stands under Ada.
+2. Press Space, and wait until she has fallen up to the ceiling. The line under the hall says "Take Ada, and your pull will be −6."
+3. Press E to take Ada, and then Space. Wren's +4 and Ada's −2 make +2, so they sink slowly.
+4. Wait until they land. The line says "Let go of Ada, and they'll sit down."
+5. Press Q. It says "Ada is safely down.", and the list of pupils says "1 of 26 present".
+
+## How to play
+
+A **piece** is a pupil or a thing, such as a dictionary or the school cat, and each has a weight. Plus pulls down, and minus pulls up. Wren's **pull** is her own weight added to those that she holds, and the slate by the hall shows that as **the sum**. A **gate** is a window, a trapdoor or a skylight, and opens to the pull that's written on it. The **advice** is the line that says what to do next, and the **register** lists the halls and ticks off the rescued pupils. A **tile** is a little wider than Wren.
+
+| Keys | What they do |
 |-|-|
 | ← → or A D | Run, or steer in the air |
 | Space, or ↑ ↓ | Flip Wren's own weight between +4 and −4 |
-| E | Take a classmate or a thing. She can hold three |
-| Q, or 1 2 3 | Let go of the latest, or of that one. Beside their desk, a classmate sits down |
-| U | Undo the latest flip, take or let go |
-| P | Pause |
-| Shift R | Start the hall again, with no question |
+| E | Take the nearest piece in reach. She can hold three |
+| Q, or 1 2 3 | Let go of the latest piece, or of that one |
+| U | Undo |
+| P | Pause, or carry on |
+| Shift R | Start the hall again |
 
-A touch screen has buttons under the hall, Undo among them, and a tap on a piece in the sum lets it go, or on Wren flips her. That tap acts once, as the finger lifts, whatever other fingers are doing, and a swipe doesn't count. Plus pulls down, and minus pulls up. A fall speeds up until it matches the pull, and a landing at 2.5 or less is gentle. A harder one shakes her classmates loose. At a pull of 1 or 2, the advice is "Still too fast" in place of "Just right" while she's falling faster than 2.5, however far off the floor is. Windows and hatches open to the pull that's written on them. Some are meant to work only one way, so it's possible to get stuck and have to undo, or start the hall again. The advice says so while she's shut in, by the rule below. Other dead ends go unnoticed.
+A touch screen has buttons under the hall. A tap on a piece in the sum lets it go, and one on Wren there flips her. That tap acts once, as the finger lifts, whatever other fingers are doing, and a swipe doesn't count.
 
-On a touch screen of at least 375 × 553 or 844 × 340, the hall, the advice, the sum and the six buttons all show without scrolling, and the weights and the gates' signs are at least 9 pixels high. On a short, wide one, the advice and the sum are beside the hall, and Start again, Show me and Help are under the buttons. No banner covers the clock or the bumps.
+## The rules, and how sure each one is
 
-**A classmate can take the last step.** After a gentle landing, Wren seats a pupil by walking onto their desk, or by letting go of them while she stands level with it and no more than two tiles from touching it, on either side. They sit down at once, and it's a rescue like any other, which one Undo takes back unless it won the hall. While letting go would seat somebody, the advice names the first such pupil in her arms, unless she's shut in. If they aren't the latest piece, which is what Q lets go of, it says to press their number or tap them in the sum. Two of the rules below come first, and where they do, the pupil floats up as they would anywhere else:
-- The pupil must have landed gently in her arms. One whom she took while standing there, or let go and took again, still needs a landing.
-- No wall may be in the way, nor a gate that's shut to the pupil's own weight. So Tariq can't sit down through the Laboratory's last wall, though his desk is only a tile beyond it.
+A rule that's **proved** holds for every input. The proofs are about the game's rules and not the page, so it's only tested that the page follows them, gives them the right hall and saves, and shows their answers. They take the weights, the three holds, the size of a tile and the gentle speed from the code, and they're about calls that return, so they don't rule out a panic. A **tick** is a sixtieth of a second.
 
-The register opens any hall, and **Show me** plays a way through it without disturbing your own attempt. P, its Pause button, Help and leaving the window all pause it, and only P or Carry on resumes it. A hall has a star for finishing, one for no bumps and one for beating the bell, and they can come from different attempts. When you open a finished hall afresh, its pupils go back on the ceiling, but stay on the register until the move that starts the clock. Then they're off it until you rescue them, start again or leave.
+### Her pull
 
-**Start again** can't be undone. So in a half-played hall, the button pauses and asks first. Space or Enter straight away, or Escape, keeps the attempt, paused. It also asks if only another tab has played the hall, since that attempt would be erased. In any other hall it acts at once, as Shift R always does. During Show me, both just play the demonstration from its start.
+- Proved: her pull is always the exact sum, and it's what moves her up or down. In the air, her speed gets nearer to her pull at each tick, and never passes it. A loose piece follows its own weight in the same way, so a pupil who's let go and doesn't sit down floats back up.
+- Proved: a flip changes only her own weight, and taking or letting go moves just the one piece. A piece that comes loose from her arms can be taken again within two seconds.
+- Only tested: running, how quickly her speed changes, which piece is nearest, and what the breezes do.
 
-**Undo** puts the hall back to just before the latest flip, take or let go, and pauses. Everything goes back but the clock and the bumps. Each press goes back one more move, as far as the first, and there's no redo. While she's shut in, one press goes back to the latest of those moments when she wasn't. It does nothing during Show me, or once the hall is won.
+### Each hall has a load for its heaviest pupil
 
-**Each hall keeps its own attempt,** from the move that starts its clock until it's won or started again, and the register calls it "half played". However the hall is opened, that attempt comes back paused, with its clock, bumps and moves to undo. A hall that isn't open counts all its pupils if it has been finished, and otherwise those seated in its kept attempt.
-- The browser keeps your stars and these attempts. A reload in mid-play may lose up to a second, but never a move, a rescue or a bump. Show me is never kept.
+A **load** is one or more things that fit in her arms along with a pupil, and make her pull positive.
+
+- Proved: a hall can be made if, and only if, nobody is in it twice and each of its pupils has a load there. A positive pull starts her falling.
+- Proved: a game starts with every piece in its place, and none is ever lost or doubled. So each pupil always has a load among what's loose and what she holds.
+- Checked at every build: each hall has a route, which is played in a real game and must seat every pupil while her pull with them is positive. That doesn't show that a load can be reached where her own weight is enough, or once she has left it somewhere.
+- Only tested: a hall has what's drawn on its plan, with a wall all around it and nothing inside a wall. Its route earns all three stars.
+
+### Only a gentle landing rescues a pupil
+
+A landing is **gentle** at a speed of 2.5 or less.
+
+- Proved: a fall that's gentle stays so under a pull of 1 or 2.
+- Proved: she lands in the tick that her feet touch a wall or a shut gate. She only leaves the floor by rising or by having none under her, and not by becoming weightless.
+- Proved: a gentle landing counts for every pupil in her arms, until she leaves the floor or lets them go. Nobody is rescued in play without one, so a pupil whom she takes while standing on the floor still needs it.
+- Proved: such a pupil sits down when she reaches their own desk, one pupil to a tick. They also sit down if she lets go of them level with it, when they could touch it by going two tiles or less. No wall may be in the way, nor a gate that's shut to their own weight. She stays where she is, with whatever else she holds. Nothing else in play seats anybody, and only Undo takes a rescue back.
+- Proved: an attempt rescues only its own hall's pupils, once each, and is won exactly when it has them all. Only a won attempt finishes a hall.
+- Only tested: a harder landing with a pupil is a **bump**, which shakes her pupils loose, and nothing else counts as one.
+
+### Walls and gates
+
+A gate answers to her pull, and not to the way that she's moving. So it's fair to coast down through a skylight after a last-moment flip, or to take a pupil again inside a window.
+
+- Proved: neither Wren nor a loose piece ever enters or jumps a wall, or a gate that's shut to it. A loose piece opens a gate by its own weight, and whatever is inside a gate when it shuts may go on through. Nothing else stops a rise or a fall, and a gate is marked as shut exactly when it would stop her.
+- Only tested: nothing else stops her running, and she does get through the halls' open gates.
+
+Some gates work only one way, so she can get stuck. Walls and gates divide a hall into **parts**, and a piece that's in one of her part's gates counts as in her part. A way out is a window from either side, a trapdoor from above or a skylight from below. She's **shut in** when all of these hold:
+
+1. She isn't inside a gate.
+2. A pupil who isn't seated, or that pupil's desk, is outside her part.
+3. No choice of up to three pieces in her part, held or loose, opens a way out, with her own weight either way.
+
+She can then still move, the clock still runs, and no load goes back by itself.
+
+### The advice
+
+- Proved: it's "Nothing here opens a way out. Undo, or start the hall again." exactly when she's shut in. Finding the parts, what lies in them and which gates lead out of them is only tested.
+- Proved: it's only "Just right" while she's off the floor, with a pull of 1 or 2, and falling no faster than 2.5. However she steers, that stays true until she lands gently, unless she flips, takes or lets go. That she does reach the floor is only tested.
+- Only tested: if she's falling faster than that at such a pull, it's "Still too fast", however far off the floor is.
+- Only tested: while letting go would seat somebody, it names the first such pupil in her arms, unless she's shut in. If they aren't the latest piece, it says to press their number or tap them in the sum. Doing as it says seats that pupil.
+- Only tested: the rest of the advice, and that a remark such as "Bump!" briefly takes its place.
+
+### Undo
+
+- Proved: Undo puts the hall back to just before her latest flip, take or let go that changed anything. Everything goes back but the clock and the bumps. Each press goes back one more move, and there's no redo. If she's shut in, one press goes back to the latest such moment when she wasn't, or failing that to the first. It does nothing once the hall is won.
+- Only tested: Undo also pauses the game.
+
+### The register and the stars
+
+- Proved: the register counts this attempt's rescues. Each other hall counts all its pupils if it has been finished, and otherwise those seated in its kept attempt. A finished hall that's open counts in full until an attempt there is under way.
+- Proved: recording an attempt takes no star away, and changes no other hall's.
+- Only tested: an attempt is under way from her first move, which starts its clock. A hall has a star for finishing, one for no bumps and one for beating the bell, and they can come from different attempts. Play goes on after the bell.
+- Only tested: the register opens any hall. A click on the open hall's line pauses her attempt, and ends Show me.
+
+### Pausing, Show me and starting again
+
+All of this is only tested.
+
+- P, Help and leaving the page in any way all pause the game, and release any held key. P, Carry on or her next move ends the pause, but a key that's still repeating doesn't.
+- **Show me** plays the hall's route, which walks to each desk and is never shut in. It has a Pause button too, and only P or Carry on resumes it. It's never kept, and nothing that's pressed during it, even Undo, changes her own attempt or stars. Starting again just plays it from its start.
+- **Start again** can't be undone. So if this tab or another has half played the hall, the button pauses and asks first. Space or Enter straight away, or Escape, keeps the attempt, paused. Shift R never asks.
+
+### Saving
+
+The browser keeps the stars, and one attempt for each hall, from its first move until it's won or started again. The register calls such a hall "half played".
+
+- Proved: the record of one moment gives back exactly that moment, or is refused. Whatever was saved, an attempt that's read back belongs to its hall, isn't won, and seats nobody who isn't in her arms after one of its saved moves. Like any game, its pull is the sum, and no piece is lost or doubled.
+
+The rest is only tested.
+
+- However a hall is opened, its kept attempt comes back paused, with its clock, bumps and moves to undo. A reload in mid-play may lose up to a second, but never a move, a rescue or a bump.
 - A new visit opens the hall that was last open if that has a kept attempt, and otherwise the first that's unfinished.
-- An attempt that was kept before classmates could take the last step comes back as it was played, so a pupil who floated up then isn't seated now.
-- A kept attempt that can't be read, or that breaks the game's rules, is dropped, and its hall starts afresh.
-- If the browser won't save, attempts last until the page is closed or reloaded. That hall's older save is removed, since it may lack a move or a bump. A browser has room for tens of thousands of moves in all.
-- However she leaves the page, even by the browser's Back, her attempt and Show me come back paused, with no key held. A key that's still repeating doesn't end a pause.
+- A real attempt is never dropped. Even an older save, in which a pupil who was let go beside their desk floated up, comes back as it was played.
+- An attempt is dropped if it can't be read, if something is in a wall or too fast, or if a moment can't follow the one before. Its hall then starts afresh, and the stars are untouched.
+- If the browser won't save, attempts last until the page is closed or reloaded. That hall's older save is removed, since it may lack a move or a bump.
 - If two tabs play one hall, each goes on with its own attempt, and the later save wins, even from a tab that sat idle. A paused tab saves nothing until she plays or undoes.
-- A click on the open hall's line pauses her attempt, and ends Show me.
 
-If the browser suspends the sound, your next key press or tap wakes it, unless it's muted. If the browser refuses, play goes on silently, and only the latest tune is heard when it does wake.
+### Screens and sound
 
-## The rules that it keeps
+All of this is only tested.
 
-The proofs are about the game's rules, and not the page. It's only tested that the page plays your attempt by those rules, gives them the right hall and saves, and shows their answers. A tick is a sixtieth of a second, and a piece is a pupil or a thing.
+- On a touch screen of at least 375 × 553 or 844 × 340, the hall, the advice, the sum and the six buttons all show without scrolling. The weights and the gates' signs are at least 9 pixels high, and no banner covers the clock or the bumps.
+- On a short, wide screen, the advice and the sum are beside the hall, and Start again, Show me and Help are under the buttons.
+- If the browser suspends the sound, the next key press or tap wakes it, unless it's muted. If the browser refuses, play goes on silently, and only the latest tune is heard when it does wake.
 
-**Her pull is the exact sum of the weights that she holds, including her own.** A flip reverses only her own weight.
-- Proved: the sum always holds, and it's that pull which moves her up or down. In the air, her speed gets nearer to her pull at each tick, and never passes it. A loose piece follows its own weight in the same way. A flip changes only her own weight, and taking or letting go moves just the one piece.
-- Only tested: running, how quickly her speed changes, that she takes the nearest piece in reach, and that the slate and the tag over her head show the sum.
+## Known limits
 
-**Each hall contains a load that can bring its heaviest pupil down.**
-- Proved: a hall can be made if, and only if, nobody is in it twice and each of its pupils has a load there. A load is one or more things that fit in her arms along with the pupil, and make her pull positive. A positive pull starts her falling.
-- Proved: a game starts with every piece of its hall, in its place. However it's played, each piece is loose, held or seated, and none is lost or doubled. So each pupil always has a load among what's loose and what she holds. A piece that comes loose from her arms is ready to be taken again within two seconds.
-- Checked at every build, and not proved: that she can reach a load and use it, for each pupil who needs one. A hall only gets into the school with a route, which is played in a real game and has to seat every pupil while her pull with them is positive. So the build stops if such a pupil's only load is walled off, or is an anvil that she can't lift. It also stops if a change to the physics breaks a route. Where Wren's own weight is enough, as in the first two halls, nothing checks that the load can be reached. And it only covers the start of a hall, since she can leave a load where she can't get back to it.
-- Only tested: that a hall has what's drawn on its plan, that it has a wall all the way around, and that its route beats the bell without a bump.
+- Stet's pages are experimental, and this one has only been tried in Chromium, and never on a real phone. Nothing checks how the sounds sound.
+- Being shut in is the only dead end that the game notices. That rule doesn't ask whether she can reach or lift the pieces, whether a way out leads anywhere useful, or whether she has a load for a pupil who's in there with her. Nor does it allow for coasting out.
+- A save isn't played through again, and the saved stars are taken on trust. So someone who edits one could move a piece, lower the clock or the bumps, or seat a pupil who never landed.
+- A browser has room for tens of thousands of moves in all.
+- Below ten frames a second, the game slows down.
+- The letter keys do nothing on a keyboard layout without Latin letters.
 
-**A pupil counts as rescued only after a gentle landing.**
-- Proved: whoever is rescued in play was in her arms when she landed at 2.5 or less. She hasn't left the floor since, and she's at that pupil's own desk, or lets go of them beside it. A harder landing rescues nobody, and only Undo takes a rescue back. Rescues that are read from a save have a weaker check, under the last rule.
-- Proved: she lands in the tick that her feet touch a wall or a shut gate. She only leaves the floor by rising from it or by having none under her, and not by becoming weightless.
-- Proved: a gentle landing counts for every pupil in her arms, until she leaves the floor or lets them go. At their desk they're then seated, one to a tick.
-- Proved: letting go seats a pupil exactly when they've had that landing, she's level with their own desk, and they could touch it by going two tiles or less, without entering a wall or a gate that's shut to their weight. It seats nobody else, and she stays where she is with whatever else she holds. The size of a tile is taken from the code.
-- Only tested: that a rescue by letting go is shown, kept and can win the hall like any other, that doing as the advice says seats the pupil whom it names, and that Show me never seats anybody that way.
-- Only tested: that a hard landing with a pupil counts as a bump and shakes them loose, and that nothing else counts as one.
-- Proved: everyone on an attempt's register belongs to that hall, and is on it once. The hall is won exactly when all of its pupils are on it, and only a won attempt is recorded as finishing a hall.
-- Proved: the school's register has just this attempt's rescues, the pupils of the finished halls, and those seated in the other halls' kept attempts. A finished hall is left out while it's open with an attempt under way.
-- Only tested: that an attempt is under way from her first move. The saved stars, and so which halls are finished, are taken on trust.
+## Working on it
 
-**Walls and shut gates are in the way.** A gate answers to her pull, and not to the way that she's moving, so coasting down through a skylight after a last-moment flip is a fair trick. So is taking a pupil again inside a window.
-- Proved: neither Wren nor a loose piece ever enters or jumps a wall, or a gate that's shut to it, from any side or at any speed. A gate answers to Wren's whole pull, and to a loose piece's own weight. Whatever is already inside a gate when it shuts may go on through.
-- Proved: only a wall or a shut gate stops a rise or a fall.
-- Proved: a gate is marked as shut exactly when it would stop her.
-- Only tested: that a gate is drawn as it's marked, that nothing else stops her running, that she does get through the halls' open gates, by coasting too, that nothing starts inside a wall, and what the breezes do.
+    stet run --watch       # serves the page, and reloads it after each change
+    stet prove             # proves the claims
+    stet test --scripts    # runs the tests, some of them in Chromium
 
-**She's told to undo or start again for just as long as she's shut in.** Walls and gates divide a hall into parts, and a piece that's in one of her part's gates counts as in her part. A way out is a window from either side, a trapdoor from above or a skylight from below. She can still move, the clock still runs, and no load goes back by itself.
-- Proved: the advice is "Nothing here opens a way out. Undo, or start the hall again." exactly when all of these hold. She isn't inside a gate. A pupil who isn't seated, or that pupil's desk, is outside her part. And no choice of up to three pieces in her part, held or loose, opens a way out, with her own weight either way.
-- Only tested: finding the parts, which one she or a desk is in, which gates are a part's and which of those lead out, and that a remark, such as "Bump!", briefly takes the advice's place. A slow model checks the whole rule with everything scattered at random, and Show me is never shut in.
-- Other dead ends go unnoticed. The rule doesn't ask whether she can reach or lift those pieces, whether a way out leads anywhere useful, or whether she has a load for a pupil who's in there with her.
-
-**Once she's told "Just right", she lands gently if she presses nothing more.**
-- Proved: she's only told so while she's off the floor, with a pull of 1 or 2, and falling no faster than 2.5. Until she makes another move, each tick then either keeps all of that true or lands her gently, with no bump, however she steers.
-- Only tested: that she does reach the floor, and when she's told "Just right" or "Still too fast" rather than something else.
-
-**Undoing or coming back only puts a hall as it really was,** apart from the clock and the bumps.
-- Proved: a flip, take or let go remembers the hall just as it was, if it changed anything, and running remembers nothing. Undo puts back the latest such moment. If she's shut in, it puts back the latest when she wasn't, or failing that the first. It forgets that move and the later ones, leaves the clock and the bumps alone, and does nothing once the hall is won.
-- Proved: the record that's made of one moment gives back exactly that moment, or is refused. Writing those records as text, and reading them back into an attempt, is only tested.
-- Proved: whatever was saved, an attempt that's read back belongs to its hall, isn't won, and seats nobody who isn't in her arms after one of its saved moves. Like any game, its pull is the sum, and no piece is lost or doubled.
-- Only tested: that a real attempt is never dropped, even one from before the last step, and that one is dropped if something is in a wall or too fast, or a moment can't follow the one before. A save isn't played through again, so someone who edits one could move a piece, lower the clock or the bumps, or seat a pupil who never landed.
-- Only tested: when the page saves, which hall it opens, two tabs, a browser that won't save, and that none of this touches the stars. test/leaving.mjs leaves the page in six ways, and checks that nothing then moves or is saved until she plays. test/long.mjs times a move and the page's opening with nine long attempts.
-
-It's also proved that a gentle fall stays gentle under a pull of 1 or 2, and that recording an attempt takes no star away and changes no other hall's. The proofs are about calls that return, and don't rule out a panic. They take the weights, the three holds and the limit of 2.5 from the code, so only tests would notice if the limit changed.
-
-The controls, the rest of the advice, what earns a star, keeping a better result and saving are only tested. So is Show me: that it pauses, and that nothing you do during it changes your own attempt or stars. So is Start again's question, by a test that presses every control twice. Other tests play all nine halls at random, against a list of each hall's contents and a referee that keeps its own register. The sounds are played in tests, but nothing checks how they sound. test/sound.mjs has Chromium suspend the sound, and checks that it wakes. Nobody has tried that on Safari. test/layout.mjs measures the weights and the gates' signs on a phone, and checks that the game fits touch screens of about a hundred sizes.
-
-## The code
-
-| In site/src | |
+| In site | What's there |
 |-|-|
-| rules/ | The game, in whole numbers, with no vars or views. The three rules are in arms.stet, hall.stet and game.stet, and the halls' plans and routes are in halls.stet. solution.stet checks the routes, parts.stet and shut_in.stet tell when she's shut in, and proofs/ has the lemmas. attempt.stet has Undo, snapshot.stet and transcript.stet say how an attempt is saved, and possible.stet checks one that's read back |
-| session.stet, controls.stet | The game that's being played, its clock and its keys |
-| shelf.stet | Each hall's kept attempt, in the browser's storage |
-| feedback.stet, coach.stet, sound.stet | What the page says and plays in answer |
-| art/ | The SVG drawings |
-| panels/ | The slate, the register, the buttons and the dialogs |
+| src/rules/ | The game, in whole numbers, with no vars or views. Start with arms.stet, hall.stet and game.stet. halls.stet has the plans and routes, attempt.stet has Undo, and proofs/ has the lemmas |
+| src/rules/transcript.stet | How an attempt is saved. snapshot.stet has one moment of it, and possible.stet checks what's read back |
+| src/session.stet, shelf.stet | The game that's on the screen, and each hall's kept attempt |
+| src/controls.stet, steering.stet, frame_clock.stet | The keys, those that are held down, and the ticks |
+| src/feedback.stet, coach.stet, sound.stet | What the page says and plays in answer |
+| src/art/, src/panels/ | The drawings, and the slate, the register, the buttons and the dialogs |
+| styles/ | The styles. screens.css says which layout each screen gets |
 
-It uses Stet's look, icons, dialog and shortcuts. The keys for running are handled by hand, since they're held and a shortcut is only pressed. The register isn't an extra/data_table, since it's nine buttons in a fixed order, with nothing to sort or filter. Remarks aren't toasts, since they come every few seconds and each should replace the last, in the line that the player is already reading.
+Each .tests file is named for its subject. playing.tests has the steps that the page's tests share, and rules/pressing.tests has the random presses. Tests play all nine halls with those, against a list of each hall's contents and a referee that keeps its own register, and a slow model checks being shut in. The scripts in test/ drive the built page: layout.mjs measures it at about a hundred sizes, leaving.mjs leaves it in six ways, long.mjs times long attempts, and sound.mjs suspends the sound.
+
+The page uses Stet's look, icons, dialog and shortcuts. The keys for running are handled by hand, since they're held and a shortcut is only pressed. The register isn't an extra/data_table, since it's nine buttons in a fixed order, with nothing to sort or filter. Remarks aren't toasts, since they come every few seconds and each should replace the last, in the line that the player is already reading.

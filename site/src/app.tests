@@ -1,5 +1,5 @@
 import test_tabs { becomes_true, css, open_tab, wait }
-import ./playing { flip_for, open_muted, position, run, take_ada }
+import ./playing { flip_for, open_muted, position, run, take_ada, words_in }
 
 with test_tabs
 
@@ -9,6 +9,18 @@ test "the first hall shows everyone where the plan has them, with their weights"
   expect tab.texts(css(".desk")) == ["Ada", "Bo", "Cleo"]
   expect tab.attribute(css("[data-piece=Ada]"), "transform") == "translate(260.0 72.0)"
   expect tab.attribute(css(".player"), "transform") == "translate(140.0 488.0)"
+}
+
+test "README.md's first rescue goes as it says" {
+  tab = open_muted()
+  run(tab, "right", each(400ms, 500ms, 600ms))
+  flip_for(tab, 2s)
+  expect words_in(tab, ".coach") == "Take Ada, and your pull will be −6."
+  tab.press("e")
+  flip_for(tab, 4s)
+  expect words_in(tab, ".pull, .coach") == "+2, Let go of Ada, and they'll sit down."
+  tab.press("q")
+  expect words_in(tab, ".coach, .attendance") == "Ada is safely down., 1 of 26 present"
 }
 
 test "she runs at 240 a second while a key is held, and stops at a wall" {
